@@ -1,0 +1,31 @@
+import ./samples {
+  cellar, dead_end, fork, pantry, porch, small_maze, to_cellar, to_fork, to_pantry, to_porch,
+}
+
+test "a door shuts one passage from both ends as it opens the other" {
+  var small = small_maze()
+  expect small.open_branches(porch) == [to_pantry, to_porch.reversed()]
+  expect small.open_branches(cellar).is_empty()
+  small.turn(0)
+  expect small.open_branches(porch) == [to_cellar, to_porch.reversed()]
+  expect small.open_branches(pantry).is_empty()
+}
+
+test "the way home goes through open passages only" {
+  ways = small_maze().ways_home()
+  expect ways.route(pantry) == [to_pantry, to_porch, to_fork].map(branch => branch.reversed())
+  expect ways.route(cellar) is none
+  expect ways.route(nest)?.size == 0
+}
+
+test "the way home takes a short cut when there is one" {
+  var small = small_maze()
+  small.dig(Branch { room: dead_end, side: :south_east })
+  expect small.ways_home().route(dead_end)?.size == 2
+  expect small.ways_home().route(porch)?.size == 2
+}
+
+test "a fork has three passages, even if one is shut" {
+  expect [nest, fork, dead_end, porch, pantry].filter(room => small_maze().is_fork(room))
+    == [fork, porch]
+}
