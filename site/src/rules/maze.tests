@@ -20,9 +20,14 @@ test "the way home goes through open passages only" {
 
 test "the way home takes a short cut when there is one" {
   var small = small_maze()
-  small.dig(Branch { room: dead_end, side: :south_east })
-  expect small.ways_home().route(dead_end)?.size == 2
-  expect small.ways_home().route(porch)?.size == 2
+  small.turn(0)
+  expect small.ways_home().route(cellar)?.size == 3
+  small.dig(Branch { room: fork, side: :south_east })
+  small.dig(Branch { room: cellar, side: :west })
+  small.dig(Branch { room: cellar, side: :north_east })
+  expect small.ways_home().route(pantry)?.size == 4
+  small.turn(0)
+  expect small.ways_home().route(pantry)?.size == 3
 }
 
 test "a fork has three passages, even if one is shut" {
