@@ -1,0 +1,35 @@
+import ./samples { to_dead_end, to_porch }
+
+fn fade_for(edit scents: Scents, seconds: Int) {
+  for _ in 0..seconds * ticks_per_second { scents.fade() }
+}
+
+test "a warning lasts far longer than an invitation" {
+  var scents = Scents()
+  scents.warn(to_dead_end)
+  scents.invite(to_porch)
+  fade_for(edit scents, 11)
+  expect scents.invitation(to_porch) > 0
+  fade_for(edit scents, 1)
+  expect scents.invitation(to_porch) == 0
+  fade_for(edit scents, 87)
+  expect scents.is_warned(to_dead_end)
+  fade_for(edit scents, 1)
+  expect not scents.is_warned(to_dead_end)
+}
+
+test "invitations build up toward full strength" {
+  var scents = Scents()
+  for _ in 0..2 { scents.invite(to_porch) }
+  expect scents.invitation(to_porch) == 20 * ticks_per_second
+  for _ in 0..100 { scents.invite(to_porch) }
+  expect full_invitation - 3 < scents.invitation(to_porch) <= full_invitation
+}
+
+test "an invitation wipes the warnings from its own passage alone" {
+  var scents = Scents()
+  warned = [to_porch, to_porch.reversed(), to_dead_end]
+  for branch in warned { scents.warn(branch) }
+  scents.invite(to_porch)
+  expect warned.filter(branch => scents.is_warned(branch)) == [to_dead_end]
+}
