@@ -26,6 +26,9 @@ pub fn options(caste: Caste, room: Room, maze: Maze, scents: Scents) -> List<Bra
 // A searching ant seldom heads back the way it came while there's anything else to try.
 pub const appeal_of_retreat = 0.1
 
+// To an ant that has a grain, the way home outweighs everything else.
+pub const appeal_of_home = 1e9
+
 // How much a branch draws a searching ant, where one with no scent has 1. Workers follow the gold.
 // Scouts are bored by it, and are drawn to a warning more and more as it ages.
 pub fn appeal(caste: Caste, branch: Branch, scents: Scents) -> F64 {

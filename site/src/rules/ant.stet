@@ -1,0 +1,144 @@
+// One ant: where it walks, what it carries, and the marks that it leaves.
+import random { Rng }
+import ./choice { Caste }
+import ./hex { Branch, Room, nest }
+import ./maze { Maze, WaysHome }
+import ./scent { Scents }
+import ./sugar { Sugar }
+
+pub const passage_length = 1000
+
+// A door hangs halfway along its passage, and an ant's feelers reach it from here.
+const doorstep = 330
+
+const ticks_to_warn = 20
+const ticks_to_load = 40
+const ticks_in_nest = 50
+
+pub type Place = standing(room: Room, ticks_left: Size) | walking(branch: Branch, progress: Size)
+
+// `tried` has the branches that the ant has set out along since it left the nest, and hasn't yet
+// come back from. It's disappointed while it knows of nothing worth trying behind it.
+pub type Ant {
+  pub readonly caste: Caste,
+  pub readonly place: Place,
+  pub readonly has_grain: Bool = false,
+  pub readonly is_disappointed: Bool = false,
+  pub readonly tried: List<Branch> = [],
+  way_back: Branch? = none,
+  pace: Size,
+}
+
+// Ants differ a little in pace, so that they don't march in step.
+pub fn Ant.new(caste: Caste, ticks_asleep: Size = 0, extra_pace: u8 = 0) -> Ant {
+  Ant { caste, place: :standing(nest, ticks_asleep), pace: caste.pace + extra_pace }
+}
+
+// Between these two moments, the ant came back out of a branch that it had tried, with no sugar.
+pub spec fn returned_empty(before: Ant, after: Ant, branch: Branch) -> Bool {
+  before.tried.has(branch)
+    and before.place is :walking(along, _)
+    and along.reversed() == branch
+    and after.place is :standing(room, _)
+    and room == branch.room
+    and not before.has_grain
+    and not after.has_grain
+}
+
+pub fn Ant.step(
+  edit self,
+  maze: Maze,
+  ways: WaysHome,
+  edit scents: Scents,
+  edit sugar: Sugar,
+  edit rng: Rng,
+) {
+  require not @has_grain or sugar.carried > 0
+  claim sugar.carried - Int(@has_grain) == old sugar.carried - Int(old @has_grain)
+  claim @caste == old @caste
+
+  // It marks a branch as bad only at a fork or the nest, after trying it and returning empty.
+  claim every branch: Branch {
+    if scents.warning(branch) > (old scents).warning(branch) {
+      returned_empty(old self, self, branch) and (branch.room == nest or maze.is_fork(branch.room))
+    }
+  }
+
+  // A branch only comes to count as tried when the ant starts to walk along it.
+  claim every branch in @tried { (old @tried).has(branch) or @place == :walking(branch, 0) }
+
+  // It leaves a room by an open branch. A worker takes a warned one only if all of them are warned.
+  claim if old @place is :standing(room, _) and @place is :walking(taken, _) {
+    all_warned = every other in maze.open_branches(room) { scents.is_warned(other) }
+    taken.room == room
+      and maze.is_open(taken)
+      and (@caste == :scout or not scents.is_warned(taken) or all_warned)
+  }
+
+  // Once its pause is over, it stays in a room only if there's no way out.
+  claim if old @place is :standing(room, 0) and @place is :standing(_, _) {
+    maze.open_branches(room).is_empty()
+  }
+
+  match @place {
+    :standing(room, 0) => @set_out(room, maze, ways, scents, edit rng)
+    :standing(room, ticks_left) => @place = :standing(room, ticks_left - 1)
+    :walking(branch, progress) if progress + @pace < passage_length => @walk(branch, progress, maze)
+    :walking(branch, _) => @arrive(branch.reversed(), maze, edit scents, edit sugar)
+  }
+}
+
+fn Ant.set_out(edit self, room: Room, maze: Maze, ways: WaysHome, scents: Scents, edit rng: Rng) {
+  options = choice.options(@caste, room, maze, scents)
+  weights = options.map(branch => @liking_for(branch, ways, scents))
+  taken = choice.pick(options, weights, edit rng) else return
+  left_behind = maze.open_branches(room).filter(branch => branch != taken)
+  @is_disappointed =
+    not @has_grain and room != nest and left_behind.all(branch => @despairs_of(branch, scents))
+  @tried.push(taken)
+  @place = :walking(taken, 0)
+}
+
+// An ant with a grain heads for home. If a door or a warning stops it, it wanders as the others do.
+fn Ant.liking_for(self, branch: Branch, ways: WaysHome, scents: Scents) -> F64 {
+  if @has_grain and ways.first_step(branch.room) == branch { return choice.appeal_of_home }
+  if @way_back == branch and branch.room != nest { return 0.0 }
+  if @tried.any(earlier => earlier.room == branch.end()) { return choice.appeal_of_retreat }
+  choice.appeal(@caste, branch, scents)
+}
+
+fn Ant.despairs_of(self, branch: Branch, scents: Scents) -> Bool {
+  scents.is_warned(branch) or (@is_disappointed and @way_back == branch)
+}
+
+// An ant that finds a door shut in its face turns around. One that's past the doorstep slips by.
+fn Ant.walk(edit self, branch: Branch, progress: Size, maze: Maze) {
+  if progress < doorstep <= progress + @pace and not maze.is_open(branch) {
+    @place = :walking(branch.reversed(), passage_length - progress)
+    @is_disappointed = not @has_grain
+  } else {
+    @place = :walking(branch, progress + @pace)
+  }
+}
+
+// `way_back` is the branch that the ant has just come out of, as seen from the room that it enters.
+fn Ant.arrive(edit self, way_back: Branch, maze: Maze, edit scents: Scents, edit sugar: Sugar) {
+  room = way_back.room
+  var pause: Size = 0
+  if @has_grain {
+    scents.invite(way_back)
+  } else if sugar.pick_up(room) {
+    (@has_grain, @is_disappointed, pause) = (true, false, ticks_to_load)
+  } else if @is_disappointed and @tried.has(way_back) and (room == nest or maze.is_fork(room)) {
+    scents.warn(way_back)
+    pause = ticks_to_warn
+  }
+
+  if room == nest and @has_grain {
+    sugar.deliver()
+    (@has_grain, pause) = (false, ticks_in_nest)
+  }
+
+  if @tried.find_where(branch => branch.room == room) is some(index) { @tried.truncate(index) }
+  (@place, @way_back) = (:standing(room, pause), way_back)
+}

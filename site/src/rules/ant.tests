@@ -1,0 +1,85 @@
+import ./samples { fork, pantry, porch, small_maze, to_dead_end, to_fork, to_pantry, to_porch }
+
+// One ant alone in the small maze, with sugar in the pantry.
+type Trial { ant: Ant, maze: Maze, scents: Scents, sugar: Sugar, rng: Rng }
+
+fn Trial.new(caste: Caste, seed: u32) -> Trial {
+  var stock = Sugar()
+  stock.spill(0, pantry)
+  Trial {
+    ant: Ant(caste),
+    maze: small_maze(),
+    scents: Scents(),
+    sugar: stock,
+    rng: random.new(seed),
+  }
+}
+
+// Whether it happens within ten minutes. The scents don't fade meanwhile.
+fn Trial.reaches(edit self, goal: fn(Trial) -> Bool) -> Bool {
+  ways = @maze.ways_home()
+  for _ in 0..36_000 {
+    @ant.step(@maze, ways, edit @scents, edit @sugar, edit @rng)
+    if goal(self) { return true }
+  }
+
+  false
+}
+
+fn Trial.branches(self) -> List<Branch> {
+  var branches = List<Branch>()
+  for branch in @maze.dug { branches.push(branch) }
+  branches
+}
+
+fn Trial.warned(self) -> List<Branch> { @branches().filter(branch => @scents.is_warned(branch)) }
+
+test "a successful ant lays gold that points from the nest to the sugar" (seed: u32, caste: Caste) {
+  var trial = Trial(caste, seed)
+  expect trial.reaches(now => now.sugar.delivered == 1)
+  invited = trial.branches().filter(branch => trial.scents.invitation(branch) > 0)
+  expect invited == [to_fork, to_porch, to_pantry]
+}
+
+test "a dead end is marked at its fork, once the ant has come back from it" {
+  var trial = Trial(:scout, 1)
+  expect trial.reaches(now => now.ant.place == :walking(to_dead_end.reversed(), 0))
+  expect trial.warned().is_empty()
+  expect trial.reaches(now => now.ant.place is :standing(_, _))
+  expect trial.warned() == [to_dead_end]
+}
+
+test "warnings spread back to the nest when no sugar can be reached" (seed: u32) {
+  var trial = Trial(:worker, seed)
+  trial.maze.turn(0)
+  expect trial.reaches(now => now.scents.is_warned(to_fork))
+  expect trial.warned() == [to_fork, to_dead_end, to_porch, samples.to_cellar]
+}
+
+test "a reopened passage is found by a scout, and never by a worker" {
+  caste = each(Caste.worker, Caste.scout)
+  var trial = Trial(caste, 1)
+  trial.maze.turn(0)
+  expect trial.reaches(now => now.scents.is_warned(to_porch))
+  trial.maze.turn(0)
+  expect trial.reaches(now => now.sugar.delivered > 0) == (caste == :scout)
+  expect trial.scents.is_warned(to_porch) == (caste == :worker)
+}
+
+test "an ant turns back from a door that shuts in its face" (seed: u32) {
+  var trial = Trial(:worker, seed)
+  expect trial.reaches(now => now.ant.place == :walking(to_pantry, 0))
+  trial.maze.turn(0)
+  expect trial.reaches(now => now.ant.place is :standing(_, _))
+  expect trial.ant.place == :standing(porch, ticks_to_warn)
+  expect trial.scents.is_warned(to_pantry)
+}
+
+test "an ant that's shut in keeps its grain, and delivers it when the door opens" {
+  var trial = Trial(:worker, 1)
+  expect trial.reaches(now => now.ant.has_grain)
+  trial.maze.turn(0)
+  expect not trial.reaches(now => not now.ant.has_grain)
+  trial.maze.turn(0)
+  expect trial.reaches(now => now.sugar.delivered == 1)
+}
