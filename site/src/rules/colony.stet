@@ -1,0 +1,141 @@
+// The whole colony in its maze, and the two things that a player can do to it.
+import random { Rng }
+import ./ant { Ant, returned_empty }
+import ./digging { dig_maze, door_count }
+import ./hex { Branch, Room, nest }
+import ./maze { Maze, WaysHome }
+import ./scent { Scents, ticks_per_second }
+import ./sugar { HeapId, Sugar, heap_count }
+
+pub const ant_count = 120
+pub const scout_count = 8
+pub const ticks_between_turns = 15 * ticks_per_second
+
+pub type DoorId = Int where 0 <= it < door_count
+
+// The doors wait in `queue` for their turns.
+pub type Colony {
+  pub readonly maze: Maze,
+  pub readonly ways: WaysHome,
+  pub readonly ants: List<Ant>,
+  pub readonly scents: Scents = Scents(),
+  pub readonly sugar: Sugar = Sugar(),
+  pub readonly ticks: Size = 0,
+  queue: List<DoorId>,
+  rng: Rng,
+}
+  claim @maze.doors.size == door_count and @queue.size == door_count
+  // No ant is ever lost, and each grain that's counted as carried is in some ant's jaws.
+  claim @ants.size == ant_count
+  claim @sugar.carried == @ants.count(one => one.has_grain)
+
+pub fn Colony.new(seed: Int) -> Colony {
+  var rng = random.new(seed)
+  dug = dig_maze(edit rng)
+  var colony = Colony {
+    maze: dug,
+    ways: dug.ways_home(),
+    ants: List.filled_by(ant_count, number => hatch(number)),
+    queue: List.filled_by<DoorId>(door_count, door => door),
+    rng,
+  }
+
+  colony.replace_empty_heaps()
+  colony
+}
+
+// The ants wake one at a time, with the scouts first.
+fn hatch(number: Size) -> Ant {
+  Ant(
+    if number < scout_count { :scout } else { :worker },
+    ticks_asleep: number * 9,
+    extra_pace: u8(number % 5),
+  )
+}
+
+// ## Time
+
+pub fn Colony.step(edit self) {
+  claim @ticks == old @ticks + 1
+  claim every door in 0..door_count {
+    before = (old @maze).doors[door]
+    is_due = @ticks % ticks_between_turns == 0 and door == old @next_door()
+    @maze.doors[door] == (if is_due { before.turned() } else { before })
+  }
+
+  claim every branch: Branch {
+    if @scents.warning(branch) > (old @scents).warning(branch) {
+      any k in 0..ant_count { returned_empty((old @ants)[k], @ants[k], branch) }
+    }
+  }
+
+  @ticks += 1
+  @scents.fade()
+  @move_ants()
+  @replace_empty_heaps()
+  if @ticks % ticks_between_turns == 0 { @turn_door() }
+}
+
+fn Colony.move_ants(edit self) {
+  for k in 0..ant_count {
+    @ants[k].step(@maze, @ways, edit @scents, edit @sugar, edit @rng)
+  }
+}
+
+// ## Doors
+
+pub fn Colony.next_door(self) -> DoorId { @queue[0] }
+
+pub fn Colony.ticks_to_turn(self) -> Int { ticks_between_turns - @ticks % ticks_between_turns }
+
+// The door jumps the queue, but still waits for the next turn.
+pub fn Colony.choose_door(edit self, door: DoorId) {
+  claim @next_door() == door
+  claim identical(self, Colony { ..old self, queue: @queue })
+
+  place = @queue.find(door) else panic("every door is in the queue")
+  _ = @queue.remove(place)
+  @queue.insert(0, door)
+}
+
+fn Colony.turn_door(edit self) {
+  claim identical(@ants, old @ants) and identical(@sugar, old @sugar)
+
+  door = @queue.remove(0)
+  @queue.push(door)
+  @maze.turn(door)
+  @ways = @maze.ways_home()
+}
+
+// ## Sugar
+
+// A heap needs a room to itself, and can't be on the nest's doorstep.
+pub fn Colony.has_space_for(self, heap: HeapId, room: Room) -> Bool {
+  @maze.has_room(room) and room.distance_to(nest) >= 2 and (@sugar.heap_in(room) else heap) == heap
+}
+
+pub fn Colony.move_heap(edit self, heap: HeapId, room: Room) {
+  spec before = old @sugar.heaps[heap]
+  claim @sugar.heaps[heap].room == (if old @has_space_for(heap, room) { room } else { before.room })
+  claim every k in 0..heap_count { @sugar.heaps[k].grains == (old @sugar).heaps[k].grains }
+  claim identical(self, Colony { ..old self, sugar: @sugar })
+
+  if @has_space_for(heap, room) { @sugar.move(heap, room) }
+}
+
+fn Colony.replace_empty_heaps(edit self) {
+  for heap in 0..heap_count {
+    if @sugar.heaps[heap].grains > 0 { continue }
+    rooms = @remote_rooms(heap)
+    if @rng.choice(rooms) is some(room) { @sugar.spill(heap, room) }
+  }
+}
+
+// Fresh sugar falls in the farther half of what the ants can reach, away from the other heaps.
+fn Colony.remote_rooms(self, heap: HeapId) -> List<Room> {
+  rooms = @ways.rooms().filter(
+    room => @has_space_for(heap, room)
+      and @sugar.heaps.all(other => other.room.distance_to(room) >= 4)
+  )
+  rooms[rooms.size / 2..]
+}

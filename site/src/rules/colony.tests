@@ -1,0 +1,73 @@
+fn run(edit colony: Colony, seconds: Int) {
+  for _ in 0..seconds * ticks_per_second { colony.step() }
+}
+
+fn turned_doors(colony: Colony, original: Maze) -> List<Int> {
+  List.filled_by(door_count, k => k).filter(k => colony.maze.doors[k] != original.doors[k])
+}
+
+test "a door turns every 15 seconds, and a chosen one jumps the queue" {
+  var colony = Colony(1)
+  original = copy colony.maze
+  colony.choose_door(5)
+  run(edit colony, 14)
+  expect turned_doors(colony, original) == []
+  run(edit colony, 1)
+  expect turned_doors(colony, original) == [5]
+  run(edit colony, 30)
+  expect turned_doors(colony, original) == [0, 1, 5]
+  expect colony.ways == colony.maze.ways_home()
+}
+
+test "sugar can't be put in the nest, beside it, on another heap or outside the maze" {
+  var colony = Colony(1)
+  before = copy colony.sugar
+  for room in [nest, Room { column: 1, row: 0 }, before.heaps[1].room, Room { column: 0, row: 5 }] {
+    colony.move_heap(0, room)
+    expect colony.sugar == before
+  }
+
+  colony.move_heap(0, Room { column: 2, row: 0 })
+  expect colony.sugar.heap_in(Room { column: 2, row: 0 }) == 0
+}
+
+test "a colony that's left alone goes on delivering, and its heaps are replaced" {
+  var colony = Colony(each(1..=4))
+  for _ in 0..5 {
+    before = colony.sugar.delivered
+    run(edit colony, 120)
+    expect colony.sugar.delivered > before + 20
+  }
+
+  expect colony.sugar.spilled > heap_count * sugar.full_heap
+}
+
+type Move = choose(DoorId) | carry(HeapId, room: u8) | wait_for_turn
+
+test "whatever the player does, no ant gets into a wall or jumps" (seed: u8, moves: [Move; 6]) {
+  set_time_limit(120s)
+  var colony = Colony(seed)
+  rooms = colony.ways.rooms()
+  for move in moves {
+    match move {
+      :choose(door) => colony.choose_door(door)
+      :carry(heap, room) => colony.move_heap(heap, rooms[room % rooms.size])
+      :wait_for_turn => for _ in 0..ticks_between_turns + 30 { step_and_watch(edit colony) }
+    }
+  }
+}
+
+// To keep the test quick, this watches one scout and one worker.
+fn step_and_watch(edit colony: Colony) {
+  watched = [0, scout_count]
+  before = watched.map(k => colony.ants[k].place)
+  colony.step()
+  for i, k in watched {
+    match (before[i], colony.ants[k].place) {
+      (:standing(from, _), :standing(to, _)) => expect from == to
+      (:standing(from, _), :walking(to, _)) => expect to.room == from and colony.maze.dug.has(to)
+      (:walking(from, _), :standing(to, _)) => expect from.end() == to
+      (:walking(from, _), :walking(to, _)) => expect to == from or to == from.reversed()
+    }
+  }
+}
