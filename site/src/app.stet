@@ -30,6 +30,7 @@ view Page() {
     <canvas
       role="img"
       aria-label="Ants forage in a mossy maze at night. Golden trails lead to sugar, and violet signs warn of dead ends."
+      data-ticks={game.world.colony.ticks}
       on.mount={@screen = element}
     ></canvas>
     if @has_gpu == false {

@@ -10,7 +10,7 @@ import ./world { World }
 // A hidden tab gets no frames, and the colony doesn't try to catch up afterward.
 const longest_frame_seconds = 0.1
 
-pub var world = World(1)
+pub var world = World.opening()
 pub var viewport = Viewport { size: vec2(1280, 720) }
 
 pub fn play(canvas: HTMLCanvasElement) {

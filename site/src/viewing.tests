@@ -2,6 +2,7 @@
 import shading { Vec2, vec2 }
 import test_tabs { BrowserTab, css, open_blank_tab, wait }
 import ./scene/layout { Viewport }
+import ./world { World }
 
 pub const wide = Viewport { size: vec2(900, 600) }
 pub const tall = Viewport { size: vec2(390, 800) }
@@ -23,6 +24,19 @@ pub fn redraw(tab: BrowserTab) {
   tab.set_gpu_drawing(false)
 }
 
+// The same maze always runs the same way, so a test can tell where everything ought to be by
+// bringing a world of its own up to the page's tick.
+pub fn catch_up(edit world: World, tab: BrowserTab) {
+  ticks = tab.attribute(css("canvas"), "data-ticks")?.to_int() else panic("the canvas has no tick")
+  while world.colony.ticks < ticks { world.step() }
+}
+
+pub fn twin_of(tab: BrowserTab) -> World {
+  var world = World.opening()
+  catch_up(edit world, tab)
+  world
+}
+
 pub data Seen { r: Int, g: Int, b: Int }
 
 // The color at a place in the world.
@@ -35,3 +49,9 @@ pub fn look(tab: BrowserTab, place: Vec2, viewport: Viewport = wide) -> Seen {
 pub fn Seen.is_sand(self) -> Bool { 60 < @r < 150 and @r > @g and @r - @b < 50 }
 
 pub fn Seen.is_moss(self) -> Bool { @g > @r + 5 and @g < 140 }
+
+pub fn Seen.is_rust(self) -> Bool { @r > @g + 40 and @r > @b + 40 and @g < 130 }
+
+pub fn Seen.is_cyan(self) -> Bool { @g > 170 and @b > 170 and @r < @g - 50 }
+
+pub fn Seen.is_white(self) -> Bool { min(@r, min(@g, @b)) > 190 }

@@ -83,7 +83,7 @@ pub fn paint_ground(maze: Maze, camera: Camera2d, width: Extent, height: Extent)
       pass.fill(pixel => {
         point = pixel.position_2d()
         bank = smoothstep(0, 0.02, lanes.distance(point) + (noise(point * 16) - 0.5) * 0.03)
-        sand(point, lanes).mix(moss(point), bank)
+        (sand(point, lanes) * mound(point)).mix(moss(point), bank)
       })
     },
   )
@@ -95,6 +95,16 @@ fn sand(point: Vec2, lanes: Lanes) -> Rgb {
   shadow = smoothstep(-0.1, 0.04, lanes.distance(point + toward_moon * 0.07))
   corner = smoothstep(-0.16, 0.02, lanes.distance(point))
   dark_sand.mix(pale_sand, patches) * (grit * (1 - shadow * 0.5) * (1 - corner * 0.45))
+}
+
+// How the nest tints the sand: it's a ring of red crumbs around a dark hole.
+fn mound(point: Vec2) -> Rgb {
+  radius = point.length() + (noise(point * 22) - 0.5) * 0.04
+  ridge = (radius - 0.29) / 0.13
+  height = exp(-ridge * ridge)
+  moonlight = 1 + point.normalize_or_zero().dot(toward_moon) * ridge * height * 1.5
+  crumbs = shading.rgb(2.4, 1.5, 0.8) * (0.5 + noise(point * 38))
+  shading.white.mix(crumbs, height) * (moonlight * smoothstep(0.13, 0.22, radius))
 }
 
 fn moss(point: Vec2) -> Rgb {

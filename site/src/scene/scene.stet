@@ -1,8 +1,9 @@
 // Puts a frame together.
 import browser
 import graphics { Frame, Texture }
-import shading { black }
+import shading { black, transparent }
 import ../world { World }
+import ./bodies
 import ./ground { paint_ground }
 import ./layout { Viewport }
 
@@ -32,7 +33,14 @@ fn Scene.ground(edit self, world: World, viewport: Viewport, frame: Frame) -> Te
 pub fn Scene.draw(edit self, world: World, viewport: Viewport, canvas: HTMLCanvasElement) {
   var frame = Frame(canvas)
   backdrop = @ground(world, viewport, frame)
+  picture = frame.render_to_texture(backdrop.width, backdrop.height, transparent, (edit pass) => {
+    pass.camera = viewport.camera()
+    pixel_size = pass.camera.size.x / F32(backdrop.width)
+    pass.fill(pixel => backdrop.sample(pixel.uv).rgb())
+    bodies.draw(edit pass, world.bodies, pixel_size)
+  })
+
   frame.render_to_screen(black, (edit pass) => {
-    pass.fill(pixel => backdrop.sample(viewport.orient(pixel.uv)).rgb())
+    pass.fill(pixel => picture.sample(viewport.orient(pixel.uv)).rgb())
   })
 }
