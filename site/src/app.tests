@@ -1,5 +1,6 @@
+import shading { Vec2, vec2 }
 import test_tabs { open_tab, wait }
-import ./rules/colony { Colony }
+import ./rules/hex { Room }
 import ./world { World }
 import ./scene/bodies { Body }
 import ./scene/layout { center }
@@ -11,14 +12,27 @@ test "a browser with no GPU is told so" {
   expect open_tab("/").is_visible("This page needs a browser that has WebGPU.")
 }
 
+fn is_clear_of_ants(world: World, place: Vec2) -> Bool {
+  world.bodies.all(body => (body.at - place).length() > 0.25)
+}
+
+fn is_bare(world: World, room: Room) -> Bool {
+  (scents, out) = (world.colony.scents, room.branches())
+  is_clear_of_ants(world, center(room))
+    and world.colony.sugar.heap_in(room) is none
+    and (out + out.map(branch => branch.reversed())).all(
+      branch => scents.invitation(branch) + scents.warning(branch) == 0
+    )
+}
+
 test "the rooms are sandy and there's moss around the maze, in a wide window or a tall one" {
+  set_time_limit(180s)
   viewport = each(wide, tall)
   tab = open_world(viewport: viewport)
-  colony = Colony(1)
-  for door in colony.maze.doors {
-    expect look(tab, layout.along(door.open, 0.8), viewport: viewport).is_sand()
-  }
-
+  world = twin_of(tab)
+  rooms = world.colony.ways.rooms().filter(room => is_bare(world, room))
+  expect rooms.size > 10
+  for room in rooms[..10] { expect look(tab, center(room), viewport: viewport).is_sand() }
   expect look(tab, layout.maze_reach * 0.97, viewport: viewport).is_moss()
 }
 
@@ -32,6 +46,7 @@ fn lone_body(world: World, is_wanted: fn(Body) -> Bool) -> Body {
 }
 
 test "workers are rust red, scouts are cyan, and a grain shows in the jaws that hold one" {
+  set_time_limit(180s)
   tab = open_world()
   world = twin_of(tab)
   scout = lone_body(world, body => body.is_scout)
@@ -41,4 +56,32 @@ test "workers are rust red, scouts are cyan, and a grain shows in the jaws that 
   expect look(tab, empty.at - empty.forward * 0.08).is_rust()
   expect look(tab, laden.at + laden.forward * 0.155).is_white()
   expect not look(tab, empty.at + empty.forward * 0.155).is_white()
+}
+
+test "a sign stands at each warned branch and no other, and strong invitations are golden" {
+  set_time_limit(180s)
+  tab = open_world()
+  world = twin_of(tab)
+  scents = world.colony.scents
+  var signs = 0, braids = 0
+  for branch, mark in world.marks {
+    if world.colony.maze.is_fork(branch.room)
+        and is_clear_of_ants(world, mark.sign_at)
+        and is_clear_of_ants(world, center(branch.room)) {
+      place = layout.along(branch, 0.35)
+      has_sign = look(tab, place).is_lilac() and look(tab, place + vec2(0, 0.07)).is_violet()
+      expect has_sign == scents.is_warned(branch)
+      if scents.is_warned(branch) { signs += 1 }
+    }
+
+    on_braid = layout.along(branch, 0.9)
+    if scents.invitation(branch) > 1000
+        and is_clear_of_ants(world, on_braid)
+        and world.colony.sugar.heap_in(branch.end()) is none {
+      expect look(tab, on_braid).is_gold()
+      braids += 1
+    }
+  }
+
+  expect signs > 5 and braids > 3
 }

@@ -46,7 +46,9 @@ pub fn look(tab: BrowserTab, place: Vec2, viewport: Viewport = wide) -> Seen {
   Seen { r: color.r, g: color.g, b: color.b }
 }
 
-pub fn Seen.is_sand(self) -> Bool { 60 < @r < 150 and @r > @g and @r - @b < 50 }
+pub fn Seen.is_sand(self) -> Bool {
+  50 < @r < 130 and (@r - @g).abs() < 20 and (@r - @b).abs() < 20
+}
 
 pub fn Seen.is_moss(self) -> Bool { @g > @r + 5 and @g < 140 }
 
@@ -55,3 +57,9 @@ pub fn Seen.is_rust(self) -> Bool { @r > @g + 40 and @r > @b + 40 and @g < 130 }
 pub fn Seen.is_cyan(self) -> Bool { @g > 170 and @b > 170 and @r < @g - 50 }
 
 pub fn Seen.is_white(self) -> Bool { min(@r, min(@g, @b)) > 190 }
+
+pub fn Seen.is_gold(self) -> Bool { @r > 140 and @r > @g > @b + 25 }
+
+pub fn Seen.is_violet(self) -> Bool { @b > @g + 70 and @b > @r > @g + 15 }
+
+pub fn Seen.is_lilac(self) -> Bool { @b > 170 and @b > @r > @g > 140 }

@@ -17,7 +17,7 @@ fn is_in_field(room: Room) -> Bool {
     and room.distance_to(nest) <= half_width + 1
 }
 
-// About seven mazes in ten have a good place for every door, and the others are thrown away.
+// A maze that hasn't a good place for every door is thrown away.
 pub fn dig_maze(edit rng: Rng) -> Maze {
   claim result.doors.size == door_count
 
@@ -44,11 +44,11 @@ fn dig_burrows(edit rng: Rng) -> Maze {
   dug
 }
 
-// Digs on from one of a burrow's tips, or drops a tip that has nowhere left to go. It's usually the
-// newest one, which makes long, winding roads.
+// Digs on from one of a burrow's tips, or drops a tip that has nowhere left to go. The newest tip
+// makes a road longer, and an older one makes a fork.
 fn extend(edit dug: Maze, edit tips: List<Branch>, edit rng: Rng) {
   if tips.is_empty() { return }
-  index = if rng.chance(0.8) { tips.size - 1 } else { rng.below(tips.size) }
+  index = if rng.chance(0.7) { tips.size - 1 } else { rng.below(tips.size) }
   tip = tips[index]
   onward =
     tip.end().branches().filter(next => is_in_field(next.end()) and not dug.has_room(next.end()))

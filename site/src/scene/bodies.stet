@@ -10,7 +10,7 @@ import shading {
 import ../rules/ant { Ant, passage_length }
 import ../rules/hex { nest }
 import ./layout
-import ./paint { Paint, dome_light, oval, seen_facing, to_segment, toward_moon }
+import ./paint { Paint, Shot, dome_light, oval, seen_facing, to_segment, toward_moon }
 
 const worker_color = srgb(0x6e1d0c)
 const scout_color = srgb(0x35e0e8)
@@ -65,12 +65,12 @@ fn Body.move_by(edit self, motion: Vec2) {
   }
 }
 
-pub fn draw(edit pass: RenderPass, bodies: [Body], pixel_size: F32) {
+pub fn draw(edit pass: RenderPass, bodies: [Body], shot: Shot) {
   pass.draw_quads(
     gpu.Buffer.of(bodies),
     :premultiplied,
     body => body.quad(),
-    (pixel, body) => body.color_at(pixel.uv, pixel_size),
+    (pixel, body) => body.color_at(pixel.uv, shot.pixel_size),
   )
 }
 

@@ -5,6 +5,10 @@ import shading { Rgb, Rgba, Vec2, saturate, smoothstep, sqrt, transparent, vec2 
 // The moon is at the top left, which is the same corner when the maze stands on end.
 pub const toward_moon = vec2(-0.7071, -0.7071)
 
+// What any shader may need to know of the frame. `level` is the direction in the world that runs
+// across the screen.
+pub data Shot { time: F32, pixel_size: F32, level: Vec2 }
+
 // One pixel, built up in coats. Its color is premultiplied.
 pub type Paint { pub readonly color: Rgba, pixel_size: F32 }
 
@@ -17,6 +21,9 @@ pub fn Paint.fill(edit self, shape: F32, color: Rgb, opacity: F32 = 1) {
 pub fn Paint.shadow(edit self, shape: F32, blur: F32, opacity: F32) {
   @color = @color.mix(shading.black.opaque(), smoothstep(blur, -blur, shape) * opacity)
 }
+
+// Adds light without hiding what's behind.
+pub fn Paint.glow(edit self, light: Rgb) { @color += light.with_alpha(0) }
 
 pub fn to_segment(point: Vec2, from: Vec2, to: Vec2) -> F32 {
   span = to - from

@@ -1,11 +1,20 @@
 // Puts a frame together.
 import browser
-import graphics { Frame, Texture }
-import shading { black, transparent }
+import graphics { Frame, RenderPass, Texture }
+import shading { Vec2, black, rgb, tanh, transparent, vec2 }
 import ../world { World }
 import ./bodies
 import ./ground { paint_ground }
 import ./layout { Viewport }
+import ./light { Lamp }
+import ./marks
+import ./paint { Shot }
+
+const moonlight = rgb(0.56, 0.76, 1.15)
+const hearth = rgb(0.9, 0.5, 0.2)
+
+// The share of a lamp's light that hangs in the air.
+const haze = 0.022
 
 // What the ground was painted for. It's painted again if any of this changes.
 data Setting {
@@ -33,14 +42,38 @@ fn Scene.ground(edit self, world: World, viewport: Viewport, frame: Frame) -> Te
 pub fn Scene.draw(edit self, world: World, viewport: Viewport, canvas: HTMLCanvasElement) {
   var frame = Frame(canvas)
   backdrop = @ground(world, viewport, frame)
+  lamplight = light.gather(edit frame, viewport.camera(), lamps(world))
+  shot = Shot {
+    time: world.time(),
+    pixel_size: viewport.camera().size.x / F32(backdrop.width),
+    level: viewport.orient(vec2(1, 0)),
+  }
+
   picture = frame.render_to_texture(backdrop.width, backdrop.height, transparent, (edit pass) => {
     pass.camera = viewport.camera()
-    pixel_size = pass.camera.size.x / F32(backdrop.width)
-    pass.fill(pixel => backdrop.sample(pixel.uv).rgb())
-    bodies.draw(edit pass, world.bodies, pixel_size)
+    pass.fill(pixel => {
+      shine = lamplight.sample(pixel.uv).rgb()
+      backdrop.sample(pixel.uv).rgb() * (moonlight + shine) + shine * haze
+    })
+
+    draw_things(edit pass, world, shot)
   })
 
   frame.render_to_screen(black, (edit pass) => {
-    pass.fill(pixel => picture.sample(viewport.orient(pixel.uv)).rgb())
+    pass.fill(pixel => picture.sample(viewport.orient(pixel.uv)).rgb().map(soften))
   })
 }
+
+fn lamps(world: World) -> List<Lamp> {
+  var all: List<Lamp> = [Lamp { at: Vec2.zero(), radius: 1.5, color: hearth }]
+  for _, mark in world.marks { mark.add_lamps(edit all) }
+  all
+}
+
+fn draw_things(edit pass: RenderPass, world: World, shot: Shot) {
+  marks.draw(edit pass, world.marks.values(), shot)
+  bodies.draw(edit pass, world.bodies, shot)
+}
+
+// Leaves dark colors alone, and lets bright ones fade gently toward white.
+fn soften(amount: F32) -> F32 { tanh(min(amount, 8)) }
