@@ -1,6 +1,6 @@
 import shading { Vec2, vec2 }
-import test_tabs { open_tab, wait }
-import ./rules/hex { Room }
+import test_tabs { BrowserTab, open_tab, wait }
+import ./rules/hex { Branch, Room }
 import ./world { World }
 import ./scene/bodies { Body }
 import ./scene/layout { center }
@@ -20,6 +20,7 @@ fn is_bare(world: World, room: Room) -> Bool {
   (scents, out) = (world.colony.scents, room.branches())
   is_clear_of_ants(world, center(room))
     and world.colony.sugar.heap_in(room) is none
+    and world.colony.maze.doors.all(door => door.shut.room != room)
     and (out + out.map(branch => branch.reversed())).all(
       branch => scents.invitation(branch) + scents.warning(branch) == 0
     )
@@ -84,4 +85,25 @@ test "a sign stands at each warned branch and no other, and strong invitations a
   }
 
   expect signs > 5 and braids > 3
+}
+
+// Whether both of a barrier's colors show along the line across the middle of a passage.
+fn is_barred(tab: BrowserTab, branch: Branch) -> Bool {
+  across = layout.heading(branch).perpendicular()
+  colors =
+    [F32(-0.06), 0, 0.06].map(offset => look(tab, layout.along(branch, 0.5) + across * offset))
+  colors.all(color => color.r > 200)
+    and colors.any(color => color.g < 130)
+    and colors.any(color => color.is_white())
+}
+
+test "a barrier lies across each shut passage, and a pile of sugar is in each heap's room" {
+  set_time_limit(180s)
+  tab = open_world()
+  colony = twin_of(tab).colony
+  for door in colony.maze.doors {
+    expect is_barred(tab, door.shut) and not is_barred(tab, door.open)
+  }
+
+  for heap in colony.sugar.heaps { expect look(tab, center(heap.room)).is_white() }
 }

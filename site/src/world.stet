@@ -1,15 +1,19 @@
 // A colony, together with the things that are only there to be seen.
-import ./rules/colony { Colony, ant_count }
+import ./rules/colony { Colony, ant_count, ticks_between_turns }
 import ./rules/hex { Branch }
 import ./rules/scent { ticks_per_second }
+import ./scene/barriers { Barrier }
 import ./scene/bodies { Body }
 import ./scene/marks { Mark }
+import ./scene/piles { Pile }
 
 pub type World {
   pub readonly maze_number: Int,
   pub colony: Colony,
   pub readonly bodies: List<Body>,
   pub readonly marks: Map<Branch, Mark>,
+  pub readonly barriers: List<Barrier>,
+  pub readonly piles: List<Pile>,
 }
 
 // A maze's number is its seed, so it's the same for everyone.
@@ -18,7 +22,9 @@ pub fn World.new(maze_number: Int) -> World {
   bodies = List.filled_by(ant_count, k => Body(colony.ants[k], k))
   var marks = Map<Branch, Mark>()
   for branch in colony.maze.dug { marks[branch] = Mark(branch) }
-  World { maze_number, colony, bodies, marks }
+  barriers = colony.maze.doors.map(door => Barrier(door))
+  piles = colony.sugar.heaps.map(heap => Pile(heap))
+  World { maze_number, colony, bodies, marks, barriers, piles }
 }
 
 // The page opens on a colony that's already at work.
@@ -32,6 +38,17 @@ pub fn World.step(edit self) {
   @colony.step()
   for k, ant in @colony.ants { @bodies[k].follow(ant) }
   for branch, edit mark in @marks { mark.follow(branch, @colony.scents) }
+  @animate()
+}
+
+// Moves the things that answer to the player.
+pub fn World.animate(edit self) {
+  waited = 1 - F32(@colony.ticks_to_turn()) / F32(ticks_between_turns)
+  for k, door in @colony.maze.doors {
+    @barriers[k].follow(door, if k == @colony.next_door() { waited } else { none })
+  }
+
+  for k, heap in @colony.sugar.heaps { @piles[k].follow(heap) }
 }
 
 pub fn World.run(edit self, seconds: Size) {

@@ -3,12 +3,14 @@ import browser
 import graphics { Frame, RenderPass, Texture }
 import shading { Vec2, black, rgb, tanh, transparent, vec2 }
 import ../world { World }
+import ./barriers
 import ./bodies
 import ./ground { paint_ground }
 import ./layout { Viewport }
 import ./light { Lamp }
 import ./marks
 import ./paint { Shot }
+import ./piles
 
 const moonlight = rgb(0.56, 0.76, 1.15)
 const hearth = rgb(0.9, 0.5, 0.2)
@@ -67,12 +69,14 @@ pub fn Scene.draw(edit self, world: World, viewport: Viewport, canvas: HTMLCanva
 fn lamps(world: World) -> List<Lamp> {
   var all: List<Lamp> = [Lamp { at: Vec2.zero(), radius: 1.5, color: hearth }]
   for _, mark in world.marks { mark.add_lamps(edit all) }
-  all
+  all + world.barriers.map(barrier => barrier.lamp()) + world.piles.map(pile => pile.lamp())
 }
 
 fn draw_things(edit pass: RenderPass, world: World, shot: Shot) {
   marks.draw(edit pass, world.marks.values(), shot)
   bodies.draw(edit pass, world.bodies, shot)
+  barriers.draw(edit pass, world.barriers, shot)
+  piles.draw(edit pass, world.piles, shot)
 }
 
 // Leaves dark colors alone, and lets bright ones fade gently toward white.
