@@ -30,8 +30,13 @@ view Page() {
     <canvas
       role="img"
       aria-label="Ants forage in a mossy maze at night. Golden trails lead to sugar, and violet signs warn of dead ends."
+      style.cursor={game.cursor}
       data-ticks={game.world.colony.ticks}
       on.mount={@screen = element}
+      on.pointerdown={game.press(event)}
+      on.pointermove={game.move_pointer(event)}
+      on.pointerup={game.release(event)}
+      on.pointercancel={game.release(event)}
     ></canvas>
     if @has_gpu == false {
       <p class="no-gpu">"This page needs a browser that has WebGPU."</p>

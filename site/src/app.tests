@@ -4,7 +4,7 @@ import ./rules/hex { Branch, Room }
 import ./world { World }
 import ./scene/bodies { Body }
 import ./scene/layout { center }
-import ./viewing { look, open_world, redraw, tall, twin_of, wide }
+import ./viewing { look, open_world, point_at, redraw, skip, tall, twin_of, wide }
 
 with test_tabs
 
@@ -106,4 +106,34 @@ test "a barrier lies across each shut passage, and a pile of sugar is in each he
   }
 
   for heap in colony.sugar.heaps { expect look(tab, center(heap.room)).is_white() }
+}
+
+test "a heap can be dragged to another room, in a wide window or a tall one" {
+  set_time_limit(180s)
+  viewport = each(wide, tall)
+  tab = open_world(viewport: viewport)
+  (from, to) = (twin_of(tab).piles[1].at, center(Room { column: -1, row: 4 }))
+  point_at(tab, from, viewport: viewport)
+  tab.pointer_down()
+  point_at(tab, to + vec2(0.3, 0), viewport: viewport)
+  tab.pointer_up()
+  wait(400ms)
+  redraw(tab)
+  expect look(tab, to, viewport: viewport).is_white()
+  expect not look(tab, from, viewport: viewport).is_white()
+}
+
+test "a door that's clicked gets the dial, and swings when that's full" {
+  set_time_limit(180s)
+  tab = open_world()
+  world = twin_of(tab)
+  (door, on_dial) = (world.colony.maze.doors[6], world.barriers[6].hinge + vec2(0.17, 0))
+  expect not look(tab, on_dial).is_coral()
+  point_at(tab, world.barriers[6].hinge)
+  tab.pointer_down()
+  tab.pointer_up()
+  skip(tab, 11s)
+  expect look(tab, on_dial).is_coral() and is_barred(tab, door.shut)
+  skip(tab, 4s)
+  expect is_barred(tab, door.open) and not is_barred(tab, door.shut)
 }

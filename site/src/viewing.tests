@@ -24,6 +24,15 @@ pub fn redraw(tab: BrowserTab) {
   tab.set_gpu_drawing(false)
 }
 
+// Lets some time pass in as few frames as will keep the colony at full speed.
+pub fn skip(tab: BrowserTab, time: Duration) {
+  tab.set_frame_rate(10)
+  wait(time)
+  tab.set_frame_rate(60)
+  wait(100ms)
+  redraw(tab)
+}
+
 // The same maze always runs the same way, so a test can tell where everything ought to be by
 // bringing a world of its own up to the page's tick.
 pub fn catch_up(edit world: World, tab: BrowserTab) {
@@ -35,6 +44,11 @@ pub fn twin_of(tab: BrowserTab) -> World {
   var world = World.opening()
   catch_up(edit world, tab)
   world
+}
+
+pub fn point_at(tab: BrowserTab, place: Vec2, viewport: Viewport = wide) {
+  point = viewport.to_window(place)
+  tab.point_at(css("canvas"), F64(point.x), F64(point.y))
 }
 
 pub data Seen { r: Int, g: Int, b: Int }
@@ -63,3 +77,5 @@ pub fn Seen.is_gold(self) -> Bool { @r > 140 and @r > @g > @b + 25 }
 pub fn Seen.is_violet(self) -> Bool { @b > @g + 70 and @b > @r > @g + 15 }
 
 pub fn Seen.is_lilac(self) -> Bool { @b > 170 and @b > @r > @g > 140 }
+
+pub fn Seen.is_coral(self) -> Bool { @r > 220 and @g < 160 and @b < 160 }

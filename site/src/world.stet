@@ -1,19 +1,24 @@
 // A colony, together with the things that are only there to be seen.
+import shading { Vec2 }
+import ./hand { Hand, target_at }
 import ./rules/colony { Colony, ant_count, ticks_between_turns }
 import ./rules/hex { Branch }
 import ./rules/scent { ticks_per_second }
+import ./rules/sugar { HeapId }
 import ./scene/barriers { Barrier }
 import ./scene/bodies { Body }
+import ./scene/layout
 import ./scene/marks { Mark }
 import ./scene/piles { Pile }
 
 pub type World {
   pub readonly maze_number: Int,
-  pub colony: Colony,
+  pub readonly colony: Colony,
   pub readonly bodies: List<Body>,
   pub readonly marks: Map<Branch, Mark>,
   pub readonly barriers: List<Barrier>,
   pub readonly piles: List<Pile>,
+  pub readonly hand: Hand? = none,
 }
 
 // A maze's number is its seed, so it's the same for everyone.
@@ -34,6 +39,8 @@ pub fn World.opening() -> World {
   world
 }
 
+// ## Time
+
 pub fn World.step(edit self) {
   @colony.step()
   for k, ant in @colony.ants { @bodies[k].follow(ant) }
@@ -48,7 +55,12 @@ pub fn World.animate(edit self) {
     @barriers[k].follow(door, if k == @colony.next_door() { waited } else { none })
   }
 
-  for k, heap in @colony.sugar.heaps { @piles[k].follow(heap) }
+  for k, heap in @colony.sugar.heaps {
+    is_fresh = heap.grains > @piles[k].grains
+    if is_fresh and @hand?.heap == k { @hand = none }
+    if is_fresh { @piles[k] = Pile(heap) }
+    @piles[k].follow(heap, if @hand?.heap == k { @hand?.at } else { none })
+  }
 }
 
 pub fn World.run(edit self, seconds: Size) {
@@ -59,3 +71,28 @@ pub fn World.run(edit self, seconds: Size) {
 pub fn World.time(self) -> F32 {
   F32(@colony.ticks % (3600 * ticks_per_second)) / F32(ticks_per_second)
 }
+
+// ## The player
+
+// A press on bare ground fetches the nearest heap, so that sugar can be moved with one tap.
+pub fn World.press(edit self, point: Vec2) {
+  @let_go()
+  target = target_at(point, @colony) else return
+  match target {
+    :door(door) => @colony.choose_door(door)
+    :heap(heap) | :ground(heap) => {
+      @lift(heap)
+      @drag(point)
+    }
+  }
+}
+
+pub fn World.lift(edit self, heap: HeapId) {
+  @hand = Hand { heap, at: layout.center(@colony.sugar.heaps[heap].room) }
+}
+
+pub fn World.drag(edit self, point: Vec2) {
+  if edit @hand is some(held) { held.move_to(point, edit @colony) }
+}
+
+pub fn World.let_go(edit self) { @hand = none }

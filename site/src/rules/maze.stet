@@ -48,6 +48,12 @@ pub fn Maze.passage_count(self, room: Room) -> Int {
 
 pub fn Maze.has_room(self, room: Room) -> Bool { @passage_count(room) > 0 }
 
+pub fn Maze.rooms(self) -> List<Room> {
+  var rooms = Set<Room>()
+  for branch in @dug { rooms.add(branch.room) }
+  rooms.keys()
+}
+
 pub fn Maze.is_fork(self, room: Room) -> Bool { @passage_count(room) >= 3 }
 
 // The shortest way home from each room that has one. Ants know it by the smell of the nest.

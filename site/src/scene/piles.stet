@@ -15,17 +15,18 @@ const grains_per_crystal = 6
 // Turning by this much each time spreads the crystals evenly.
 const golden_angle = 2.39996
 
-// `height` is 0 on the ground, and 1 in the player's hand.
-pub type Pile { pub readonly at: Vec2, grains: Int, height: F32 = 0 }
+// `height` is 0 on the ground, and 1 in the player's hand. A new pile falls from far above that.
+pub type Pile { pub readonly at: Vec2, pub readonly grains: Int, height: F32 = 5 }
 
 pub fn Pile.new(heap: Heap) -> Pile { Pile { at: center(heap.room), grains: heap.grains } }
 
-pub fn Pile.follow(edit self, heap: Heap) {
-  // Fresh sugar falls from above, but a heap that's been moved slides across.
-  if heap.grains > @grains { (@at, @height) = (center(heap.room), 5) }
+// A pile that's held leans toward the hand, but never leaves its room.
+pub fn Pile.follow(edit self, heap: Heap, hand: Vec2?) {
+  home = center(heap.room)
+  pull = (hand else home) - home
+  @at = @at.mix(home + pull * (0.3 / max(pull.length(), 0.5)), 0.25)
+  @height = mix(@height, if hand is none { 0 } else { 1 }, 0.12)
   @grains = heap.grains
-  @at = @at.mix(center(heap.room), 0.25)
-  @height = mix(@height, 0, 0.12)
 }
 
 pub fn Pile.lamp(self) -> Lamp {

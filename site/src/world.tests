@@ -1,0 +1,39 @@
+import shading { vec2 }
+import ./rules/hex { Room, nest }
+
+test "pressing either arm's place chooses that door, and leaves the sugar alone" {
+  var world = World(2)
+  before = copy world.colony.sugar
+  for k, door in copy world.colony.maze.doors {
+    world.press(layout.along(if k % 2 == 0 { door.shut } else { door.open }, 0.5))
+    world.drag(vec2(3, 0))
+    expect world.colony.next_door() == k and world.colony.sugar == before
+  }
+}
+
+test "a heap follows the pointer until it's let go" {
+  var world = World(1)
+  world.press(world.piles[2].at + vec2(0.2, 0.1))
+  world.drag(vec2(-3.2, 0.1))
+  world.let_go()
+  world.drag(vec2(3, 0))
+  expect world.colony.sugar.heaps[2].room == Room { column: -3, row: 0 }
+}
+
+test "a press on the nest brings a heap as near as it may come, and one outside the maze does nothing" {
+  var world = World(1)
+  before = copy world.colony.sugar
+  world.press(vec2(9, 0))
+  expect world.colony.sugar == before and world.colony.next_door() == 0 and world.hand is none
+  world.press(vec2(0, 0))
+  expect world.colony.sugar.heaps.count(heap => heap.room.distance_to(nest) == 2) == 1
+}
+
+test "a heap that runs out in the hand is let go, so that its replacement stays where it falls" {
+  var world = World.opening()
+  world.press(vec2(-0.5, -0.5))
+  heap = world.hand?.heap else panic("nothing was picked up")
+  room = world.colony.sugar.heaps[heap].room
+  while world.colony.sugar.heaps[heap].room == room { world.step() }
+  expect world.hand is none
+}
