@@ -2,6 +2,9 @@
 import browser
 import gpu
 import ./game
+import ./panels/forecast { DoorForecast }
+import ./panels/labels { HeapLabels }
+import ./panels/score { Score }
 
 var screen: HTMLCanvasElement? = none
 var has_gpu: Bool? = none
@@ -40,6 +43,10 @@ view Page() {
     ></canvas>
     if @has_gpu == false {
       <p class="no-gpu">"This page needs a browser that has WebGPU."</p>
+    } else {
+      <Score/>
+      <HeapLabels/>
+      <footer><DoorForecast/></footer>
     }
   </main>
 }

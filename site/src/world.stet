@@ -2,6 +2,7 @@
 import shading { Vec2 }
 import ./hand { Hand, target_at }
 import ./rules/colony { Colony, ant_count, ticks_between_turns }
+import ./rules/flow { Flow }
 import ./rules/hex { Branch }
 import ./rules/scent { ticks_per_second }
 import ./rules/sugar { HeapId }
@@ -14,6 +15,7 @@ import ./scene/piles { Pile }
 pub type World {
   pub readonly maze_number: Int,
   pub readonly colony: Colony,
+  pub readonly flow: Flow = Flow(),
   pub readonly bodies: List<Body>,
   pub readonly marks: Map<Branch, Mark>,
   pub readonly barriers: List<Barrier>,
@@ -43,6 +45,7 @@ pub fn World.opening() -> World {
 
 pub fn World.step(edit self) {
   @colony.step()
+  if @colony.ticks % ticks_per_second == 0 { @flow.record(@colony.sugar.delivered) }
   for k, ant in @colony.ants { @bodies[k].follow(ant) }
   for branch, edit mark in @marks { mark.follow(branch, @colony.scents) }
   @animate()

@@ -1,0 +1,63 @@
+import test_tabs { css }
+import ./panels/forecast { describe }
+import ./rules/outlook
+import ./scene/layout { center }
+import ./viewing { open_world, point_at, skip, twin_of }
+
+with test_tabs
+
+test "the score shows the colony's deliveries" {
+  set_time_limit(180s)
+  tab = open_world()
+  skip(tab, 30s)
+  world = twin_of(tab)
+  expect 0 < world.flow.best_streak < 60
+  expect tab.texts(css("header dd")) == [
+    "{world.colony.sugar.delivered}",
+    "{world.flow.rate()}",
+    "0:{world.flow.streak.zero_pad(2)}",
+    "0:{world.flow.best_streak.zero_pad(2)}",
+  ]
+}
+
+test "a heap's label lies under it, and says when it's behind a warning" {
+  set_time_limit(180s)
+  tab = open_world()
+  heaps = twin_of(tab).colony.sugar.heaps
+  expect tab.texts(css("li[data-access]")).map(text => Text(text.cut(' ').0))
+    == heaps.map(heap => "{heap.grains}")
+  for k, box in tab.bounding_boxes(css("li[data-access]")) {
+    point = viewing.wide.to_window(center(heaps[k].room)).to_f64()
+    expect box.x < point.x < box.x + box.width and 10.0 < box.y - point.y < 30.0
+  }
+
+  colony = twin_of(tab).colony
+  hidden = colony.ways.rooms().last_where(
+    room => outlook.access_to(room, colony.ways, colony.scents) == :warned
+      and colony.sugar.heap_in(room) is none
+  ) else panic("nothing is warned")
+  point_at(tab, center(heaps[0].room))
+  tab.pointer_down()
+  point_at(tab, center(hidden))
+  expect tab.texts(css("li[data-access]"))[0].ends_with(" · behind a warning")
+}
+
+test "the forecast is of the next door, or of the one under the pointer" {
+  set_time_limit(180s)
+  tab = open_world()
+  world = twin_of(tab)
+  rooms = world.colony.sugar.heaps.map(heap => heap.room)
+  outcomes = List.filled_by(8, door => describe(outlook.forecast(world.colony.maze, door, rooms)))
+  expect Set.of(outcomes).size > 1
+  expect tab.texts(css("#forecast")) == ["In 13 s, the lit door will {outcomes[2]}."]
+  for door, barrier in world.barriers {
+    point_at(tab, barrier.hinge)
+    opening = if door == 2 {
+      "In 13 s, the lit door will"
+    } else {
+      "If you pick this door, it will"
+    }
+
+    expect tab.texts(css("#forecast")) == ["{opening} {outcomes[door]}."]
+  }
+}

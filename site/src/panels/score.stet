@@ -1,0 +1,47 @@
+// The bar along the top, which shows how the deliveries are going.
+import ../game
+import ../rules/flow { goal, history_seconds }
+
+pub view Score() {
+  <header>
+    <hgroup>
+      <h1>"The No Entry Scent"</h1>
+      <p>"Drag the sugar and pick the next door. Keep {goal} grains a minute coming."</p>
+    </hgroup>
+    <dl class.flowing={game.world.flow.streak > 0}>
+      <div><dt>"Delivered"</dt><dd>{game.world.colony.sugar.delivered.with_commas()}</dd></div>
+      <div><dt>"A minute"</dt><dd class="lit">{game.world.flow.rate()}</dd></div>
+      <div><dt>"Flowing"</dt><dd class="lit">{clock(game.world.flow.streak)}</dd></div>
+      <div><dt>"Best"</dt><dd>{clock(game.world.flow.best_streak)}</dd></div>
+    </dl>
+    <Graph rates={game.world.flow.rates}/>
+  </header>
+}
+
+fn clock(seconds: Int) -> Text { "{seconds / 60}:{(seconds % 60).zero_pad(2)}" }
+
+expect clock(605) == "10:05"
+
+// The dashed line is the goal.
+view Graph(rates: [Int]) {
+  top = max(rates.max() else 0, 2 * goal)
+
+  <svg
+    viewBox="0 0 {history_seconds} {top}"
+    preserveAspectRatio="none"
+    role="img"
+    aria-label="Deliveries over the last two minutes"
+  >
+    <line x1="0" x2={history_seconds} y1={top - goal} y2={top - goal}/>
+    <polyline points={points(rates, top)}/>
+  </svg>
+}
+
+// The latest rate is at the right edge.
+fn points(rates: [Int], top: Int) -> Text {
+  List
+    .filled_by(rates.size, k => "{history_seconds - rates.size + k + 1},{top - rates[k]}")
+    .join(" ")
+}
+
+expect points([100, 400], 480) == "119,380 120,80"
