@@ -1,6 +1,6 @@
 import shading { Vec2, vec2 }
 import test_tabs { BrowserTab, open_tab, wait }
-import ./rules/hex { Branch, Room }
+import ./rules/hex { Branch, Room, nest }
 import ./world { World }
 import ./scene/bodies { Body }
 import ./scene/layout { center }
@@ -37,11 +37,13 @@ test "the rooms are sandy and there's moss around the maze, in a wide window or 
   expect look(tab, layout.maze_reach * 0.97, viewport: viewport).is_moss()
 }
 
-// The last ant of each kind that has no other near enough to cover it.
+// An ant of the wanted kind that has nothing near enough to cover it.
 fn lone_body(world: World, is_wanted: fn(Body) -> Bool) -> Body {
   world.bodies.last_where(
     body => is_wanted(body)
       and body.at.length() > 1
+      and world.piles.all(pile => (pile.at - body.at).length() > 0.7)
+      and world.barriers.all(barrier => (barrier.hinge - body.at).length() > 0.8)
       and world.bodies.count(other => (other.at - body.at).length() < 0.4) == 1
   ) else panic("no such ant is on its own")
 }
@@ -55,8 +57,8 @@ test "workers are rust red, scouts are cyan, and a grain shows in the jaws that 
   empty = lone_body(world, body => not body.is_scout and not body.has_grain)
   expect look(tab, scout.at - scout.forward * 0.1).is_cyan()
   expect look(tab, empty.at - empty.forward * 0.08).is_rust()
-  expect look(tab, laden.at + laden.forward * 0.155).is_white()
-  expect not look(tab, empty.at + empty.forward * 0.155).is_white()
+  expect look(tab, laden.at + laden.forward * (laden.size * 1.14)).is_white()
+  expect not look(tab, empty.at + empty.forward * (empty.size * 1.14)).is_white()
 }
 
 test "a sign stands at each warned branch and no other, and strong invitations are golden" {
@@ -69,7 +71,7 @@ test "a sign stands at each warned branch and no other, and strong invitations a
     if world.colony.maze.is_fork(branch.room)
         and is_clear_of_ants(world, mark.sign_at)
         and is_clear_of_ants(world, center(branch.room)) {
-      place = layout.along(branch, 0.35)
+      place = layout.along(branch, if branch.room == nest { 0.5 } else { 0.35 })
       has_sign = look(tab, place).is_lilac() and look(tab, place + vec2(0, 0.07)).is_violet()
       expect has_sign == scents.is_warned(branch)
       if scents.is_warned(branch) { signs += 1 }

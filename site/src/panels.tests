@@ -9,7 +9,7 @@ with test_tabs
 test "the score shows the colony's deliveries" {
   set_time_limit(180s)
   tab = open_world()
-  skip(tab, 30s)
+  skip(tab, 5s)
   world = twin_of(tab)
   expect 0 < world.flow.best_streak < 60
   expect tab.texts(css("header dd")) == [
@@ -49,10 +49,10 @@ test "the forecast is of the next door, or of the one under the pointer" {
   rooms = world.colony.sugar.heaps.map(heap => heap.room)
   outcomes = List.filled_by(8, door => describe(outlook.forecast(world.colony.maze, door, rooms)))
   expect Set.of(outcomes).size > 1
-  expect tab.texts(css("#forecast")) == ["In 13 s, the lit door will {outcomes[2]}."]
+  expect tab.texts(css("#forecast")) == ["In 13 s, the lit door will {outcomes[4]}."]
   for door, barrier in world.barriers {
     point_at(tab, barrier.hinge)
-    opening = if door == 2 {
+    opening = if door == 4 {
       "In 13 s, the lit door will"
     } else {
       "If you pick this door, it will"

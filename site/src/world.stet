@@ -34,18 +34,24 @@ pub fn World.new(maze_number: Int) -> World {
   World { maze_number, colony, bodies, marks, barriers, piles }
 }
 
-// The page opens on a colony that's already at work.
+// The page opens on a colony that's already at work. What's seen needs only the last few seconds to
+// catch up with it.
 pub fn World.opening() -> World {
   var world = World(1)
-  world.run(32)
+  for _ in 0..59 * ticks_per_second { world.step_colony() }
+  world.run(3)
   world
 }
 
 // ## Time
 
-pub fn World.step(edit self) {
+fn World.step_colony(edit self) {
   @colony.step()
   if @colony.ticks % ticks_per_second == 0 { @flow.record(@colony.sugar.delivered) }
+}
+
+pub fn World.step(edit self) {
+  @step_colony()
   for k, ant in @colony.ants { @bodies[k].follow(ant) }
   for branch, edit mark in @marks { mark.follow(branch, @colony.scents) }
   @animate()

@@ -103,7 +103,7 @@ fn Ant.set_out(edit self, room: Room, maze: Maze, ways: WaysHome, scents: Scents
 fn Ant.liking_for(self, branch: Branch, ways: WaysHome, scents: Scents) -> F64 {
   if @has_grain and ways.first_step(branch.room) == branch { return choice.appeal_of_home }
   if @way_back == branch and branch.room != nest { return 0.0 }
-  if @tried.any(earlier => earlier.room == branch.end()) { return choice.appeal_of_retreat }
+  if @tried.any(earlier => earlier.room == branch.end()) { return @caste.appeal_of_retreat }
   choice.appeal(@caste, branch, scents)
 }
 

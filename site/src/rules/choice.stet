@@ -4,10 +4,11 @@ import ./hex { Branch, Room }
 import ./maze { Maze }
 import ./scent { Scents, full_invitation, full_warning }
 
-// An ant's pace is in thousandths of a passage for each tick.
-pub table Caste | pace: Size {
-  worker        | 24
-  scout         | 38
+// An ant's pace is in thousandths of a passage for each tick. A searching worker seldom heads back
+// the way it came. A scout does so more readily, or it would never leave a patch of warnings.
+pub table Caste | pace: Size | appeal_of_retreat: F64 {
+  worker        | 24         | 0.1
+  scout         | 38         | 0.6
 }
 
 // The branches that an ant is willing to take. A worker only braves a warning if it has no choice.
@@ -22,9 +23,6 @@ pub fn options(caste: Caste, room: Room, maze: Maze, scents: Scents) -> List<Bra
   unwarned = open.filter(branch => not scents.is_warned(branch))
   if caste == :scout or unwarned.is_empty() { open } else { unwarned }
 }
-
-// A searching ant seldom heads back the way it came while there's anything else to try.
-pub const appeal_of_retreat = 0.1
 
 // To an ant that has a grain, the way home outweighs everything else.
 pub const appeal_of_home = 1e9

@@ -3,7 +3,7 @@ import random { Rng }
 import ./ant { Ant, returned_empty }
 import ./digging { dig_maze, door_count }
 import ./hex { Branch, Room, nest }
-import ./maze { Maze, WaysHome }
+import ./maze { Maze, WaysHome, passes }
 import ./scent { Scents, ticks_per_second }
 import ./sugar { HeapId, Sugar, heap_count }
 
@@ -131,11 +131,17 @@ fn Colony.replace_empty_heaps(edit self) {
   }
 }
 
-// Fresh sugar falls in the farther half of what the ants can reach, away from the other heaps.
+// Fresh sugar falls where the ants can reach it, away from the other heaps. It favors the rooms
+// that lie beyond the most doors, and then the farthest ones.
 fn Colony.remote_rooms(self, heap: HeapId) -> List<Room> {
-  rooms = @ways.rooms().filter(
-    room => @has_space_for(heap, room)
-      and @sugar.heaps.all(other => other.room.distance_to(room) >= 4)
-  )
-  rooms[rooms.size / 2..]
+  rooms = @ways.rooms()
+    .filter(room => @has_space_for(heap, room))
+    .filter(room => @sugar.heaps.all(other => other.room.distance_to(room) >= 4))
+    .sorted_by(room => @doors_on_way_to(room))
+  rooms[rooms.size * 2 / 3..]
+}
+
+fn Colony.doors_on_way_to(self, room: Room) -> Int {
+  route = @ways.route(room) else return 0
+  @maze.doors.count(door => passes(route, door.open))
 }

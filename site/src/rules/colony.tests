@@ -1,3 +1,5 @@
+import ./outlook { access_to }
+
 fn run(edit colony: Colony, seconds: Int) {
   for _ in 0..seconds * ticks_per_second { colony.step() }
 }
@@ -40,6 +42,30 @@ test "a colony that's left alone goes on delivering, and its heaps are replaced"
   }
 
   expect colony.sugar.spilled > heap_count * sugar.full_heap
+}
+
+// How long the ants take to find a heap that's put in the farthest room behind a warning.
+fn seconds_to_rediscover(seed: Int) -> Int {
+  var colony = Colony(seed)
+  run(edit colony, 60)
+  hidden =
+    colony.ways.rooms().filter(room => access_to(room, colony.ways, colony.scents) == :warned)
+  colony.move_heap(
+    0,
+    hidden.last_where(room => colony.has_space_for(0, room)) else panic("nothing is warned"),
+  )
+  grains = colony.sugar.heaps[0].grains
+  for seconds in 0..300 {
+    if colony.sugar.heaps[0].grains != grains { return seconds }
+    run(edit colony, 1)
+  }
+
+  panic("it was never found")
+}
+
+test "sugar behind a warning is usually found long before the warning could fade" {
+  expect List.filled_by(12, seed => seconds_to_rediscover(seed)).count(seconds => seconds <= 40)
+    >= 9
 }
 
 type Move = choose(DoorId) | carry(HeapId, room: u8) | wait_for_turn

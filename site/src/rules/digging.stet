@@ -1,7 +1,7 @@
 // Digs a new maze, and hangs its doors where they'll make a difference.
 import random { Rng }
 import ./hex { Branch, Room, Side, nest }
-import ./maze { Door, Maze, WaysHome }
+import ./maze { Door, Maze, WaysHome, passes }
 
 pub const door_count = 8
 
@@ -98,8 +98,4 @@ fn is_worth_hanging(door: Door, ways: WaysHome) -> Bool {
 
 fn route_home(room: Room, ways: WaysHome) -> List<Branch> {
   ways.route(room) else panic("the burrows reach every room")
-}
-
-fn passes(route: [Branch], passage: Branch) -> Bool {
-  route.has(passage) or route.has(passage.reversed())
 }

@@ -89,3 +89,8 @@ pub fn WaysHome.route(self, from: Room) -> List<Branch>? {
 
   route
 }
+
+// Whether a route goes through a passage, in either direction.
+pub fn passes(route: [Branch], passage: Branch) -> Bool {
+  route.has(passage) or route.has(passage.reversed())
+}

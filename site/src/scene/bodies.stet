@@ -24,7 +24,7 @@ pub type Body {
   pub readonly has_grain: Bool = false,
   lead: Vec2 = Vec2.zero(),
   aside: Vec2 = Vec2.zero(),
-  size: F32 = 0,
+  pub readonly size: F32 = 0,
   stride: F32 = 0,
   quirk: F32,
 }
