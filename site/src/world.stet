@@ -7,7 +7,7 @@ import ./rules/hex { Branch }
 import ./rules/scent { ticks_per_second }
 import ./rules/sugar { HeapId }
 import ./scene/barriers { Barrier }
-import ./scene/bodies { Body }
+import ./scene/bodies { Body, jostle }
 import ./scene/layout
 import ./scene/marks { Mark }
 import ./scene/piles { Pile }
@@ -52,6 +52,7 @@ fn World.step_colony(edit self) {
 
 pub fn World.step(edit self) {
   @step_colony()
+  jostle(edit @bodies)
   for k, ant in @colony.ants { @bodies[k].follow(ant) }
   for branch, edit mark in @marks { mark.follow(branch, @colony.scents) }
   @animate()

@@ -1,5 +1,6 @@
 import shading { vec2 }
 import ./rules/hex { Room, nest }
+import ./scene/paint { to_segment }
 
 test "pressing either arm's place chooses that door, and leaves the sugar alone" {
   var world = World(2)
@@ -36,4 +37,22 @@ test "a heap that runs out in the hand is let go, so that its replacement stays 
   room = world.colony.sugar.heaps[heap].room
   while world.colony.sugar.heaps[heap].room == room { world.step() }
   expect world.hand is none
+}
+
+test "however crowded it gets, each body stays in a lane, and near where the rules have its ant" {
+  var world = World(each(1..=3))
+  lanes = world.colony.maze.dug.keys()
+    .map(branch => (layout.center(branch.room), layout.center(branch.end())))
+  for _ in 0..40 {
+    world.run(1)
+    for k, body in world.bodies {
+      place = match world.colony.ants[k].place {
+        :standing(room, _) => layout.center(room)
+        :walking(branch, progress) => layout.along(branch, F32(progress) / 1000)
+      }
+
+      expect (body.at - place).length() < 0.65
+      expect lanes.any(((from, to)) => to_segment(body.at, from, to) < 0.3)
+    }
+  }
 }

@@ -3,8 +3,8 @@ import browser
 import graphics { Frame, RenderPass, Texture }
 import shading { Vec2, black, rgb, tanh, transparent, vec2 }
 import ../world { World }
+import ./anatomy
 import ./barriers
-import ./bodies
 import ./ground { paint_ground }
 import ./layout { Viewport }
 import ./light { Lamp }
@@ -74,7 +74,7 @@ fn lamps(world: World) -> List<Lamp> {
 
 fn draw_things(edit pass: RenderPass, world: World, shot: Shot) {
   marks.draw(edit pass, world.marks.values(), shot)
-  bodies.draw(edit pass, world.bodies, shot)
+  anatomy.draw(edit pass, world.bodies, shot)
   barriers.draw(edit pass, world.barriers, shot)
   piles.draw(edit pass, world.piles, shot)
 }
