@@ -139,3 +139,18 @@ test "a door that's clicked gets the dial, and swings when that's full" {
   skip(tab, 4s)
   expect is_barred(tab, door.open) and not is_barred(tab, door.shut)
 }
+
+test "the nest is a dark hole in a bright mound, and pebbles line the lanes" {
+  set_time_limit(180s)
+  tab = open_world()
+  expect look(tab, vec2(0.06, 0.06)).r < 70 and look(tab, vec2(-0.3, 0.05)).r > 150
+  world = twin_of(tab)
+  lane = world.colony.maze.dug.keys().first_where(
+    branch => branch.side == :east
+      and branch.room.row == -4
+      and is_bare(world, branch.room)
+      and is_bare(world, branch.end())
+  ) else panic("no lane along the top is bare")
+  edge = List.filled_by(8, k => look(tab, layout.along(lane, 0.3 + F32(k) * 0.05) - vec2(0, 0.28)))
+  expect edge.count(color => color.b > 80) >= 4
+}

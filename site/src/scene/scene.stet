@@ -62,7 +62,10 @@ pub fn Scene.draw(edit self, world: World, viewport: Viewport, canvas: HTMLCanva
   })
 
   frame.render_to_screen(black, (edit pass) => {
-    pass.fill(pixel => picture.sample(viewport.orient(pixel.uv)).rgb().map(soften))
+    pass.fill(pixel => {
+      vignette = 1.05 - (pixel.uv - 0.5).length_squared().powi(2) * 3
+      (picture.sample(viewport.orient(pixel.uv)).rgb() * vignette).map(soften)
+    })
   })
 }
 
