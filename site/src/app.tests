@@ -154,3 +154,18 @@ test "the nest is a dark hole in a bright mound, and pebbles line the lanes" {
   edge = List.filled_by(8, k => look(tab, layout.along(lane, 0.3 + F32(k) * 0.05) - vec2(0, 0.28)))
   expect edge.count(color => color.b > 80) >= 4
 }
+
+test "flowers are open near the nest but not yet far from it, and a firefly is out" {
+  set_time_limit(180s)
+  tab = open_world()
+  world = twin_of(tab)
+  pink_ones = world.garden.flowers
+    .filter(flower => flower.quirk > 0.8)
+    .sorted_by(flower => flower.at.length())
+  expect look(tab, pink_ones[0].at + vec2(0.045, 0)).is_pink()
+  expect not look(tab, pink_ones[pink_ones.size - 1].at + vec2(0.045, 0)).is_pink()
+  firefly =
+    world.garden.fireflies(world.time()).max_by(one => one.color.g) else panic("there are none")
+  glow = look(tab, firefly.at)
+  expect glow.g > 220 and glow.g > glow.b
+}

@@ -79,3 +79,5 @@ pub fn Seen.is_violet(self) -> Bool { @b > @g + 70 and @b > @r > @g + 15 }
 pub fn Seen.is_lilac(self) -> Bool { @b > 170 and @b > @r > @g > 140 }
 
 pub fn Seen.is_coral(self) -> Bool { @r > 220 and @g < 160 and @b < 160 }
+
+pub fn Seen.is_pink(self) -> Bool { @r > 120 and @r > @b > @g }

@@ -8,6 +8,7 @@ import ./rules/scent { ticks_per_second }
 import ./rules/sugar { HeapId }
 import ./scene/barriers { Barrier }
 import ./scene/bodies { Body, jostle }
+import ./scene/garden { Garden }
 import ./scene/layout
 import ./scene/marks { Mark }
 import ./scene/piles { Pile }
@@ -20,6 +21,7 @@ pub type World {
   pub readonly marks: Map<Branch, Mark>,
   pub readonly barriers: List<Barrier>,
   pub readonly piles: List<Pile>,
+  pub readonly garden: Garden,
   pub readonly hand: Hand? = none,
 }
 
@@ -31,7 +33,7 @@ pub fn World.new(maze_number: Int) -> World {
   for branch in colony.maze.dug { marks[branch] = Mark(branch) }
   barriers = colony.maze.doors.map(door => Barrier(door))
   piles = colony.sugar.heaps.map(heap => Pile(heap))
-  World { maze_number, colony, bodies, marks, barriers, piles }
+  World { maze_number, garden: Garden(colony.maze), colony, bodies, marks, barriers, piles }
 }
 
 // The page opens on a colony that's already at work. What's seen needs only the last few seconds to
@@ -55,6 +57,7 @@ pub fn World.step(edit self) {
   jostle(edit @bodies)
   for k, ant in @colony.ants { @bodies[k].follow(ant) }
   for branch, edit mark in @marks { mark.follow(branch, @colony.scents) }
+  @garden.follow(@flow)
   @animate()
 }
 

@@ -72,14 +72,18 @@ pub fn Scene.draw(edit self, world: World, viewport: Viewport, canvas: HTMLCanva
 fn lamps(world: World) -> List<Lamp> {
   var all: List<Lamp> = [Lamp { at: Vec2.zero(), radius: 1.5, color: hearth }]
   for _, mark in world.marks { mark.add_lamps(edit all) }
-  all + world.barriers.map(barrier => barrier.lamp()) + world.piles.map(pile => pile.lamp())
+  for barrier in world.barriers { all.push(barrier.lamp()) }
+  for pile in world.piles { all.push(pile.lamp()) }
+  all + world.garden.fireflies(world.time())
 }
 
 fn draw_things(edit pass: RenderPass, world: World, shot: Shot) {
+  world.garden.draw_flowers(edit pass, shot)
   marks.draw(edit pass, world.marks.values(), shot)
   anatomy.draw(edit pass, world.bodies, shot)
   barriers.draw(edit pass, world.barriers, shot)
   piles.draw(edit pass, world.piles, shot)
+  world.garden.draw_fireflies(edit pass, shot)
 }
 
 // Leaves dark colors alone, and lets bright ones fade gently toward white.

@@ -56,7 +56,7 @@ fn leaves(camera: Camera2d) -> List<Leaf> {
 // The maze's corners are cut off, which leaves some room there.
 fn is_outside_maze(point: Vec2) -> Bool {
   beyond = point.abs() - maze_reach
-  max(beyond.x, beyond.y) > 0 or beyond.x + beyond.y * 0.58 > -1.2
+  max(beyond.x, beyond.y) > 0.15 or beyond.x + beyond.y * 0.58 > -1
 }
 
 fn add_clover(edit all: List<Leaf>, root: Vec2, seed: Int) {
