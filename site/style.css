@@ -14,6 +14,9 @@ main > footer {
   background: linear-gradient(transparent, #030b0ea0 35%, #030b0ee0);
 }
 
+.tools { display: flex; gap: 2px; }
+.tools [aria-pressed="true"] { color: var(--gold); }
+
 @media (max-width: 720px) {
   main > footer { padding: 6px 6px 0 14px; gap: 6px; font-size: 12px; }
 }

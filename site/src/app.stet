@@ -2,7 +2,9 @@
 import browser
 import gpu
 import ./game
+import ./panels/controls { Controls, press_key }
 import ./panels/forecast { DoorForecast }
+import ./panels/help { Legend }
 import ./panels/labels { HeapLabels }
 import ./panels/score { Score }
 
@@ -29,7 +31,7 @@ task play {
 }
 
 view Page() {
-  <main class="dark">
+  <main class="dark" on.keydown={press_key(event)}>
     <canvas
       role="img"
       aria-label="Ants forage in a mossy maze at night. Golden trails lead to sugar, and violet signs warn of dead ends."
@@ -46,7 +48,7 @@ view Page() {
     } else {
       <Score/>
       <HeapLabels/>
-      <footer><DoorForecast/></footer>
+      <footer><DoorForecast/><Legend/><Controls/></footer>
     }
   </main>
 }

@@ -11,8 +11,12 @@ import ./world { World }
 // A hidden tab gets no frames, and the colony doesn't try to catch up afterward.
 const longest_frame_seconds = 0.1
 
+const hurried_speed = 3
+
 pub var world = World.opening()
 pub var viewport = Viewport { size: vec2(1280, 720) }
+pub var is_paused = false
+pub var is_hurried = false
 var pointer: Vec2? = none
 
 // Of several fingers, only the last to land can drag.
@@ -38,12 +42,20 @@ pub fn play(canvas: HTMLCanvasElement) {
     last_frame = now
     ticks_due += seconds * F64(ticks_per_second)
     while ticks_due >= 1.0 {
-      @world.step()
+      tick()
       ticks_due -= 1.0
     }
 
     fit_to(canvas)
     scene.draw(@world, @viewport, canvas)
+  }
+}
+
+fn tick() {
+  if @is_paused {
+    @world.animate()
+  } else {
+    for _ in 0..(if @is_hurried { hurried_speed } else { 1 }) { @world.step() }
   }
 }
 
@@ -70,7 +82,28 @@ pub fn move_pointer(event: PointerEvent) {
 }
 
 pub fn release(event: PointerEvent) {
-  if @dragger != event.id { return }
+  if @dragger == event.id { let_go() }
+}
+
+pub fn let_go() {
   @dragger = none
   @world.let_go()
 }
+
+// ## Buttons and keys
+
+pub fn toggle_pause() { @is_paused = not @is_paused }
+
+pub fn toggle_hurry() { @is_hurried = not @is_hurried }
+
+pub fn start_next_maze() {
+  @world = World(@world.maze_number + 1)
+  @is_paused = false
+}
+
+pub fn choose_another_door() { @world.choose_another_door() }
+
+pub fn lift_another_heap() { @world.lift_another_heap() }
+
+// `direction` is as it looks on the screen.
+pub fn nudge_heap(direction: Vec2) { @world.nudge(@viewport.orient(direction)) }

@@ -33,16 +33,15 @@ pub fn skip(tab: BrowserTab, time: Duration) {
   redraw(tab)
 }
 
-// The same maze always runs the same way, so a test can tell where everything ought to be by
-// bringing a world of its own up to the page's tick.
-pub fn catch_up(edit world: World, tab: BrowserTab) {
-  ticks = tab.attribute(css("canvas"), "data-ticks")?.to_int() else panic("the canvas has no tick")
-  while world.colony.ticks < ticks { world.step() }
+pub fn ticks_of(tab: BrowserTab) -> Int {
+  tab.attribute(css("canvas"), "data-ticks")?.to_int() else panic("the canvas has no tick")
 }
 
+// An untouched maze always runs the same way, so a test can tell where everything ought to be by
+// bringing a world of its own up to the page's tick.
 pub fn twin_of(tab: BrowserTab) -> World {
   var world = World.opening()
-  catch_up(edit world, tab)
+  for _ in world.colony.ticks..ticks_of(tab) { world.step() }
   world
 }
 

@@ -1,11 +1,12 @@
 // A colony, together with the things that are only there to be seen.
-import shading { Vec2 }
+import shading { Vec2, vec2 }
 import ./hand { Hand, target_at }
 import ./rules/colony { Colony, ant_count, ticks_between_turns }
+import ./rules/digging { door_count }
 import ./rules/flow { Flow }
 import ./rules/hex { Branch }
 import ./rules/scent { ticks_per_second }
-import ./rules/sugar { HeapId }
+import ./rules/sugar { HeapId, heap_count }
 import ./scene/barriers { Barrier }
 import ./scene/bodies { Body, jostle }
 import ./scene/garden { Garden }
@@ -61,7 +62,7 @@ pub fn World.step(edit self) {
   @animate()
 }
 
-// Moves the things that answer to the player.
+// Moves the things that answer to the player, which they do even while the colony is paused.
 pub fn World.animate(edit self) {
   waited = 1 - F32(@colony.ticks_to_turn()) / F32(ticks_between_turns)
   for k, door in @colony.maze.doors {
@@ -100,7 +101,7 @@ pub fn World.press(edit self, point: Vec2) {
   }
 }
 
-pub fn World.lift(edit self, heap: HeapId) {
+fn World.lift(edit self, heap: HeapId) {
   @hand = Hand { heap, at: layout.center(@colony.sugar.heaps[heap].room) }
 }
 
@@ -109,3 +110,17 @@ pub fn World.drag(edit self, point: Vec2) {
 }
 
 pub fn World.let_go(edit self) { @hand = none }
+
+pub fn World.lift_another_heap(edit self) {
+  @lift(if @hand is some(held) { (held.heap + 1) % heap_count } else { 0 })
+}
+
+// Moves the hand by one room, or by one row of rooms.
+pub fn World.nudge(edit self, direction: Vec2) {
+  from = @hand?.at else return
+  @drag(from + direction * vec2(1, layout.row_height))
+}
+
+pub fn World.choose_another_door(edit self) {
+  @colony.choose_door((@colony.next_door() + 1) % door_count)
+}

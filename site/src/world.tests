@@ -1,4 +1,3 @@
-import shading { vec2 }
 import ./rules/hex { Room, nest }
 import ./scene/paint { to_segment }
 
@@ -55,4 +54,16 @@ test "however crowded it gets, each body stays in a lane, and near where the rul
       expect lanes.any(((from, to)) => to_segment(body.at, from, to) < 0.3)
     }
   }
+}
+
+test "the keys reach every door and every heap" {
+  var world = World(1), doors = Set<Int>(), heaps = Set<Int?>()
+  for _ in 0..8 {
+    world.choose_another_door()
+    world.lift_another_heap()
+    doors.add(world.colony.next_door())
+    heaps.add(world.hand?.heap)
+  }
+
+  expect (doors.size, heaps.size) == (8, 3)
 }

@@ -4,7 +4,7 @@ import shading { Camera2d, Vec2, vec2 }
 import ../rules/digging { half_height, half_width }
 import ../rules/hex { Branch, Room }
 
-const row_height = 0.8660254
+pub const row_height = 0.8660254
 
 // How far the maze reaches from the nest, with its outer walls.
 pub const maze_reach = vec2(F32(half_width) + 0.6, F32(half_height) * row_height + 0.55)

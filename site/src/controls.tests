@@ -1,0 +1,82 @@
+import shading { vec2 }
+import test_tabs { BrowserTab, css, wait }
+import ./scene/layout { center }
+import ./viewing { look, open_world, redraw, tall, ticks_of, wide }
+import ./world { World }
+
+with test_tabs
+
+fn ticks_in_half_a_second(tab: BrowserTab) -> Int {
+  before = ticks_of(tab)
+  wait(500ms)
+  ticks_of(tab) - before
+}
+
+test "the colony can be hurried and paused" {
+  set_time_limit(180s)
+  tab = open_world()
+  expect ticks_in_half_a_second(tab) == 30
+  tab.click("Fast forward")
+  expect ticks_in_half_a_second(tab) == 90
+  tab.click("Pause")
+  expect ticks_in_half_a_second(tab) == 0
+  tab.press("p")
+  tab.press("f")
+  expect ticks_in_half_a_second(tab) == 30
+}
+
+test "a new maze starts from nothing, on ground of its own" {
+  set_time_limit(180s)
+  tab = open_world()
+
+  // The ground is painted just once, and that may be before the click returns.
+  tab.set_gpu_drawing(true)
+  tab.click("New maze")
+  redraw(tab)
+  wait(500ms)
+  redraw(tab)
+  expect tab.texts(css("header dd")) == ["0", "0", "0:00", "0:00"]
+  (first, second) = (World(1).colony, World(2).colony)
+  new_lanes = second.maze.dug.keys()
+    .filter(branch => second.maze.is_open(branch) and not first.maze.dug.has(branch))
+  expect new_lanes[20..30].count(lane => look(tab, layout.along(lane, 0.5)).is_sand()) >= 8
+  for heap in second.sugar.heaps { expect look(tab, center(heap.room)).is_white() }
+}
+
+test "the arrows carry a lifted heap across the screen, whichever way the maze stands" {
+  set_time_limit(180s)
+  viewport = each(wide, tall)
+  tab = open_world(viewport: viewport)
+  tab.press("p")
+  tab.press("s")
+  before = tab.bounding_boxes(css("li[data-access]"))[0]
+  for _ in 0..2 { tab.press("up") }
+  tab.press("escape")
+  tab.press("up")
+  rise = F32(before.y - tab.bounding_boxes(css("li[data-access]"))[0].y) / viewport.scale()
+  expect 1.7 < rise < 2.1
+}
+
+test "the help opens and closes, and the bars fit a phone" {
+  set_time_limit(180s)
+  tab = open_world(viewport: tall)
+  expect not tab.overflows_horizontally(css("header"))
+    and not tab.overflows_horizontally(css("footer"))
+  tab.click("How it works")
+  expect tab.is_visible("Yesterday's dead end is today's road")
+  tab.click("Back to the ants")
+  expect not tab.is_visible("Yesterday's dead end is today's road")
+}
+
+test "the colony outlives a lost GPU, and is drawn again" {
+  set_time_limit(180s)
+  tab = open_world()
+  tab.click("New maze")
+  wait(500ms)
+  tab.lose_gpu(missing_for: 1s)
+  tab.set_frame_rate(2)
+  tab.set_gpu_drawing(true)
+  wait(4s)
+  expect look(tab, center(World(2).colony.sugar.heaps[0].room)).is_white()
+  expect look(tab, vec2(-0.3, 0.05)).r > 150
+}

@@ -1,0 +1,63 @@
+// The buttons and the keys.
+import icons { Icon }
+import shading { vec2 }
+import widgets/shortcuts { Command }
+import widgets/tooltips
+import ../game
+import ./help { Help }
+
+table Action | label: Str | keys: Str {
+  next_door | "Pick another door" | "d"
+  next_heap | "Lift a heap, or the next one" | "s"
+  left | "Carry it left" | "left"
+  right | "Carry it right" | "right"
+  up | "Carry it up" | "up"
+  down | "Carry it down" | "down"
+  let_go | "Let it go" | "escape"
+  pause | "Pause" | "p"
+  hurry | "Fast forward" | "f"
+  new_maze | "New maze" | "n"
+  show_help | "How it works" | "?"
+}
+
+const commands = Action.all.map(id => Command { id, label: id.label, keys: id.keys })
+
+var listener = shortcuts.Listener()
+var shows_help = false
+
+pub fn press_key(event: KeyEvent) {
+  if @listener.press(event, commands) is some(chosen) { perform(chosen) }
+}
+
+fn perform(chosen: Action) {
+  match chosen {
+    :next_door => game.choose_another_door()
+    :next_heap => game.lift_another_heap()
+    :left => game.nudge_heap(vec2(-1, 0))
+    :right => game.nudge_heap(vec2(1, 0))
+    :up => game.nudge_heap(vec2(0, -1))
+    :down => game.nudge_heap(vec2(0, 1))
+    :let_go => game.let_go()
+    :pause => game.toggle_pause()
+    :hurry => game.toggle_hurry()
+    :new_maze => game.start_next_maze()
+    :show_help => @shows_help = true
+  }
+}
+
+pub view Controls() {
+  <div class="tools">
+    <Tool does={:pause} aria-pressed={game.is_paused}><Icon name={icons.pause}/></Tool>
+    <Tool does={:hurry} aria-pressed={game.is_hurried}><Icon name={icons.fast_forward}/></Tool>
+    <Tool does={:new_maze}><Icon name={icons.shuffle}/></Tool>
+    <Tool does={:show_help}><Icon name={icons.info}/></Tool>
+  </div>
+  <tooltips.Tooltips/>
+  if @shows_help {
+    <Help on.close={@shows_help = false}><shortcuts.Sheet commands={commands}/></Help>
+  }
+}
+
+view Tool(does: Action, children: view(), ...button) {
+  <button class="ghost icon" aria-label={does.label} data-tip={does.label} data-tip-keys={does.keys.upper_ascii()} on.click={perform(does)} ...>children()</button>
+}

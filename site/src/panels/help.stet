@@ -1,0 +1,34 @@
+// What the things in the picture are: briefly in the legend, and at more length in a dialog.
+import widgets/dialog
+
+table Sight  | label: Str   | story: Str {
+  invitation | "Invitation" | "An ant that has found sugar lays gold on its way home."
+  warning    | "Warning"    | "One that returns empty marks the fork. The ring shows the time left."
+  worker     | "Worker"     | "It follows gold, and won't pass a sign if an unwarned way is open."
+  scout      | "Scout"      | "It goes where it's told not to, and bursts the signs that are wrong."
+}
+
+pub view Legend() {
+  <ul class="legend" aria-label="Legend">
+    for sight in Sight.all {
+      <li><i data-sight={sight.name}></i>{sight.label}</li>
+    }
+  </ul>
+}
+
+// Its children are the list of keys.
+pub view Help(on.close, children: view()) {
+  <dialog.Dialog aria-label="Help" on.close={on.close()}>
+    <h2>"Yesterday's dead end is today's road"</h2>
+    <ul class="sights">
+      for sight in Sight.all {
+        <li><i data-sight={sight.name}></i><span><b>"{sight.label}. "</b>{sight.story}</span></li>
+      }
+    </ul>
+    <p>
+      "Drag a heap to move it, or press a lane to fetch the nearest one. Press a door to have it swing next. The longer deliveries flow, the more of the garden flowers."
+    </p>
+    <details><summary>"Keys"</summary>children()</details>
+    <button class="primary" autofocus on.click={on.close()}>"Back to the ants"</button>
+  </dialog.Dialog>
+}
