@@ -131,10 +131,11 @@ fn Colony.replace_empty_heaps(edit self) {
   }
 }
 
-// Fresh sugar falls where the ants can reach it, away from the other heaps. It favors the rooms
-// that lie beyond the most doors, and then the farthest ones.
+// Fresh sugar falls away from the other heaps. It favors the rooms that lie beyond the most doors,
+// and then the farthest ones. Rooms that are shut off come last, for when there's little else.
 fn Colony.remote_rooms(self, heap: HeapId) -> List<Room> {
-  rooms = @ways.rooms()
+  shut_off = @maze.rooms().filter(room => @ways.first_step(room) is none)
+  rooms = (shut_off + @ways.rooms())
     .filter(room => @has_space_for(heap, room))
     .filter(room => @sugar.heaps.all(other => other.room.distance_to(room) >= 4))
     .sorted_by(room => @doors_on_way_to(room))

@@ -44,6 +44,12 @@ test "a colony that's left alone goes on delivering, and its heaps are replaced"
   expect colony.sugar.spilled > heap_count * sugar.full_heap
 }
 
+test "fresh sugar has somewhere to fall, even if the nest is walled in" {
+  var colony = Colony(1)
+  colony.ways = Maze().ways_home()
+  expect not colony.remote_rooms(0).is_empty()
+}
+
 // How long the ants take to find a heap that's put in the farthest room behind a warning.
 fn seconds_to_rediscover(seed: Int) -> Int {
   var colony = Colony(seed)
