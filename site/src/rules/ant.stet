@@ -28,6 +28,7 @@ pub type Ant {
   way_back: Branch? = none,
   pace: Size,
 }
+  claim @pace < doorstep  // No ant is fast enough to skip over a door.
 
 // Ants differ a little in pace, so that they don't march in step.
 pub fn Ant.new(caste: Caste, ticks_asleep: Size = 0, extra_pace: u8 = 0) -> Ant {
@@ -73,6 +74,11 @@ pub fn Ant.step(
     taken.room == room
       and maze.is_open(taken)
       and (@caste == :scout or not scents.is_warned(taken) or all_warned)
+  }
+
+  // A door stops an ant that hasn't yet reached it, even if it shut after the ant set out.
+  claim if old @place is :walking(branch, from) and from < doorstep and not maze.is_open(branch) {
+    @place is :walking(now, to) and now == (if to < doorstep { branch } else { branch.reversed() })
   }
 
   // Once its pause is over, it stays in a room only if there's no way out.
