@@ -1,10 +1,11 @@
-import shading { Vec2, vec2 }
+import math { tau }
+import shading { Vec2, direction, vec2 }
 import test_tabs { BrowserTab, open_tab, wait }
 import ./rules/hex { Branch, Room, nest }
 import ./world { World }
 import ./scene/bodies { Body }
 import ./scene/layout { center }
-import ./viewing { look, open_world, point_at, redraw, skip, tall, twin_of, wide }
+import ./viewing { look, open_world, point_at, redraw, skip, tall, twin_of, wait_for_tick, wide }
 
 with test_tabs
 
@@ -168,4 +169,20 @@ test "flowers are open near the nest but not yet far from it, and a firefly is o
     world.garden.fireflies(world.time()).max_by(one => one.color.g) else panic("there are none")
   glow = look(tab, firefly.at)
   expect glow.g > 220 and glow.g > glow.b
+}
+
+test "a sign that's proved wrong flies apart in sparks" {
+  set_time_limit(300s)
+  tab = open_world()
+  var future = twin_of(tab)
+  while not future.marks.any((_, mark) => 0.3 < mark.burst < 0.32) { future.step() }
+  wait_for_tick(tab, future.colony.ticks)
+  redraw(tab)
+  mark = twin_of(tab).marks.values().first_where(one => 0.3 < one.burst < 0.4)
+    else panic("it was missed")
+
+  // There are twelve sparks, which by now have flown this far.
+  sparks =
+    List.filled_by(12, k => look(tab, mark.sign_at + direction((F32(k) + 0.5) * tau / 12) * 0.59))
+  expect sparks.count(color => color.is_gold()) >= 10
 }

@@ -18,6 +18,8 @@ test "the score shows the colony's deliveries" {
     "0:{world.flow.streak.zero_pad(2)}",
     "0:{world.flow.best_streak.zero_pad(2)}",
   ]
+  points = tab.attribute(css("header polyline"), "points") else ""
+  expect points.ends_with(" 120,{480 - world.flow.rate()}")
 }
 
 test "a heap's label lies under it, and says when it's behind a warning" {

@@ -37,6 +37,13 @@ pub fn ticks_of(tab: BrowserTab) -> Int {
   tab.attribute(css("canvas"), "data-ticks")?.to_int() else panic("the canvas has no tick")
 }
 
+pub fn wait_for_tick(tab: BrowserTab, tick: Int) {
+  tab.set_frame_rate(10)
+  while ticks_of(tab) < tick - 80 { wait(1s) }
+  tab.set_frame_rate(60)
+  while ticks_of(tab) < tick { wait(16ms) }
+}
+
 // An untouched maze always runs the same way, so a test can tell where everything ought to be by
 // bringing a world of its own up to the page's tick.
 pub fn twin_of(tab: BrowserTab) -> World {

@@ -6,18 +6,18 @@ import widgets/tooltips
 import ../game
 import ./help { Help }
 
-table Action | label: Str | keys: Str {
-  next_door | "Pick another door" | "d"
-  next_heap | "Lift a heap, or the next one" | "s"
-  left | "Carry it left" | "left"
-  right | "Carry it right" | "right"
-  up | "Carry it up" | "up"
-  down | "Carry it down" | "down"
-  let_go | "Let it go" | "escape"
-  pause | "Pause" | "p"
-  hurry | "Fast forward" | "f"
-  new_maze | "New maze" | "n"
-  show_help | "How it works" | "?"
+table Action | label: Str                     | keys: Str {
+  next_door  | "Pick another door"            | "d"
+  next_heap  | "Lift a heap, or the next one" | "s"
+  left       | "Carry it left"                | "left"
+  right      | "Carry it right"               | "right"
+  up         | "Carry it up"                  | "up"
+  down       | "Carry it down"                | "down"
+  let_go     | "Let it go"                    | "escape"
+  pause      | "Pause"                        | "p"
+  hurry      | "Fast forward"                 | "f"
+  new_maze   | "New maze"                     | "n"
+  show_help  | "How it works"                 | "?"
 }
 
 const commands = Action.all.map(id => Command { id, label: id.label, keys: id.keys })
@@ -59,5 +59,14 @@ pub view Controls() {
 }
 
 view Tool(does: Action, children: view(), ...button) {
-  <button class="ghost icon" aria-label={does.label} data-tip={does.label} data-tip-keys={does.keys.upper_ascii()} on.click={perform(does)} ...>children()</button>
+  <button
+    class="ghost icon"
+    aria-label={does.label}
+    data-tip={does.label}
+    data-tip-keys={does.keys.upper_ascii()}
+    on.click={perform(does)}
+    ...
+  >
+    children()
+  </button>
 }
