@@ -17,12 +17,12 @@ These are proved, in site/src/rules:
 - **Turning a door never destroys an ant or a grain.** It changes neither at all. There are always 120 ants, and every grain that has been spilled is in a heap, in an ant's jaws or in the nest. Moving a heap changes no heap's size.
 - **Doors turn on the beat.** The one that's next turns every 15 seconds of the colony's time, and no other does. Choosing a door only changes the order.
 - **A shut door stops an ant** that hasn't yet reached it.
-- **Warnings fade slowly.** A new one has 100 seconds left, and each tick of fading takes off just one tick.
+- **Warnings fade slowly.** A new one has 100 seconds left, and each tick of fading takes off just one tick. No ant but a scout that's carrying a grain can cut one short.
 
 The rest is only tested:
 
 - Which passages a door shuts. The proofs share that definition of "open" with the code.
-- That ants do lay gold and warnings, find their way home and keep delivering, and that a scout finds a reopened passage that a worker never does.
+- That ants do lay gold and warnings, find their way home and keep delivering, and that a scout finds a reopened passage that a worker shuns while the warning lasts.
 - That a new maze is connected, and that turning any one of its doors leaves it so. Several doors together can shut sugar or ants away until one turns back.
 - The score, the forecasts and the controls.
 - The picture. Tests open the page on a software GPU, and look for the lanes, pebbles, nest, workers, scouts, grains, trails, signs, sparks, doors, heaps, flowers and fireflies. It hasn't been tried on a real GPU.
@@ -31,7 +31,7 @@ The rest is only tested:
 
 - The way that a worker came counts as an open branch, so it turns back if everything ahead is warned. If that's warned too, or every way out of the nest is, it takes any of them.
 - An ant only warns of a branch if it knows of nothing unwarned down there. Being turned back by a door counts as trying.
-- Any ant that's carrying a grain wipes the warnings from the passages that it walks. It knows the shortest way home, by the nest's smell.
+- An ant that has a grain knows the shortest way home, by the nest's smell. A sign only faces one way, so a worker may come home past the back of one, but it stands until it fades or a scout wipes it.
 - Left alone, the doors take turns. Sugar can't be put in the nest or next to it.
 
 ## The code

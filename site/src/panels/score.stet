@@ -6,7 +6,7 @@ pub view Score() {
   <header>
     <hgroup>
       <h1>"The No Entry Scent"</h1>
-      <p>"Drag the sugar and pick the next door. Keep {goal} grains a minute coming."</p>
+      <p>"Drag sugar, pick doors, and keep up {goal} grains a minute."</p>
     </hgroup>
     <dl class.flowing={game.world.flow.streak > 0}>
       <div><dt>"Delivered"</dt><dd>{game.world.colony.sugar.delivered.with_commas()}</dd></div>

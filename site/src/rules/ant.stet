@@ -65,6 +65,11 @@ pub fn Ant.step(
     }
   }
 
+  // Only a scout can cut a warning short, and it needs a grain to show for it.
+  claim every branch: Branch {
+    if scents.warning(branch) < (old scents).warning(branch) { @caste == :scout and old @has_grain }
+  }
+
   // A branch only comes to count as tried when the ant starts to walk along it.
   claim every branch in @tried { (old @tried).has(branch) or @place == :walking(branch, 0) }
 
@@ -133,6 +138,7 @@ fn Ant.arrive(edit self, way_back: Branch, maze: Maze, edit scents: Scents, edit
   var pause: Size = 0
   if @has_grain {
     scents.invite(way_back)
+    if @caste == :scout { scents.overrule(way_back) }
   } else if sugar.pick_up(room) {
     (@has_grain, @is_disappointed, pause) = (true, false, ticks_to_load)
   } else if @is_disappointed and @tried.has(way_back) and (room == nest or maze.is_fork(room)) {

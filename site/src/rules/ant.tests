@@ -66,6 +66,14 @@ test "a reopened passage is found by a scout, and never by a worker" {
   expect trial.scents.is_warned(to_porch) == (caste == :worker)
 }
 
+test "a worker that brings sugar home past the back of a warning leaves it standing" {
+  var trial = Trial(:worker, 1)
+  expect trial.reaches(now => now.ant.has_grain)
+  trial.scents.warn(to_porch)
+  expect trial.reaches(now => now.sugar.delivered == 1)
+  expect trial.scents.is_warned(to_porch)
+}
+
 test "an ant turns back from a door that shuts in its face" (seed: u32) {
   var trial = Trial(:worker, seed)
   expect trial.reaches(now => now.ant.place == :walking(to_pantry, 0))

@@ -13,6 +13,7 @@ pub type Scents {
   warned_until: Map<Branch, Int> = Map(),
   now: Size = 0,
 }
+  claim every _, until in @warned_until { until <= @now + full_warning }
 
 pub fn Scents.new() -> Scents { Scents {} }
 
@@ -44,14 +45,22 @@ pub fn Scents.warn(edit self, branch: Branch) {
   @invited_until[branch] = @now
 }
 
-// Each invitation goes a third of the way to full strength, so a busy road is brighter than a quiet
-// one. It shows that the passage is good, so it wipes out the warnings at both ends.
+// Each invitation goes a third of the way to full strength, so a busy road is the brightest.
 pub fn Scents.invite(edit self, branch: Branch) {
-  claim @invitation(branch) > 0 and not @is_warned(branch)
-  claim every other: Branch { @warning(other) <= (old self).warning(other) }
+  claim @invitation(branch) > 0
+  claim every other: Branch { @warning(other) == (old self).warning(other) }
 
   strength = @invitation(branch)
   @invited_until[branch] = @now + strength + (full_invitation - strength) / 3
+}
+
+// Wipes out the warnings at both ends of a passage.
+pub fn Scents.overrule(edit self, branch: Branch) {
+  claim every other: Branch {
+    is_wiped = other == branch or other == branch.reversed()
+    @warning(other) == (if is_wiped { 0 } else { (old self).warning(other) })
+  }
+
   @warned_until[branch] = @now
   @warned_until[branch.reversed()] = @now
 }

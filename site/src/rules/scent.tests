@@ -26,10 +26,10 @@ test "invitations build up toward full strength" {
   expect full_invitation - 3 < scents.invitation(to_porch) <= full_invitation
 }
 
-test "an invitation wipes the warnings from its own passage alone" {
+test "overruling wipes the warnings from one passage alone" {
   var scents = Scents()
   warned = [to_porch, to_porch.reversed(), to_dead_end]
   for branch in warned { scents.warn(branch) }
-  scents.invite(to_porch)
+  scents.overrule(to_porch)
   expect warned.filter(branch => scents.is_warned(branch)) == [to_dead_end]
 }
