@@ -55,6 +55,15 @@ fn hatch(number: Size) -> Ant {
 
 // ## Time
 
+// Wherever a warning has appeared or grown, some ant has just come back empty.
+spec fn new_warnings_are_earned(before: Colony, after: Colony) -> Bool {
+  every branch: Branch {
+    if after.scents.warning(branch) > before.scents.warning(branch) {
+      any k in 0..ant_count { returned_empty(before.ants[k], after.ants[k], branch) }
+    }
+  }
+}
+
 pub fn Colony.step(edit self) {
   claim @ticks == old @ticks + 1
   claim every door in 0..door_count {
@@ -63,11 +72,7 @@ pub fn Colony.step(edit self) {
     @maze.doors[door] == (if is_due { before.turned() } else { before })
   }
 
-  claim every branch: Branch {
-    if @scents.warning(branch) > (old @scents).warning(branch) {
-      any k in 0..ant_count { returned_empty((old @ants)[k], @ants[k], branch) }
-    }
-  }
+  claim new_warnings_are_earned(old self, self)
 
   @ticks += 1
   @scents.fade()
@@ -77,6 +82,9 @@ pub fn Colony.step(edit self) {
 }
 
 fn Colony.move_ants(edit self) {
+  claim identical(@maze, old @maze) and @queue == old @queue and @ticks == old @ticks
+  claim new_warnings_are_earned(old self, self)
+
   for k in 0..ant_count {
     @ants[k].step(@maze, @ways, edit @scents, edit @sugar, edit @rng)
   }
@@ -124,6 +132,8 @@ pub fn Colony.move_heap(edit self, heap: HeapId, room: Room) {
 }
 
 fn Colony.replace_empty_heaps(edit self) {
+  claim identical(self, Colony { ..old self, sugar: @sugar, rng: @rng })
+
   for heap in 0..heap_count {
     if @sugar.heaps[heap].grains > 0 { continue }
     rooms = @remote_rooms(heap)
