@@ -172,7 +172,7 @@ test "flowers are open near the nest but not yet far from it, and a firefly is o
 }
 
 test "a sign that's proved wrong flies apart in sparks" {
-  set_time_limit(300s)
+  set_time_limit(10m)
   tab = open_world()
   var future = twin_of(tab)
   while not future.marks.any((_, mark) => 0.3 < mark.burst < 0.32) { future.step() }

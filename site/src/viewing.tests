@@ -37,9 +37,12 @@ pub fn ticks_of(tab: BrowserTab) -> Int {
   tab.attribute(css("canvas"), "data-ticks")?.to_int() else panic("the canvas has no tick")
 }
 
+// Fast forwards most of the way, and then goes a frame at a time.
 pub fn wait_for_tick(tab: BrowserTab, tick: Int) {
   tab.set_frame_rate(10)
-  while ticks_of(tab) < tick - 80 { wait(1s) }
+  tab.press("f")
+  while ticks_of(tab) < tick - 300 { wait(1s) }
+  tab.press("f")
   tab.set_frame_rate(60)
   while ticks_of(tab) < tick { wait(16ms) }
 }
