@@ -13,7 +13,8 @@ pub const ticks_between_turns = 15 * ticks_per_second
 
 pub type DoorId = Int where 0 <= it < door_count
 
-// The doors wait in `queue` for their turns.
+// The doors wait in `queue` for their turns. The claims in this file spell out README.md's numbers,
+// so that a slip in a constant can't change the rule along with the code.
 pub type Colony {
   pub readonly maze: Maze,
   pub readonly ways: WaysHome,
@@ -26,8 +27,12 @@ pub type Colony {
 }
   claim @maze.doors.size == door_count and @queue.size == door_count
   // No ant is ever lost, and each grain that's counted as carried is in some ant's jaws.
-  claim @ants.size == ant_count
+  claim @ants.size == 120
   claim @sugar.carried == @ants.count(one => one.has_grain)
+  // The first eight ants are scouts, and all the rest are workers.
+  claim every k, one in @ants {
+    one.caste == (if k < 8 { :scout } else { :worker })
+  }
 
 pub fn Colony.new(seed: Int) -> Colony {
   var rng = random.new(seed)
@@ -68,7 +73,7 @@ pub fn Colony.step(edit self) {
   claim @ticks == old @ticks + 1
   claim every door in 0..door_count {
     before = (old @maze).doors[door]
-    is_due = @ticks % ticks_between_turns == 0 and door == old @next_door()
+    is_due = @ticks % (15 * ticks_per_second) == 0 and door == old @next_door()
     @maze.doors[door] == (if is_due { before.turned() } else { before })
   }
 
