@@ -1,6 +1,7 @@
 // One ant: where it walks, what it carries, and the marks that it leaves.
 import random { Rng }
 import ./choice { Caste }
+import ./conduct { moves_properly, returned_empty }
 import ./hex { Branch, Room, nest }
 import ./maze { Maze, WaysHome }
 import ./scent { Scents }
@@ -9,7 +10,8 @@ import ./sugar { Sugar }
 pub const passage_length = 1000
 
 // A door hangs halfway along its passage, and an ant's feelers reach it from here.
-const doorstep = 330
+pub const doorstep = 330
+claim passage_length * 3 / 10 <= doorstep < passage_length / 2
 
 const ticks_to_warn = 20
 const ticks_to_load = 40
@@ -25,25 +27,14 @@ pub type Ant {
   pub readonly has_grain: Bool = false,
   pub readonly is_disappointed: Bool = false,
   pub readonly tried: List<Branch> = [],
+  pub readonly pace: Size,
   way_back: Branch? = none,
-  pace: Size,
 }
-  claim @pace < doorstep  // No ant is fast enough to skip over a door.
+  claim 0 < @pace < doorstep  // Every ant can walk, but not fast enough to skip over a door.
 
 // Ants differ a little in pace, so that they don't march in step.
 pub fn Ant.new(caste: Caste, ticks_asleep: Size = 0, extra_pace: u8 = 0) -> Ant {
   Ant { caste, place: :standing(nest, ticks_asleep), pace: caste.pace + extra_pace }
-}
-
-// Between these two moments, the ant came back out of a branch that it had tried, with no sugar.
-pub spec fn returned_empty(before: Ant, after: Ant, branch: Branch) -> Bool {
-  before.tried.has(branch)
-    and before.place is :walking(along, _)
-    and along.reversed() == branch
-    and after.place is :standing(room, _)
-    and room == branch.room
-    and not before.has_grain
-    and not after.has_grain
 }
 
 pub fn Ant.step(
@@ -57,6 +48,7 @@ pub fn Ant.step(
   require not @has_grain or sugar.carried > 0
   claim sugar.carried - Int(@has_grain) == old sugar.carried - Int(old @has_grain)
   claim @caste == old @caste
+  claim moves_properly(old self, self, maze)
 
   // It marks a branch as bad only at a fork or the nest, after trying it and returning empty.
   claim every branch: Branch {
@@ -70,25 +62,12 @@ pub fn Ant.step(
     if scents.warning(branch) < (old scents).warning(branch) { @caste == :scout and old @has_grain }
   }
 
-  // A branch only comes to count as tried when the ant starts to walk along it.
-  claim every branch in @tried { (old @tried).has(branch) or @place == :walking(branch, 0) }
-
   // It leaves a room by an open branch. A worker takes a warned one only if all of them are warned.
   claim if old @place is :standing(room, _) and @place is :walking(taken, _) {
     all_warned = every other in maze.open_branches(room) { scents.is_warned(other) }
     taken.room == room
       and maze.is_open(taken)
       and (@caste == :scout or not scents.is_warned(taken) or all_warned)
-  }
-
-  // A door stops an ant that hasn't yet reached it, even if it shut after the ant set out.
-  claim if old @place is :walking(branch, from) and from < doorstep and not maze.is_open(branch) {
-    @place is :walking(now, to) and now == (if to < doorstep { branch } else { branch.reversed() })
-  }
-
-  // Once its pause is over, it stays in a room only if there's no way out.
-  claim if old @place is :standing(room, 0) and @place is :standing(_, _) {
-    maze.open_branches(room).is_empty()
   }
 
   match @place {

@@ -1,6 +1,7 @@
 // The whole colony in its maze, and the two things that a player can do to it.
 import random { Rng }
-import ./ant { Ant, returned_empty }
+import ./ant { Ant }
+import ./conduct { moves_properly, returned_empty }
 import ./digging { dig_maze, door_count }
 import ./hex { Branch, Room, nest }
 import ./maze { Maze, WaysHome, passes }
@@ -60,6 +61,11 @@ fn hatch(number: Size) -> Ant {
 
 // ## Time
 
+// A door that turns in a tick does so after the ants have moved.
+spec fn all_ants_move(before: Colony, after: Colony) -> Bool {
+  every k, one in before.ants { moves_properly(one, after.ants[k], before.maze) }
+}
+
 // Wherever a warning has appeared or grown, some ant has just come back empty.
 spec fn new_warnings_are_earned(before: Colony, after: Colony) -> Bool {
   every branch: Branch {
@@ -77,6 +83,7 @@ pub fn Colony.step(edit self) {
     @maze.doors[door] == (if is_due { before.turned() } else { before })
   }
 
+  claim all_ants_move(old self, self)
   claim new_warnings_are_earned(old self, self)
 
   @ticks += 1
@@ -88,6 +95,7 @@ pub fn Colony.step(edit self) {
 
 fn Colony.move_ants(edit self) {
   claim identical(@maze, old @maze) and @queue == old @queue and @ticks == old @ticks
+  claim all_ants_move(old self, self)
   claim new_warnings_are_earned(old self, self)
 
   for k in 0..ant_count {

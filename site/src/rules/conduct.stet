@@ -1,0 +1,60 @@
+// What an ant may do in one tick, as the claims put it. Each of these compares the ant before the
+// tick with the ant after it. Ant.step claims them of one ant, and Colony.step of them all.
+import ./ant { Ant, doorstep, passage_length }
+import ./hex { Branch }
+import ./maze { Maze }
+import ./scent { ticks_per_second }
+
+// ## Walking
+
+pub spec fn moves_properly(before: Ant, after: Ant, maze: Maze) -> Bool {
+  after.pace == before.pace
+    and takes_one_step(before, after, maze)
+    and is_stopped_by_doors(before, after, maze)
+    and only_tries_by_walking(before, after)
+}
+
+// It never jumps, and never dawdles. Once its pause is over, it leaves a room by an open branch,
+// and stays only if there's none. Only a shut door turns it around, and that's on the spot.
+spec fn takes_one_step(before: Ant, after: Ant, maze: Maze) -> Bool {
+  match (before.place, after.place) {
+    (:standing(room, 0), :walking(taken, progress)) =>
+      taken.room == room and maze.is_open(taken) and progress == 0
+    (:standing(room, 0), _) => after.place == before.place and maze.open_branches(room).is_empty()
+    (:standing(room, ticks_left), _) => after.place == :standing(room, ticks_left - 1)
+    (:walking(branch, from), :walking(now, to)) if now == branch =>
+      to == from + before.pace and to < passage_length
+    (:walking(branch, from), :walking(now, to)) =>
+      now == branch.reversed() and to == passage_length - from and not maze.is_open(branch)
+    (:walking(branch, from), :standing(room, pause)) =>
+      room == branch.end() and from + before.pace >= passage_length and pause <= ticks_per_second
+  }
+}
+
+// A door stops an ant that hasn't yet reached it, even if it shut after the ant set out.
+spec fn is_stopped_by_doors(before: Ant, after: Ant, maze: Maze) -> Bool {
+  if before.place is :walking(branch, from) and from < doorstep and not maze.is_open(branch) {
+    after.place is :walking(now, to)
+      and now == (if to < doorstep { branch } else { branch.reversed() })
+  }
+}
+
+// A branch only comes to count as tried when the ant starts to walk along it.
+spec fn only_tries_by_walking(before: Ant, after: Ant) -> Bool {
+  every branch in after.tried {
+    before.tried.has(branch) or after.place == :walking(branch, 0)
+  }
+}
+
+// ## Warnings
+
+// The ant came back out of a branch that it had tried, with no sugar.
+pub spec fn returned_empty(before: Ant, after: Ant, branch: Branch) -> Bool {
+  before.tried.has(branch)
+    and before.place is :walking(along, _)
+    and along.reversed() == branch
+    and after.place is :standing(room, _)
+    and room == branch.room
+    and not before.has_grain
+    and not after.has_grain
+}
