@@ -1,9 +1,9 @@
 // The whole colony in its maze, and the two things that a player can do to it.
 import random { Rng }
-import ./ant { Ant }
+import ./ant { Ant, Place, passage_length }
 import ./conduct { moves_properly, returned_empty }
 import ./digging { dig_maze, door_count }
-import ./hex { Branch, Room, nest }
+import ./hex { Branch, Room, Side, nest }
 import ./maze { Maze, WaysHome, passes }
 import ./scent { Scents, ticks_per_second }
 import ./sugar { HeapId, Sugar, heap_count }
@@ -34,6 +34,20 @@ pub type Colony {
   claim every k, one in @ants {
     one.caste == (if k < 8 { :scout } else { :worker })
   }
+  // No ant is ever inside a wall, and nor is any sugar.
+  claim every one in @ants { is_in_maze(one.place, @maze.dug) }
+  claim every heap in @sugar.heaps { heap.grains == 0 or is_dug(heap.room, @maze.dug) }
+
+spec fn is_dug(room: Room, dug: Set<Branch>) -> Bool {
+  any side: Side { dug.has(Branch { room, side }) }
+}
+
+spec fn is_in_maze(place: Place, dug: Set<Branch>) -> Bool {
+  match place {
+    :standing(room, _) => room == nest or is_dug(room, dug)
+    :walking(branch, progress) => dug.has(branch) and progress <= passage_length
+  }
+}
 
 pub fn Colony.new(seed: Int) -> Colony {
   var rng = random.new(seed)
@@ -132,6 +146,8 @@ fn Colony.turn_door(edit self) {
 
 // A heap needs a room to itself, and can't be on the nest's doorstep.
 pub fn Colony.has_space_for(self, heap: HeapId, room: Room) -> Bool {
+  claim result == (is_dug(room, @maze.dug) and @sugar.can_put(heap, room))
+
   @maze.has_room(room) and room.distance_to(nest) >= 2 and (@sugar.heap_in(room) else heap) == heap
 }
 
@@ -157,6 +173,8 @@ fn Colony.replace_empty_heaps(edit self) {
 // Fresh sugar falls away from the other heaps. It favors the rooms that lie beyond the most doors,
 // and then the farthest ones. Rooms that are shut off come last, for when there's little else.
 fn Colony.remote_rooms(self, heap: HeapId) -> List<Room> {
+  claim every room in result { is_dug(room, @maze.dug) and @sugar.can_put(heap, room) }
+
   shut_off = @maze.rooms().filter(room => @ways.first_step(room) is none)
   rooms = (shut_off + @ways.rooms())
     .filter(room => @has_space_for(heap, room))

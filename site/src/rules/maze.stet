@@ -10,6 +10,7 @@ fn Door.blocks(self, branch: Branch) -> Bool { branch == @shut or branch == @shu
 
 // `dug` has both branches of every passage, whether or not a door is shutting it.
 pub type Maze { pub readonly dug: Set<Branch>, pub readonly doors: List<Door> }
+  claim every branch in @dug { @dug.has(branch.reversed()) }
 
 pub fn Maze.new() -> Maze { Maze { dug: Set(), doors: [] } }
 

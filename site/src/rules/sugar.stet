@@ -1,5 +1,5 @@
 // Every grain of sugar in the world. Other modules can only move grains through these methods.
-import ./hex { Room, nest }
+import ./hex { Room, Side, nest }
 
 pub const heap_count = 3
 pub const full_heap = 240
@@ -15,6 +15,23 @@ pub type Sugar {
 } where heaps.size == heap_count
   // Each grain that was ever spilled is in a heap, in an ant's jaws or in the nest.
   claim @heaps.sum(heap => heap.grains) + @carried + @delivered == @spilled
+  // No sugar lies in the nest or next to it, and no room has two heaps.
+  claim every heap in @heaps { heap.grains == 0 or is_clear_of_nest(heap.room) }
+  claim every k, one in @heaps {
+    every j, other in @heaps {
+      if j != k and one.grains > 0 and other.grains > 0 { one.room != other.room }
+    }
+  }
+
+// The nest is at (0, 0), so each side's step is also the place of one of its neighbors.
+spec fn is_clear_of_nest(room: Room) -> Bool {
+  room != nest and every side: Side { room != Room { column: side.columns, row: side.rows } }
+}
+
+pub spec fn Sugar.can_put(self, heap: HeapId, room: Room) -> Bool {
+  is_clear_of_nest(room)
+    and every k, other in @heaps { k == heap or other.grains == 0 or other.room != room }
+}
 
 // The heaps are empty until they're spilled.
 pub fn Sugar.new() -> Sugar {
@@ -28,12 +45,14 @@ pub fn Sugar.heap_in(self, room: Room) -> HeapId? {
 // Replaces a heap that has run out. This is the only way that sugar comes into the world.
 pub fn Sugar.spill(edit self, heap: HeapId, room: Room) {
   require @heaps[heap].grains == 0
+  proved require @can_put(heap, room)
 
   @heaps[heap] = Heap { room, grains: full_heap }
   @spilled += full_heap
 }
 
 pub fn Sugar.move(edit self, heap: HeapId, room: Room) {
+  proved require @can_put(heap, room)
   claim @heaps[heap] == Heap { room, grains: old @heaps[heap].grains }
 
   @heaps[heap].room = room
