@@ -1,10 +1,10 @@
 // One ant: where it walks, what it carries, and the marks that it leaves.
 import random { Rng }
 import ./choice { Caste }
-import ./conduct { moves_properly, returned_empty }
+import ./conduct { moves_properly, returned_empty, vouches_for, warns_of }
 import ./hex { Branch, Room, nest }
 import ./maze { Maze, WaysHome }
-import ./scent { Scents }
+import ./scent { Scents, full_warning }
 import ./sugar { Sugar }
 
 pub const passage_length = 1000
@@ -60,6 +60,18 @@ pub fn Ant.step(
   // Only a scout can cut a warning short, and it needs a grain to show for it.
   claim every branch: Branch {
     if scents.warning(branch) < (old scents).warning(branch) { @caste == :scout and old @has_grain }
+  }
+
+  // It does lay and wipe the warnings that it should, and leaves the others as they were.
+  claim every branch: Branch {
+    scents.warning(branch)
+      == if warns_of(old self, self, branch, maze) {
+        full_warning
+      } else if vouches_for(old self, self, branch) {
+        0
+      } else {
+        (old scents).warning(branch)
+      }
   }
 
   // It leaves a room by an open branch. A worker takes a warned one only if all of them are warned.

@@ -1,7 +1,7 @@
 // The whole colony in its maze, and the two things that a player can do to it.
 import random { Rng }
 import ./ant { Ant, Place, passage_length }
-import ./conduct { moves_properly, returned_empty }
+import ./conduct { moves_properly, returned_empty, vouches_for, warns_of }
 import ./digging { dig_maze, door_count }
 import ./hex { Branch, Room, Side, nest }
 import ./maze { Maze, WaysHome, passes }
@@ -89,6 +89,21 @@ spec fn new_warnings_are_earned(before: Colony, after: Colony) -> Bool {
   }
 }
 
+// A new warning has 100 seconds left, and one that a scout has wiped has none. If both happen in
+// one tick, either may come last. Any other warning only fades.
+spec fn warnings_follow_ants(before: Colony, after: Colony, ticks_faded: Size) -> Bool {
+  every branch: Branch {
+    is_laid = any k, one in before.ants { warns_of(one, after.ants[k], branch, before.maze) }
+    is_wiped = any k, one in before.ants { vouches_for(one, after.ants[k], branch) }
+    left = after.scents.warning(branch)
+    if is_laid or is_wiped {
+      (is_laid and left == 100 * ticks_per_second) or (is_wiped and left == 0)
+    } else {
+      left == max(before.scents.warning(branch) - ticks_faded, 0)
+    }
+  }
+}
+
 pub fn Colony.step(edit self) {
   claim @ticks == old @ticks + 1
   claim every door in 0..door_count {
@@ -99,6 +114,7 @@ pub fn Colony.step(edit self) {
 
   claim all_ants_move(old self, self)
   claim new_warnings_are_earned(old self, self)
+  claim warnings_follow_ants(old self, self, 1)
 
   @ticks += 1
   @scents.fade()
@@ -110,7 +126,7 @@ pub fn Colony.step(edit self) {
 fn Colony.move_ants(edit self) {
   claim identical(@maze, old @maze) and @queue == old @queue and @ticks == old @ticks
   claim all_ants_move(old self, self)
-  claim new_warnings_are_earned(old self, self)
+  claim warnings_follow_ants(old self, self, 0)
 
   for k in 0..ant_count {
     @ants[k].step(@maze, @ways, edit @scents, edit @sugar, edit @rng)

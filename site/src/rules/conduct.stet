@@ -1,7 +1,7 @@
 // What an ant may do in one tick, as the claims put it. Each of these compares the ant before the
 // tick with the ant after it. Ant.step claims them of one ant, and Colony.step of them all.
 import ./ant { Ant, doorstep, passage_length }
-import ./hex { Branch }
+import ./hex { Branch, nest }
 import ./maze { Maze }
 import ./scent { ticks_per_second }
 
@@ -57,4 +57,20 @@ pub spec fn returned_empty(before: Ant, after: Ant, branch: Branch) -> Bool {
     and room == branch.room
     and not before.has_grain
     and not after.has_grain
+}
+
+// A disappointed ant marks the branch that it has returned from, but only at a fork or the nest.
+pub spec fn warns_of(before: Ant, after: Ant, branch: Branch, maze: Maze) -> Bool {
+  returned_empty(before, after, branch)
+    and before.is_disappointed
+    and (branch.room == nest or maze.is_fork(branch.room))
+}
+
+// A scout has just carried a grain through the branch's passage, in either direction.
+pub spec fn vouches_for(before: Ant, after: Ant, branch: Branch) -> Bool {
+  before.caste == :scout
+    and before.has_grain
+    and before.place is :walking(along, _)
+    and (along == branch or along.reversed() == branch)
+    and after.place is :standing(_, _)
 }
