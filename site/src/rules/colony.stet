@@ -104,6 +104,24 @@ spec fn warnings_follow_ants(before: Colony, after: Colony, ticks_faded: Size) -
   }
 }
 
+// A worker that had an unwarned way out passes no warning, unless a scout has just wiped it. Scouts
+// move first, so a way that's unwarned after the tick was unwarned when the worker chose.
+spec fn workers_heed_warnings(before: Colony, after: Colony, ticks_faded: Size) -> Bool {
+  every k, one in before.ants {
+    every other: Branch {
+      if one.caste == :worker
+          and one.place is :standing(room, _)
+          and after.ants[k].place is :walking(taken, _)
+          and other.room == room
+          and before.maze.is_open(other)
+          and after.scents.warning(other) == 0 {
+        before.scents.warning(taken) <= ticks_faded
+          or any j, scout in before.ants { vouches_for(scout, after.ants[j], taken) }
+      }
+    }
+  }
+}
+
 pub fn Colony.step(edit self) {
   claim @ticks == old @ticks + 1
   claim every door in 0..door_count {
@@ -115,6 +133,7 @@ pub fn Colony.step(edit self) {
   claim all_ants_move(old self, self)
   claim new_warnings_are_earned(old self, self)
   claim warnings_follow_ants(old self, self, 1)
+  claim workers_heed_warnings(old self, self, 1)
 
   @ticks += 1
   @scents.fade()
@@ -127,6 +146,7 @@ fn Colony.move_ants(edit self) {
   claim identical(@maze, old @maze) and @queue == old @queue and @ticks == old @ticks
   claim all_ants_move(old self, self)
   claim warnings_follow_ants(old self, self, 0)
+  claim workers_heed_warnings(old self, self, 0)
 
   for k in 0..ant_count {
     @ants[k].step(@maze, @ways, edit @scents, edit @sugar, edit @rng)

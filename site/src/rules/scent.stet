@@ -13,7 +13,8 @@ pub type Scents {
   warned_until: Map<Branch, Int> = Map(),
   now: Size = 0,
 }
-  claim every _, until in @warned_until { until <= @now + full_warning }
+  claim every _, until in @warned_until { 0 <= until <= @now + full_warning }
+  claim every _, until in @invited_until { 0 <= until <= @now + full_invitation }
 
 pub fn Scents.new() -> Scents { Scents {} }
 
