@@ -1,7 +1,9 @@
 // One ant: where it walks, what it carries, and the marks that it leaves.
 import random { Rng }
 import ./choice { Caste }
-import ./conduct { moves_properly, returned_empty, vouches_for, warns_of }
+import ./conduct {
+  carries_properly, comes_for, is_delivering, moves_properly, returned_empty, vouches_for, warns_of,
+}
 import ./hex { Branch, Room, nest }
 import ./maze { Maze, WaysHome }
 import ./scent { Scents, full_warning }
@@ -49,6 +51,14 @@ pub fn Ant.step(
   claim sugar.carried - Int(@has_grain) == old sugar.carried - Int(old @has_grain)
   claim @caste == old @caste
   claim moves_properly(old self, self, maze)
+  claim carries_properly(old self, self, (old sugar).heaps)
+  claim sugar.delivered == old sugar.delivered + Int(is_delivering(old self))
+
+  // It takes one grain from the heap that it comes for, if there's one left, and none from another.
+  claim every k, heap in (old sugar).heaps {
+    sugar.heaps[k].room == heap.room
+      and sugar.heaps[k].grains == max(heap.grains - Int(comes_for(old self, heap)), 0)
+  }
 
   // It marks a branch as bad only at a fork or the nest, after trying it and returning empty.
   claim every branch: Branch {

@@ -1,12 +1,14 @@
 // The whole colony in its maze, and the two things that a player can do to it.
 import random { Rng }
 import ./ant { Ant, Place, passage_length }
-import ./conduct { moves_properly, returned_empty, vouches_for, warns_of }
+import ./conduct {
+  carries_properly, comes_for, is_delivering, moves_properly, returned_empty, vouches_for, warns_of,
+}
 import ./digging { dig_maze, door_count }
 import ./hex { Branch, Room, Side, nest }
 import ./maze { Maze, WaysHome, passes }
 import ./scent { Scents, ticks_per_second }
-import ./sugar { HeapId, Sugar, heap_count }
+import ./sugar { Heap, HeapId, Sugar, full_heap, heap_count }
 
 pub const ant_count = 120
 pub const scout_count = 8
@@ -122,6 +124,17 @@ spec fn workers_heed_warnings(before: Colony, after: Colony, ticks_faded: Size) 
   }
 }
 
+// Grains only go from a heap to the nest, and each one that gets there counts once.
+spec fn deliveries_are_earned(before: Colony, after: Colony) -> Bool {
+  after.sugar.delivered == before.sugar.delivered + before.ants.count(one => is_delivering(one))
+    and every k, one in before.ants { carries_properly(one, after.ants[k], before.sugar.heaps) }
+}
+
+// What's left of a heap once each ant that's coming for it has had a grain.
+spec fn grains_left(heap: Heap, ants: [Ant]) -> Int {
+  max(heap.grains - ants.count(one => comes_for(one, heap)), 0)
+}
+
 pub fn Colony.step(edit self) {
   claim @ticks == old @ticks + 1
   claim every door in 0..door_count {
@@ -134,6 +147,17 @@ pub fn Colony.step(edit self) {
   claim new_warnings_are_earned(old self, self)
   claim warnings_follow_ants(old self, self, 1)
   claim workers_heed_warnings(old self, self, 1)
+  claim deliveries_are_earned(old self, self)
+
+  // A heap stays where it is, and only loses what's picked up, until it runs out.
+  claim every k, heap in (old @sugar).heaps {
+    (now, left) = (@sugar.heaps[k], grains_left(heap, old @ants))
+    if left > 0 {
+      now.room == heap.room and now.grains == left
+    } else {
+      now.grains == 0 or now.grains == full_heap
+    }
+  }
 
   @ticks += 1
   @scents.fade()
@@ -147,8 +171,24 @@ fn Colony.move_ants(edit self) {
   claim all_ants_move(old self, self)
   claim warnings_follow_ants(old self, self, 0)
   claim workers_heed_warnings(old self, self, 0)
+  claim deliveries_are_earned(old self, self)
+  claim every k, heap in (old @sugar).heaps {
+    @sugar.heaps[k].room == heap.room and @sugar.heaps[k].grains == grains_left(heap, old @ants)
+  }
 
   for k in 0..ant_count {
+    spec moved = (old @ants)[..k]
+
+    invariant every j in k..ant_count { identical(@ants[j], (old @ants)[j]) }
+    invariant @sugar.delivered == old @sugar.delivered + moved.count(one => is_delivering(one))
+    invariant every j, heap in (old @sugar).heaps {
+      @sugar.heaps[j].room == heap.room and @sugar.heaps[j].grains == grains_left(heap, moved)
+    }
+
+    invariant every j in 0..k {
+      carries_properly((old @ants)[j], @ants[j], (old @sugar).heaps)
+    }
+
     @ants[k].step(@maze, @ways, edit @scents, edit @sugar, edit @rng)
   }
 }
@@ -198,6 +238,10 @@ pub fn Colony.move_heap(edit self, heap: HeapId, room: Room) {
 
 fn Colony.replace_empty_heaps(edit self) {
   claim identical(self, Colony { ..old self, sugar: @sugar, rng: @rng })
+  claim @sugar.delivered == old @sugar.delivered
+  claim every k, one in (old @sugar).heaps {
+    @sugar.heaps[k] == one or (one.grains == 0 and @sugar.heaps[k].grains == full_heap)
+  }
 
   for heap in 0..heap_count {
     if @sugar.heaps[heap].grains > 0 { continue }

@@ -1,9 +1,10 @@
 // What an ant may do in one tick, as the claims put it. Each of these compares the ant before the
 // tick with the ant after it. Ant.step claims them of one ant, and Colony.step of them all.
 import ./ant { Ant, doorstep, passage_length }
-import ./hex { Branch, nest }
+import ./hex { Branch, Room, nest }
 import ./maze { Maze }
 import ./scent { ticks_per_second }
+import ./sugar { Heap }
 
 // ## Walking
 
@@ -73,4 +74,29 @@ pub spec fn vouches_for(before: Ant, after: Ant, branch: Branch) -> Bool {
     and before.place is :walking(along, _)
     and (along == branch or along.reversed() == branch)
     and after.place is :standing(_, _)
+}
+
+// ## Sugar
+
+// The ant's next step takes it into the room.
+spec fn is_entering(one: Ant, room: Room) -> Bool {
+  one.place is :walking(branch, progress)
+    and progress + one.pace >= passage_length
+    and room.column == branch.room.column + branch.side.columns
+    and room.row == branch.room.row + branch.side.rows
+}
+
+pub spec fn comes_for(one: Ant, heap: Heap) -> Bool {
+  not one.has_grain and is_entering(one, heap.room)
+}
+
+pub spec fn is_delivering(one: Ant) -> Bool { one.has_grain and is_entering(one, nest) }
+
+// It only gets a grain as it enters a heap's room, and it keeps that until it enters the nest.
+pub spec fn carries_properly(before: Ant, after: Ant, heaps: [Heap]) -> Bool {
+  if before.has_grain {
+    after.has_grain == not is_delivering(before)
+  } else if after.has_grain {
+    any heap in heaps { heap.grains > 0 and comes_for(before, heap) }
+  }
 }

@@ -60,6 +60,11 @@ pub fn Sugar.move(edit self, heap: HeapId, room: Room) {
 
 // Returns false if the room has no sugar.
 pub fn Sugar.pick_up(edit self, room: Room) -> Bool {
+  claim result == any one in old @heaps { one.room == room and one.grains > 0 }
+  claim every k, one in old @heaps {
+    @heaps[k].room == one.room and @heaps[k].grains == max(one.grains - Int(one.room == room), 0)
+  }
+
   claim @carried == old @carried + (if result { 1 } else { 0 })
 
   heap = @heap_in(room) else return false
