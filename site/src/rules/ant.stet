@@ -2,7 +2,8 @@
 import random { Rng }
 import ./choice { Caste }
 import ./conduct {
-  carries_properly, comes_for, is_delivering, moves_properly, returned_empty, vouches_for, warns_of,
+  carries_properly, comes_for, invites_along, is_delivering, moves_properly, returned_empty,
+  vouches_for, warns_of,
 }
 import ./hex { Branch, Room, nest }
 import ./maze { Maze, WaysHome }
@@ -82,6 +83,16 @@ pub fn Ant.step(
       } else {
         (old scents).warning(branch)
       }
+  }
+
+  // It lays gold just where it has carried a grain, and only its warning covers any.
+  claim every branch: Branch {
+    (was, now) = ((old scents).invitation(branch), scents.invitation(branch))
+    if invites_along(old self, self, branch) {
+      now > 0 and now >= was
+    } else {
+      now == (if warns_of(old self, self, branch, maze) { 0 } else { was })
+    }
   }
 
   // It leaves a room by an open branch. A worker takes a warned one only if all of them are warned.

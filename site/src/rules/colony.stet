@@ -2,7 +2,8 @@
 import random { Rng }
 import ./ant { Ant, Place, passage_length }
 import ./conduct {
-  carries_properly, comes_for, is_delivering, moves_properly, returned_empty, vouches_for, warns_of,
+  carries_properly, comes_for, invites_along, is_delivering, moves_properly, returned_empty,
+  vouches_for, warns_of,
 }
 import ./digging { dig_maze, door_count }
 import ./hex { Branch, Room, Side, nest }
@@ -124,6 +125,21 @@ spec fn workers_heed_warnings(before: Colony, after: Colony, ticks_faded: Size) 
   }
 }
 
+// Gold is only laid by an ant with a grain. A new warning covers it, and otherwise it only fades.
+spec fn gold_follows_grains(before: Colony, after: Colony, ticks_faded: Size) -> Bool {
+  every branch: Branch {
+    is_laid = any k, one in before.ants { invites_along(one, after.ants[k], branch) }
+    is_covered = any k, one in before.ants { warns_of(one, after.ants[k], branch, before.maze) }
+    faded = max(before.scents.invitation(branch) - ticks_faded, 0)
+    left = after.scents.invitation(branch)
+    if is_laid {
+      is_covered or (left > 0 and left >= faded)
+    } else {
+      left == (if is_covered { 0 } else { faded })
+    }
+  }
+}
+
 // Grains only go from a heap to the nest, and each one that gets there counts once.
 spec fn deliveries_are_earned(before: Colony, after: Colony) -> Bool {
   after.sugar.delivered == before.sugar.delivered + before.ants.count(one => is_delivering(one))
@@ -147,6 +163,7 @@ pub fn Colony.step(edit self) {
   claim new_warnings_are_earned(old self, self)
   claim warnings_follow_ants(old self, self, 1)
   claim workers_heed_warnings(old self, self, 1)
+  claim gold_follows_grains(old self, self, 1)
   claim deliveries_are_earned(old self, self)
 
   // A heap stays where it is, and only loses what's picked up, until it runs out.
@@ -171,6 +188,7 @@ fn Colony.move_ants(edit self) {
   claim all_ants_move(old self, self)
   claim warnings_follow_ants(old self, self, 0)
   claim workers_heed_warnings(old self, self, 0)
+  claim gold_follows_grains(old self, self, 0)
   claim deliveries_are_earned(old self, self)
   claim every k, heap in (old @sugar).heaps {
     @sugar.heaps[k].room == heap.room and @sugar.heaps[k].grains == grains_left(heap, old @ants)

@@ -100,3 +100,13 @@ pub spec fn carries_properly(before: Ant, after: Ant, heaps: [Heap]) -> Bool {
     any heap in heaps { heap.grains > 0 and comes_for(before, heap) }
   }
 }
+
+// ## Gold
+
+// The ant has just come out of the branch with a grain, so the gold points back the way it came.
+pub spec fn invites_along(before: Ant, after: Ant, branch: Branch) -> Bool {
+  before.has_grain
+    and before.place is :walking(along, _)
+    and along.reversed() == branch
+    and after.place is :standing(_, _)
+}
