@@ -1,15 +1,13 @@
 // The whole colony in its maze, and the two things that a player can do to it.
 import random { Rng }
 import ./ant { Ant, Place, passage_length }
-import ./conduct {
-  carries_properly, comes_for, invites_along, is_delivering, moves_properly, returned_empty,
-  vouches_for, warns_of,
-}
+import ./conduct { carries_properly, is_delivering }
 import ./digging { dig_maze, door_count }
 import ./hex { Branch, Room, Side, nest }
 import ./maze { Maze, WaysHome, passes }
 import ./scent { Scents, ticks_per_second }
-import ./sugar { Heap, HeapId, Sugar, full_heap, heap_count }
+import ./sugar { HeapId, Sugar, full_heap, heap_count }
+import ./tick
 
 pub const ant_count = 120
 pub const scout_count = 8
@@ -78,79 +76,6 @@ fn hatch(number: Size) -> Ant {
 
 // ## Time
 
-// A door that turns in a tick does so after the ants have moved.
-spec fn all_ants_move(before: Colony, after: Colony) -> Bool {
-  every k, one in before.ants { moves_properly(one, after.ants[k], before.maze) }
-}
-
-// Wherever a warning has appeared or grown, some ant has just come back empty.
-spec fn new_warnings_are_earned(before: Colony, after: Colony) -> Bool {
-  every branch: Branch {
-    if after.scents.warning(branch) > before.scents.warning(branch) {
-      any k in 0..ant_count { returned_empty(before.ants[k], after.ants[k], branch) }
-    }
-  }
-}
-
-// A new warning has 100 seconds left, and one that a scout has wiped has none. If both happen in
-// one tick, either may come last. Any other warning only fades.
-spec fn warnings_follow_ants(before: Colony, after: Colony, ticks_faded: Size) -> Bool {
-  every branch: Branch {
-    is_laid = any k, one in before.ants { warns_of(one, after.ants[k], branch, before.maze) }
-    is_wiped = any k, one in before.ants { vouches_for(one, after.ants[k], branch) }
-    left = after.scents.warning(branch)
-    if is_laid or is_wiped {
-      (is_laid and left == 100 * ticks_per_second) or (is_wiped and left == 0)
-    } else {
-      left == max(before.scents.warning(branch) - ticks_faded, 0)
-    }
-  }
-}
-
-// A worker that had an unwarned way out passes no warning, unless a scout has just wiped it. Scouts
-// move first, so a way that's unwarned after the tick was unwarned when the worker chose.
-spec fn workers_heed_warnings(before: Colony, after: Colony, ticks_faded: Size) -> Bool {
-  every k, one in before.ants {
-    every other: Branch {
-      if one.caste == :worker
-          and one.place is :standing(room, _)
-          and after.ants[k].place is :walking(taken, _)
-          and other.room == room
-          and before.maze.is_open(other)
-          and after.scents.warning(other) == 0 {
-        before.scents.warning(taken) <= ticks_faded
-          or any j, scout in before.ants { vouches_for(scout, after.ants[j], taken) }
-      }
-    }
-  }
-}
-
-// Gold is only laid by an ant with a grain. A new warning covers it, and otherwise it only fades.
-spec fn gold_follows_grains(before: Colony, after: Colony, ticks_faded: Size) -> Bool {
-  every branch: Branch {
-    is_laid = any k, one in before.ants { invites_along(one, after.ants[k], branch) }
-    is_covered = any k, one in before.ants { warns_of(one, after.ants[k], branch, before.maze) }
-    faded = max(before.scents.invitation(branch) - ticks_faded, 0)
-    left = after.scents.invitation(branch)
-    if is_laid {
-      is_covered or (left > 0 and left >= faded)
-    } else {
-      left == (if is_covered { 0 } else { faded })
-    }
-  }
-}
-
-// Grains only go from a heap to the nest, and each one that gets there counts once.
-spec fn deliveries_are_earned(before: Colony, after: Colony) -> Bool {
-  after.sugar.delivered == before.sugar.delivered + before.ants.count(one => is_delivering(one))
-    and every k, one in before.ants { carries_properly(one, after.ants[k], before.sugar.heaps) }
-}
-
-// What's left of a heap once each ant that's coming for it has had a grain.
-spec fn grains_left(heap: Heap, ants: [Ant]) -> Int {
-  max(heap.grains - ants.count(one => comes_for(one, heap)), 0)
-}
-
 pub fn Colony.step(edit self) {
   claim @ticks == old @ticks + 1
   claim every door in 0..door_count {
@@ -159,16 +84,16 @@ pub fn Colony.step(edit self) {
     @maze.doors[door] == (if is_due { before.turned() } else { before })
   }
 
-  claim all_ants_move(old self, self)
-  claim new_warnings_are_earned(old self, self)
-  claim warnings_follow_ants(old self, self, 1)
-  claim workers_heed_warnings(old self, self, 1)
-  claim gold_follows_grains(old self, self, 1)
-  claim deliveries_are_earned(old self, self)
+  claim tick.all_ants_move(old self, self)
+  claim tick.new_warnings_are_earned(old self, self)
+  claim tick.warnings_follow_ants(old self, self, 1)
+  claim tick.workers_heed_warnings(old self, self, 1)
+  claim tick.gold_follows_grains(old self, self, 1)
+  claim tick.deliveries_are_earned(old self, self)
 
   // A heap stays where it is, and only loses what's picked up, until it runs out.
   claim every k, heap in (old @sugar).heaps {
-    (now, left) = (@sugar.heaps[k], grains_left(heap, old @ants))
+    (now, left) = (@sugar.heaps[k], tick.grains_left(heap, old @ants))
     if left > 0 {
       now.room == heap.room and now.grains == left
     } else {
@@ -185,13 +110,14 @@ pub fn Colony.step(edit self) {
 
 fn Colony.move_ants(edit self) {
   claim identical(@maze, old @maze) and @queue == old @queue and @ticks == old @ticks
-  claim all_ants_move(old self, self)
-  claim warnings_follow_ants(old self, self, 0)
-  claim workers_heed_warnings(old self, self, 0)
-  claim gold_follows_grains(old self, self, 0)
-  claim deliveries_are_earned(old self, self)
+  claim tick.all_ants_move(old self, self)
+  claim tick.warnings_follow_ants(old self, self, 0)
+  claim tick.workers_heed_warnings(old self, self, 0)
+  claim tick.gold_follows_grains(old self, self, 0)
+  claim tick.deliveries_are_earned(old self, self)
   claim every k, heap in (old @sugar).heaps {
-    @sugar.heaps[k].room == heap.room and @sugar.heaps[k].grains == grains_left(heap, old @ants)
+    @sugar.heaps[k].room == heap.room
+      and @sugar.heaps[k].grains == tick.grains_left(heap, old @ants)
   }
 
   for k in 0..ant_count {
@@ -200,7 +126,7 @@ fn Colony.move_ants(edit self) {
     invariant every j in k..ant_count { identical(@ants[j], (old @ants)[j]) }
     invariant @sugar.delivered == old @sugar.delivered + moved.count(one => is_delivering(one))
     invariant every j, heap in (old @sugar).heaps {
-      @sugar.heaps[j].room == heap.room and @sugar.heaps[j].grains == grains_left(heap, moved)
+      @sugar.heaps[j].room == heap.room and @sugar.heaps[j].grains == tick.grains_left(heap, moved)
     }
 
     invariant every j in 0..k {

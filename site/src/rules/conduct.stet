@@ -1,5 +1,5 @@
-// What an ant may do in one tick, as the claims put it. Each of these compares the ant before the
-// tick with the ant after it. Ant.step claims them of one ant, and Colony.step of them all.
+// What an ant may do in one tick, as the claims put it. `before` and `after` are the same ant on
+// each side of the tick. Ant.step claims these of one ant, and Colony.step of them all.
 import ./ant { Ant, doorstep, passage_length }
 import ./hex { Branch, Room, nest }
 import ./maze { Maze }
