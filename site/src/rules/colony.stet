@@ -4,7 +4,7 @@ import ./ant { Ant, Place, passage_length }
 import ./conduct { carries_properly, is_delivering }
 import ./digging { dig_maze, door_count }
 import ./hex { Branch, Room, Side, nest }
-import ./maze { Maze, WaysHome, passes }
+import ./maze { Door, Maze, WaysHome, passes }
 import ./scent { Scents, ticks_per_second }
 import ./sugar { HeapId, Sugar, full_heap, heap_count }
 import ./tick
@@ -28,6 +28,9 @@ pub type Colony {
   rng: Rng,
 }
   claim @maze.doors.size == door_count and @queue.size == door_count
+  claim every door: DoorId { @queue.has(door) }
+  // The nest's smell is never out of date.
+  claim identical(@ways, @maze.ways_home())
   // No ant is ever lost, and each grain that's counted as carried is in some ant's jaws.
   claim @ants.size == 120
   claim @sugar.carried == @ants.count(one => one.has_grain)
@@ -77,11 +80,15 @@ fn hatch(number: Size) -> Ant {
 // ## Time
 
 pub fn Colony.step(edit self) {
+  spec is_on_beat = (old @ticks + 1) % (15 * ticks_per_second) == 0
   claim @ticks == old @ticks + 1
-  claim every door in 0..door_count {
-    before = (old @maze).doors[door]
-    is_due = @ticks % (15 * ticks_per_second) == 0 and door == old @next_door()
-    @maze.doors[door] == (if is_due { before.turned() } else { before })
+  claim identical(@maze.dug, old @maze.dug)
+
+  // On the beat, the next door turns and goes to the back of the queue.
+  claim @queue == (if is_on_beat { (old @queue)[1..] + [old @next_door()] } else { old @queue })
+  claim every k, door in (old @maze).doors {
+    is_due = is_on_beat and k == old @next_door()
+    @maze.doors[k] == (if is_due { Door { shut: door.open, open: door.shut } } else { door })
   }
 
   claim tick.all_ants_move(old self, self)
@@ -141,11 +148,16 @@ fn Colony.move_ants(edit self) {
 
 pub fn Colony.next_door(self) -> DoorId { @queue[0] }
 
-pub fn Colony.ticks_to_turn(self) -> Int { ticks_between_turns - @ticks % ticks_between_turns }
+pub fn Colony.ticks_to_turn(self) -> Int {
+  claim 0 < result <= ticks_between_turns and (@ticks + result) % ticks_between_turns == 0
+
+  ticks_between_turns - @ticks % ticks_between_turns
+}
 
 // The door jumps the queue, but still waits for the next turn.
 pub fn Colony.choose_door(edit self, door: DoorId) {
   claim @next_door() == door
+  claim @queue.filter(other => other != door) == (old @queue).filter(other => other != door)
   claim identical(self, Colony { ..old self, queue: @queue })
 
   place = @queue.find(door) else panic("every door is in the queue")

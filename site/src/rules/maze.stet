@@ -1,5 +1,5 @@
 // The passages, and the doors that swing across them.
-import ./hex { Branch, Room, nest }
+import ./hex { Branch, Room, Side, nest }
 
 // A door is hinged between two neighboring branches of a room, and always shuts one of them.
 pub data Door { shut: Branch, open: Branch }
@@ -31,7 +31,16 @@ pub fn Maze.turn(edit self, door: Size) {
   @doors[door] = @doors[door].turned()
 }
 
+spec fn join_the_same_rooms(one: Branch, other: Branch) -> Bool {
+  (one.room == other.room and one.end() == other.end())
+    or (one.room == other.end() and one.end() == other.room)
+}
+
+// Each door shuts just one passage, and from both of its ends.
 pub fn Maze.is_open(self, branch: Branch) -> Bool {
+  spec is_barred = any door in @doors { join_the_same_rooms(door.shut, branch) }
+  claim result == (@dug.has(branch) and not is_barred)
+
   @dug.has(branch) and not @doors.any(door => door.blocks(branch))
 }
 
@@ -55,7 +64,11 @@ pub fn Maze.rooms(self) -> List<Room> {
   rooms.keys()
 }
 
-pub fn Maze.is_fork(self, room: Room) -> Bool { @passage_count(room) >= 3 }
+pub fn Maze.is_fork(self, room: Room) -> Bool {
+  claim result == (Side.all.count(side => @dug.has(Branch { room, side })) > 2)
+
+  @passage_count(room) >= 3
+}
 
 // The shortest way home from each room that has one. Ants know it by the smell of the nest.
 pub type WaysHome { first_steps: Map<Room, Branch> }
