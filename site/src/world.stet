@@ -1,7 +1,7 @@
 // A colony, together with the things that are only there to be seen.
 import shading { Vec2, vec2 }
 import ./hand { Hand, target_at }
-import ./rules/colony { Colony, ant_count, ticks_between_turns }
+import ./rules/colony { Colony, ant_count, is_only_rearranged, ticks_between_turns }
 import ./rules/digging { door_count }
 import ./rules/flow { Flow }
 import ./rules/hex { Branch }
@@ -25,6 +25,8 @@ pub type World {
   pub readonly garden: Garden,
   pub readonly hand: Hand? = none,
 }
+  // Nothing that the player does, and nothing that's only for show, can get around a tick's rules.
+  claim every method except [step_colony, step, run] { is_only_rearranged(old @colony, @colony) }
 
 // A maze's number is its seed, so it's the same for everyone.
 pub fn World.new(maze_number: Int) -> World {
@@ -49,11 +51,15 @@ pub fn World.opening() -> World {
 // ## Time
 
 fn World.step_colony(edit self) {
+  claim identical(@colony, (old @colony).after_tick())
+
   @colony.step()
   if @colony.ticks % ticks_per_second == 0 { @flow.record(@colony.sugar.delivered) }
 }
 
 pub fn World.step(edit self) {
+  claim identical(@colony, (old @colony).after_tick())
+
   @step_colony()
   jostle(edit @bodies)
   for k, ant in @colony.ants { @bodies[k].follow(ant) }
@@ -64,6 +70,8 @@ pub fn World.step(edit self) {
 
 // Moves the things that answer to the player, which they do even while the colony is paused.
 pub fn World.animate(edit self) {
+  claim identical(@colony, old @colony)
+
   waited = 1 - F32(@colony.ticks_to_turn()) / F32(ticks_between_turns)
   for k, door in @colony.maze.doors {
     @barriers[k].follow(door, if k == @colony.next_door() { waited } else { none })

@@ -41,6 +41,17 @@ pub type Colony {
   // No ant is ever inside a wall, and nor is any sugar.
   claim every one in @ants { is_in_maze(one.place, @maze.dug) }
   claim every heap in @sugar.heaps { heap.grains == 0 or is_dug(heap.room, @maze.dug) }
+  claim every pub method except [step] { is_only_rearranged(old self, self) }
+
+// All that can change between ticks is the order of the doors, and the rooms that the heaps are in.
+pub spec fn is_only_rearranged(before: Colony, after: Colony) -> Bool {
+  identical(after.maze, before.maze)
+    and identical(after.ants, before.ants)
+    and identical(after.scents, before.scents)
+    and after.ticks == before.ticks
+    and after.sugar.delivered == before.sugar.delivered
+    and every k, heap in before.sugar.heaps { after.sugar.heaps[k].grains == heap.grains }
+}
 
 spec fn is_dug(room: Room, dug: Set<Branch>) -> Bool {
   any side: Side { dug.has(Branch { room, side }) }
@@ -115,6 +126,15 @@ pub fn Colony.step(edit self) {
   if @ticks % ticks_between_turns == 0 { @turn_door() }
 }
 
+// A claim can't call `step`, which edits, so it calls this.
+pub spec fn Colony.after_tick(self) -> Colony {
+  opaque
+
+  var next = self
+  next.step()
+  next
+}
+
 fn Colony.move_ants(edit self) {
   claim identical(@maze, old @maze) and @queue == old @queue and @ticks == old @ticks
   claim tick.all_ants_move(old self, self)
@@ -187,6 +207,7 @@ pub fn Colony.move_heap(edit self, heap: HeapId, room: Room) {
   spec before = old @sugar.heaps[heap]
   claim @sugar.heaps[heap].room == (if old @has_space_for(heap, room) { room } else { before.room })
   claim every k in 0..heap_count { @sugar.heaps[k].grains == (old @sugar).heaps[k].grains }
+  claim every k in 0..heap_count { k == heap or @sugar.heaps[k] == (old @sugar).heaps[k] }
   claim identical(self, Colony { ..old self, sugar: @sugar })
 
   if @has_space_for(heap, room) { @sugar.move(heap, room) }
