@@ -65,6 +65,16 @@ spec fn is_in_maze(place: Place, dug: Set<Branch>) -> Bool {
 }
 
 pub fn Colony.new(seed: Int) -> Colony {
+  // It begins with nothing tried, marked or fetched, so all of that has to come from ticks.
+  claim result.ticks == 0 and result.sugar.carried == 0 and result.sugar.delivered == 0
+  claim every one in result.ants {
+    one.place is :standing(room, _) and room == nest and one.tried.is_empty()
+  }
+
+  claim every branch: Branch {
+    result.scents.warning(branch) == 0 and result.scents.invitation(branch) == 0
+  }
+
   var rng = random.new(seed)
   dug = dig_maze(edit rng)
   var colony = Colony {
