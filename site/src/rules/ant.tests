@@ -91,3 +91,42 @@ test "an ant that's shut in keeps its grain, and delivers it when the door opens
   trial.maze.turn(0)
   expect trial.reaches(now => now.sugar.delivered == 1)
 }
+
+test "a worker turns back if everything ahead is warned, and goes on if the way back is too" (
+  seed: u32,
+) {
+  is_cornered = each(false, true)
+  var trial = Trial(:worker, seed)
+  for branch in [to_dead_end, to_porch] { trial.scents.warn(branch) }
+  if is_cornered { trial.scents.warn(to_fork.reversed()) }
+  expect trial.reaches(now => now.ant.place is :walking(branch, _) and branch.room == fork)
+  expect (trial.ant.place == :walking(to_fork.reversed(), 0)) == not is_cornered
+}
+
+test "an ant with a grain goes straight home, though there's a longer way with gold on it" (
+  seed: u32,
+  caste: Caste,
+) {
+  var trial = Trial(caste, seed), visited = List<Room>()
+  detour = Branch { room: pantry, side: :south_west }
+  expect trial.reaches(now => now.ant.has_grain)
+  trial.maze.dig(detour)
+  trial.scents.invite(detour)
+  while trial.ant.has_grain {
+    expect trial.reaches(now => now.ant.place is :walking(_, _))
+    expect trial.reaches(now => now.ant.place is :standing(_, _))
+    if trial.ant.place is :standing(room, _) { visited.push(room) }
+  }
+
+  expect visited == [porch, fork, nest]
+}
+
+test "an ant that has reached a door as it shuts slips by" (seed: u32, caste: Caste) {
+  var trial = Trial(caste, seed)
+  expect trial.reaches(
+    now => now.ant.place is :walking(branch, progress) and branch == to_pantry and progress >= 400
+  )
+  trial.maze.turn(0)
+  expect trial.reaches(now => now.ant.place is :standing(_, _))
+  expect trial.ant.place == :standing(pantry, ticks_to_load)
+}

@@ -50,6 +50,29 @@ test "fresh sugar has somewhere to fall, even if the nest is walled in" {
   expect not colony.remote_rooms(0).is_empty()
 }
 
+// The branches that lead from the nest to each heap.
+fn roads_to_sugar(colony: Colony) -> List<Branch> {
+  colony.sugar.heaps
+    .flat_map(heap => colony.ways.route(heap.room) else panic("a heap is shut off"))
+    .map(step => step.reversed())
+}
+
+test "while the doors and the heaps stay put, no sign goes up on a road to sugar or on the way home" (
+  seed: u8,
+) {
+  set_time_limit(120s)
+  var colony = Colony(seed)
+  ways_home = colony.ways.rooms().filter_map(room => colony.ways.first_step(room))
+  good_roads = roads_to_sugar(colony) + ways_home
+  for _ in 0..45 {
+    for _ in 0..ticks_per_second { colony.move_ants() }
+    if colony.sugar.heaps.any(heap => heap.grains == 0) { break }
+    expect good_roads.filter(branch => colony.scents.is_warned(branch)) == []
+  }
+
+  expect colony.maze.dug.keys().any(branch => colony.scents.is_warned(branch))
+}
+
 // How long the ants take to find a heap that's put in the farthest room behind a warning.
 fn seconds_to_rediscover(seed: Int) -> Int {
   var colony = Colony(seed)
