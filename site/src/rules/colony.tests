@@ -50,6 +50,30 @@ test "fresh sugar has somewhere to fall, even if the nest is walled in" {
   expect not colony.remote_rooms(0).is_empty()
 }
 
+test "heaps that run out are replaced in one tick, wherever they were and however the doors stand" (
+  seed: u8,
+  doors: [DoorId; 6],
+  picks: [u8; 3],
+) {
+  var colony = Colony(seed)
+  rooms = colony.maze.rooms()
+  expect colony.sugar.heaps.map(heap => heap.grains) == [240, 240, 240]
+  for door in doors {
+    colony.choose_door(door)
+    colony.turn_door()
+  }
+
+  for heap, pick in picks {
+    colony.move_heap(heap, rooms[pick % rooms.size])
+    room = colony.sugar.heaps[heap].room
+    while colony.sugar.pick_up(room) { colony.sugar.deliver() }
+  }
+
+  colony.step()
+  expect colony.sugar.delivered == 720
+  expect colony.sugar.heaps.map(heap => heap.grains) == [240, 240, 240]
+}
+
 // The branches that lead from the nest to each heap.
 fn roads_to_sugar(colony: Colony) -> List<Branch> {
   colony.sugar.heaps

@@ -1,5 +1,6 @@
 import ./samples {
-  cellar, dead_end, fork, pantry, porch, small_maze, to_cellar, to_fork, to_pantry, to_porch,
+  cellar, dead_end, fork, pantry, played_maze, porch, small_maze, steps_from_nest, to_cellar,
+  to_fork, to_pantry, to_porch,
 }
 
 test "a door shuts one passage from both ends as it opens the other" {
@@ -33,4 +34,23 @@ test "the way home takes a short cut when there is one" {
 test "a fork has three passages, even if one is shut" {
   expect [nest, fork, dead_end, porch, pantry].filter(room => small_maze().is_fork(room))
     == [fork, porch]
+}
+
+test "however the doors stand, each way home is open, unbroken and as short as any" (
+  seed: u32,
+  turned: [Bool; 8],
+) {
+  played = played_maze(seed, turned)
+  (ways, steps) = (played.ways_home(), steps_from_nest(played))
+  for room in played.rooms() {
+    expect ways.route(room)?.size == steps.get(room)
+    var reached = room
+    route = ways.route(room) else continue
+    for step in route {
+      expect step.room == reached and played.is_open(step)
+      reached = step.end()
+    }
+
+    expect reached == nest
+  }
 }

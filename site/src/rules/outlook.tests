@@ -1,5 +1,5 @@
 import ./hex { Branch }
-import ./samples { cellar, dead_end, pantry, small_maze, to_porch }
+import ./samples { cellar, dead_end, pantry, played_maze, small_maze, steps_from_nest, to_porch }
 
 test "a room is clear, behind a warning or shut off" {
   var scents = Scents()
@@ -21,4 +21,31 @@ test "a forecast counts the steps of a detour" {
   expect forecast(small, 0, [pantry]) == :lengthens(1)
   expect forecast(small, 0, [cellar]) == :shortens(1)
   expect forecast(small, 0, [cellar, pantry]) == :same
+}
+
+test "a forecast says what turning the door then does" (
+  seed: u32,
+  turned: [Bool; 8],
+  picks: [u8; 3],
+) {
+  var played = played_maze(seed, turned)
+  all_rooms = played.rooms()
+  rooms = picks.map(pick => all_rooms[all_rooms.size - 1 - pick % all_rooms.size])
+  for door in 0..played.doors.size {
+    (said, before) = (forecast(played, door, rooms), steps_from_nest(played))
+    played.turn(door)
+    after = steps_from_nest(played)
+    extra = rooms.sum(room => (after.get(room) else 0) - (before.get(room) else 0))
+    if rooms.any(room => before.has(room) and not after.has(room)) {
+      expect said == :shuts_off
+    } else if rooms.any(room => after.has(room) and not before.has(room)) {
+      expect said == :lets_in
+    } else if extra > 0 {
+      expect said == :lengthens(extra)
+    } else if extra < 0 {
+      expect said == :shortens(-extra)
+    } else {
+      expect said == :same
+    }
+  }
 }

@@ -1,4 +1,4 @@
-// A small maze for the tests of the rules.
+// Mazes for the tests of the rules. This is the small one.
 //
 //                   dead_end
 //                  /
@@ -7,6 +7,8 @@
 //                           cellar
 //
 // The porch has a door, which begins by shutting the cellar and can turn to shut the pantry.
+import random
+import ./digging { dig_maze }
 import ./hex { Branch, Room, nest }
 import ./maze { Door, Maze }
 
@@ -27,4 +29,31 @@ pub fn small_maze() -> Maze {
   for branch in [to_fork, to_dead_end, to_porch] { small.dig(branch) }
   small.hang(Door { shut: to_cellar, open: to_pantry })
   small
+}
+
+// A full-sized maze, some of whose doors have been turned.
+pub fn played_maze(seed: u32, turned: [Bool]) -> Maze {
+  var rng = random.new(seed)
+  var played = dig_maze(edit rng)
+  for door, is_turned in turned {
+    if is_turned { played.turn(door) }
+  }
+
+  played
+}
+
+// A slow model of the ways home. It leaves out the rooms that are shut off.
+pub fn steps_from_nest(maze: Maze) -> Map<Room, Int> {
+  open = maze.dug.keys().filter(branch => maze.is_open(branch))
+  var steps = Map<Room, Int>()
+  steps[nest] = 0
+  for so_far in 0..maze.rooms().size {
+    for branch in open {
+      if steps.get(branch.room) == so_far and not steps.has(branch.end()) {
+        steps[branch.end()] = so_far + 1
+      }
+    }
+  }
+
+  steps
 }
