@@ -67,3 +67,62 @@ test "the keys reach every door and every heap" {
 
   expect (doors.size, heaps.size) == (8, 3)
 }
+
+test "the score counts the grains that came in the last 15 seconds, and the seconds at the goal" {
+  var world = World(1), arrivals = List<Int>(), streak = 0, best = 0
+  for second in 1..=120 {
+    before = world.colony.sugar.delivered
+    for _ in 0..60 { world.step_colony() }
+    for _ in before..world.colony.sugar.delivered { arrivals.push(second) }
+    rate = 4 * arrivals.count(arrival => second - arrival < 15)
+    streak = if rate >= 240 { streak + 1 } else { 0 }
+    best = max(best, streak)
+    expect (world.flow.rate(), world.flow.streak, world.flow.best_streak) == (rate, streak, best)
+  }
+
+  expect best > streak
+}
+
+test "eight bodies are drawn as scouts, and a grain is drawn just where an ant has one" {
+  world = World.opening()
+  expect world.bodies.count(body => body.is_scout) == 8 and world.colony.sugar.carried > 0
+  expect world.bodies.map(body => (body.is_scout, body.has_grain))
+    == world.colony.ants.map(ant => (ant.caste == :scout, ant.has_grain))
+}
+
+// A spot is in tenths of a room from the nest, so some are far outside the maze.
+data Spot { x: i8, y: i8 }
+type Gesture = press(Spot) | drag(Spot) | nudge(Spot) | let_go | lift | choose | wait
+
+fn Spot.point(self) -> Vec2 { vec2(F32(@x), F32(@y)) / 10 }
+
+test "whatever the player does, a held heap is in the nearest free room, and the others stay put" (
+  gestures: [Gesture; 20],
+) {
+  var world = World(1)
+  for gesture in gestures {
+    before = copy world.colony.sugar.heaps
+    match gesture {
+      :press(spot) => world.press(spot.point())
+      :drag(spot) => world.drag(spot.point())
+      :nudge(spot) => world.nudge(spot.point())
+      :let_go => world.let_go()
+      :lift => world.lift_another_heap()
+      :choose => world.choose_another_door()
+      :wait => world.step()
+    }
+
+    for k, heap in world.colony.sugar.heaps {
+      if world.hand is some(held) and held.heap == k {
+        gap = (layout.center(heap.room) - held.at).length()
+        nearer =
+          world.colony.maze.rooms().filter(room => (layout.center(room) - held.at).length() < gap)
+        expect nearer.all(
+          room => room.distance_to(nest) < 2 or world.colony.sugar.heap_in(room) is not none
+        )
+      } else {
+        expect heap == before[k]
+      }
+    }
+  }
+}
