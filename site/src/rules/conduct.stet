@@ -16,7 +16,7 @@ pub spec fn moves_properly(before: Ant, after: Ant, maze: Maze) -> Bool {
 }
 
 // It never jumps, and never dawdles. Once its pause is over, it leaves a room by an open branch,
-// and stays only if there's none. Only a shut door turns it around, and that's on the spot.
+// and stays only if there's none. Only a shut door ahead turns it around, and that's on the spot.
 spec fn takes_one_step(before: Ant, after: Ant, maze: Maze) -> Bool {
   match (before.place, after.place) {
     (:standing(room, 0), :walking(taken, progress)) =>
@@ -25,8 +25,10 @@ spec fn takes_one_step(before: Ant, after: Ant, maze: Maze) -> Bool {
     (:standing(room, ticks_left), _) => after.place == :standing(room, ticks_left - 1)
     (:walking(branch, from), :walking(now, to)) if now == branch =>
       to == from + before.pace and to < passage_length
-    (:walking(branch, from), :walking(now, to)) =>
-      now == branch.reversed() and to == passage_length - from and not maze.is_open(branch)
+    (:walking(branch, from), :walking(now, to)) => now == branch.reversed()
+      and to == passage_length - from
+      and from < doorstep
+      and not maze.is_open(branch)
     (:walking(branch, from), :standing(room, pause)) =>
       room == branch.end() and from + before.pace >= passage_length and pause <= ticks_per_second
   }
