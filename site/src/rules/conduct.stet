@@ -13,6 +13,7 @@ pub spec fn moves_properly(before: Ant, after: Ant, maze: Maze) -> Bool {
     and takes_one_step(before, after, maze)
     and is_stopped_by_doors(before, after, maze)
     and only_tries_by_walking(before, after)
+    and uses_each_try_once(before, after)
 }
 
 // It never jumps, and never dawdles. Once its pause is over, it leaves a room by an open branch,
@@ -46,6 +47,13 @@ spec fn is_stopped_by_doors(before: Ant, after: Ant, maze: Maze) -> Bool {
 spec fn only_tries_by_walking(before: Ant, after: Ant) -> Bool {
   every branch in after.tried {
     before.tried.has(branch) or after.place == :walking(branch, 0)
+  }
+}
+
+// Once the ant is back in a room, it has to try a branch there afresh before it may warn of it.
+spec fn uses_each_try_once(before: Ant, after: Ant) -> Bool {
+  if before.place is :walking(_, _) and after.place is :standing(room, _) {
+    every branch in after.tried { branch.room != room }
   }
 }
 
