@@ -1,3 +1,4 @@
+import ./choice { Caste }
 import ./outlook { access_to }
 
 fn run(edit colony: Colony, seconds: Int) {
@@ -19,6 +20,28 @@ test "a door turns every 15 seconds, and a chosen one jumps the queue" {
   run(edit colony, 30)
   expect turned_doors(colony, original) == [0, 1, 5]
   expect colony.ways == colony.maze.ways_home()
+}
+
+test "a warning that no scout can reach lasts for 100 seconds, through six turns of the doors" {
+  var colony = Colony(1)
+  outside = Branch { room: Room { column: 0, row: 5 }, side: :east }
+  colony.scents.warn(outside)
+  for _ in 0..100 * 60 - 1 { colony.step() }
+  expect colony.scents.is_warned(outside)
+  colony.step()
+  expect not colony.scents.is_warned(outside)
+}
+
+test "eight scouts and 112 workers set out in the first 20 seconds" {
+  var colony = Colony(1), walkers = Map<Int, Caste>()
+  for _ in 0..20 * ticks_per_second {
+    colony.step()
+    for k, one in colony.ants {
+      if one.place is :walking(_, _) { walkers[k] = one.caste }
+    }
+  }
+
+  expect Caste.all.map(wanted => walkers.count((_, caste) => caste == wanted)) == [112, 8]
 }
 
 test "sugar can't be put in the nest, beside it, on another heap or outside the maze" {
