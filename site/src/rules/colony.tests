@@ -144,6 +144,14 @@ test "sugar behind a warning is usually found long before the warning could fade
     >= 9
 }
 
+// The first twelve mazes are lucky ones, so a harmless change to the ants can upset the test above.
+// Over many mazes it's about two in three, and this test tells bad luck from a real loss.
+test "in most of a hundred mazes, sugar behind a warning is found within 40 seconds" {
+  set_time_limit(120s)
+  expect List.filled_by(100, seed => seconds_to_rediscover(seed)).count(seconds => seconds <= 40)
+    > 50
+}
+
 type Move = choose(DoorId) | carry(HeapId, room: u8) | wait_for_turn
 
 test "whatever the player does, no ant gets into a wall or jumps" (seed: u8, moves: [Move; 6]) {
