@@ -10,32 +10,49 @@ Ants forage in a moonlit maze, drawn in the browser by WebGPU. One that finds su
 
 ## The rules that it keeps
 
-These are proved, in site/src/rules:
+The colony moves in ticks, 60 to the second. These are proved of the whole tick, `Colony.step`, for every ant and every branch:
 
-- **An ant marks a branch as bad only after trying it and returning empty.** A warning appears or gets stronger only as an ant with no grain steps back out of a branch that it had set out along, and only at a fork or the nest.
-- **Workers avoid a warned branch whenever an unwarned one is open.** That holds each time a worker leaves a room, even on its way home. A scout may take any open branch, and no ant that's ready to leave a room stays there if it has a way out.
-- **Turning a door never destroys an ant or a grain.** It changes neither at all. There are always 120 ants, and every grain that has been spilled is in a heap, in an ant's jaws or in the nest. Moving a heap changes no heap's size.
-- **Doors turn on the beat.** The one that's next turns every 15 seconds of the colony's time, and no other does. Choosing a door only changes the order.
-- **A shut door stops an ant** that hasn't yet reached it.
-- **Warnings fade slowly.** A new one has 100 seconds left, and each tick of fading takes off just one tick. No ant but a scout that's carrying a grain can cut one short.
+- **An ant marks a branch as bad only after trying it and returning empty.** A warning appears or gets stronger only as an ant with no grain steps back out of a branch that it had set out along since it last entered that room, and only at a fork or the nest. If the ant is disappointed, it does lay one there.
+- **Workers avoid a warned branch whenever an unwarned one is open.** That holds each time a worker leaves a room, even on its way home.
+- **Turning a door never destroys an ant or a grain.** It changes neither at all. There are always 120 ants, eight of them scouts, and every grain that has been spilled is in a heap, in an ant's jaws or in the nest.
+- **Warnings fade slowly.** A new one has 100 seconds left, and each tick takes off just one tick. Nothing cuts one short but a scout that has carried a grain through that very passage.
+- **Only an ant with a grain lays gold,** on each passage that it has just come through. Otherwise gold only fades, unless a new warning covers it.
+- **Grains go from a heap to the nest.** An ant only gets one as it enters a heap's room, and keeps it until it enters the nest, where it counts once. A heap loses one grain for each empty ant that comes, and no others.
+- **Every ant takes one step in each tick.** It never jumps or gets into a wall. It pauses for at most a second on entering a room, and then leaves by an open branch if there is one.
+- **A shut door stops an ant** that hasn't yet reached it, which its feelers do about a third of the way along the passage. A door shuts just one passage, from both ends.
+- **Doors turn on the beat.** The one that's next turns every 15 seconds of the colony's time and goes to the back of the queue, and no other turns.
 
-The rest is only tested:
+And these are proved of what happens around the ticks:
 
-- Which passages a door shuts. The proofs share that definition of "open" with the code.
-- That ants do lay gold and warnings, find their way home and keep delivering, and that a scout finds a reopened passage that a worker shuns while the warning lasts.
-- That a new maze is connected, and that turning any one of its doors leaves it so. Several doors together can shut sugar or ants away until one turns back.
-- The score, the forecasts and the controls.
+- A new colony has every ant in the nest, and nothing tried, marked or fetched.
+- Each step of the world, `World.step`, changes the colony by exactly one tick.
+- The player can only reorder the doors and move heaps, which changes no ant, scent, delivery or heap's size. A chosen door goes to the front, and the others keep their order. A heap can go in any room but the nest, its neighbors and another heap's room, and is never anywhere else.
+
+### Where the proofs stop
+
+- The ants move one after another within a tick. That a worker heeds the signs as they stand at its own move is proved of `Ant.step`. The tick's claim compares its start with its end, so it leaves out a sign that's laid or wiped in that same tick.
+- The page's loop in game.stet, `World.run` and `World.opening` have no claims. So how many ticks they run, and that only "New maze" replaces the world, isn't proved.
+- A proof says nothing of a call that panics or never ends. Some indexes and sums are only checked at run time, and it isn't proved that digging a maze ends.
+
+### Only tested
+
+- When an ant is disappointed. While the doors and heaps stay put, no sign goes up on a road to sugar or on a way home.
+- Which of the allowed branches an ant picks: that workers follow gold, that an ant with a grain goes straight home, that deliveries keep coming, and that scouts do brave warnings and find a reopened passage. In about two mazes out of three, sugar that's put far behind a warning is found within 40 seconds.
+- That the ways home are the shortest, against a slow model. It's proved only that they're never out of date.
+- That a new maze is connected, and that turning any one of its doors leaves it so. Several doors together can shut sugar or ants away until one turns back, but no door shuts the passage that another has opened.
+- That a heap which runs out is replaced at once.
+- The score, the forecasts, the controls and the page's speed.
 - The picture. Tests open the page on a software GPU, and look for the lanes, pebbles, nest, workers, scouts, grains, trails, signs, sparks, doors, heaps, flowers and fireflies. It hasn't been tried on a real GPU.
 
 ## Where the brief was silent
 
-- The way that a worker came counts as an open branch, so it turns back if everything ahead is warned. If that's warned too, or every way out of the nest is, it takes any of them.
+- The way that a worker came counts as an open branch, so it turns back if everything ahead is warned. If that's warned too, or every way out of the nest is, it goes on past a sign.
 - An ant only warns of a branch if it knows of nothing unwarned down there. Being turned back by a door counts as trying.
 - An ant that has a grain knows the shortest way home, by the nest's smell. A sign only faces one way, so a worker may come home past the back of one, but it stands until it fades or a scout wipes it.
 - Left alone, the doors take turns. Sugar can't be put in the nest or next to it.
 
 ## The code
 
-In site/src, rules/ is the simulation, which knows nothing of the screen. Start with ant.stet and colony.stet. scene/ has a module for each thing that's drawn, and scene.stet puts a frame together. world.stet joins the two, game.stet is the page's state and its loop, and panels/ has what lies over the canvas.
+In site/src, rules/ is the simulation, which knows nothing of the screen. Start with ant.stet and colony.stet, whose claims use the definitions in conduct.stet and tick.stet. scene/ has a module for each thing that's drawn, and scene.stet puts a frame together. world.stet joins the two, game.stet is the page's state and its loop, and panels/ has what lies over the canvas.
 
 The page uses Stet's look, icons, dialog, tooltips and shortcuts. It leaves out extra/zoomable, because the whole maze is always in view and a drag moves sugar, and toasts, because they would cover the maze to say what a heap's own label says.
