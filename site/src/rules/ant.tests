@@ -130,3 +130,25 @@ test "an ant that has reached a door as it shuts slips by" (seed: u32, caste: Ca
   expect trial.reaches(now => now.ant.place is :standing(_, _))
   expect trial.ant.place == :standing(pantry, ticks_to_load)
 }
+
+// The ant fetches a grain and starts for home, and then the pantry's door shuts in its face.
+fn Trial.turn_back_with_grain(edit self) {
+  expect @reaches(now => now.ant.has_grain and now.ant.place is :walking(_, _))
+  @maze.turn(0)
+  expect @reaches(now => now.ant.place is :standing(_, _))
+  expect @ant.place == :standing(pantry, 0)
+}
+
+test "an ant that a door turns back lays no gold toward that door" (seed: u32, caste: Caste) {
+  var trial = Trial(caste, seed)
+  trial.turn_back_with_grain()
+  expect trial.branches().filter(branch => trial.scents.invitation(branch) > 0) == []
+}
+
+test "a scout that a door turns back leaves the signs on that passage standing" (seed: u32) {
+  var trial = Trial(:scout, seed)
+  expect trial.reaches(now => now.ant.has_grain)
+  for branch in [to_pantry, to_pantry.reversed()] { trial.scents.warn(branch) }
+  trial.turn_back_with_grain()
+  expect trial.scents.is_warned(to_pantry) and trial.scents.is_warned(to_pantry.reversed())
+}
