@@ -14,6 +14,7 @@ pub spec fn moves_properly(before: Ant, after: Ant, maze: Maze) -> Bool {
     and is_stopped_by_doors(before, after, maze)
     and only_tries_by_walking(before, after)
     and uses_each_try_once(before, after)
+    and remembers_setting_out(before, after)
 }
 
 // It never jumps, and never dawdles. Once its pause is over, it leaves a room by an open branch,
@@ -57,6 +58,23 @@ spec fn uses_each_try_once(before: Ant, after: Ant) -> Bool {
   }
 }
 
+// While an ant is walking, its last try is the branch that it set out along.
+spec fn remembers_setting_out(before: Ant, after: Ant) -> Bool {
+  if after.place is :walking(branch, _) {
+    after.tried.last()
+      == (if before.place is :walking(_, _) { before.tried.last() } else { branch })
+  }
+}
+
+// The ant has just walked the whole of the branch. One that a door turned back also comes out at
+// the end of a branch, but it never set out along that one.
+spec fn came_through(before: Ant, after: Ant, branch: Branch) -> Bool {
+  before.place is :walking(along, _)
+    and along == branch
+    and before.tried.last() == branch
+    and after.place is :standing(_, _)
+}
+
 // ## Warnings
 
 // The ant came back out of a branch that it had tried, with no sugar.
@@ -81,9 +99,7 @@ pub spec fn warns_of(before: Ant, after: Ant, branch: Branch, maze: Maze) -> Boo
 pub spec fn vouches_for(before: Ant, after: Ant, branch: Branch) -> Bool {
   before.caste == :scout
     and before.has_grain
-    and before.place is :walking(along, _)
-    and (along == branch or along.reversed() == branch)
-    and after.place is :standing(_, _)
+    and (came_through(before, after, branch) or came_through(before, after, branch.reversed()))
 }
 
 // ## Sugar
@@ -113,10 +129,7 @@ pub spec fn carries_properly(before: Ant, after: Ant, heaps: [Heap]) -> Bool {
 
 // ## Gold
 
-// The ant has just come out of the branch with a grain, so the gold points back the way it came.
+// The ant has just carried a grain through the passage, and the gold points back the way it came.
 pub spec fn invites_along(before: Ant, after: Ant, branch: Branch) -> Bool {
-  before.has_grain
-    and before.place is :walking(along, _)
-    and along.reversed() == branch
-    and after.place is :standing(_, _)
+  before.has_grain and came_through(before, after, branch.reversed())
 }
