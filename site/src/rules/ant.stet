@@ -107,7 +107,7 @@ pub fn Ant.step(
     :standing(room, 0) => @set_out(room, maze, ways, scents, edit rng)
     :standing(room, ticks_left) => @place = :standing(room, ticks_left - 1)
     :walking(branch, progress) if progress + @pace < passage_length => @walk(branch, progress, maze)
-    :walking(branch, _) => @arrive(branch.reversed(), maze, edit scents, edit sugar)
+    :walking(branch, _) => @arrive(branch, maze, edit scents, edit sugar)
   }
 }
 
@@ -145,12 +145,16 @@ fn Ant.walk(edit self, branch: Branch, progress: Size, maze: Maze) {
 }
 
 // `way_back` is the branch that the ant has just come out of, as seen from the room that it enters.
-fn Ant.arrive(edit self, way_back: Branch, maze: Maze, edit scents: Scents, edit sugar: Sugar) {
+fn Ant.arrive(edit self, walked: Branch, maze: Maze, edit scents: Scents, edit sugar: Sugar) {
+  way_back = walked.reversed()
   room = way_back.room
   var pause: Size = 0
   if @has_grain {
-    scents.invite(way_back)
-    if @caste == :scout { scents.overrule(way_back) }
+    // If it set out the other way, a door has turned it back, and it can't speak for the passage.
+    if @tried.last() == walked {
+      scents.invite(way_back)
+      if @caste == :scout { scents.overrule(way_back) }
+    }
   } else if sugar.pick_up(room) {
     (@has_grain, @is_disappointed, pause) = (true, false, ticks_to_load)
   } else if @is_disappointed and @tried.has(way_back) and (room == nest or maze.is_fork(room)) {

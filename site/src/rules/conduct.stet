@@ -66,12 +66,11 @@ spec fn remembers_setting_out(before: Ant, after: Ant) -> Bool {
   }
 }
 
-// The ant has just walked the whole of the branch. One that a door turned back also comes out at
-// the end of a branch, but it never set out along that one.
-spec fn came_through(before: Ant, after: Ant, branch: Branch) -> Bool {
+// The ant has just walked the whole of a passage. One that a door turned back also comes out at the
+// end of a branch, but it never set out along that one.
+spec fn came_through(before: Ant, after: Ant) -> Bool {
   before.place is :walking(along, _)
-    and along == branch
-    and before.tried.last() == branch
+    and before.tried.last() == along
     and after.place is :standing(_, _)
 }
 
@@ -99,7 +98,9 @@ pub spec fn warns_of(before: Ant, after: Ant, branch: Branch, maze: Maze) -> Boo
 pub spec fn vouches_for(before: Ant, after: Ant, branch: Branch) -> Bool {
   before.caste == :scout
     and before.has_grain
-    and (came_through(before, after, branch) or came_through(before, after, branch.reversed()))
+    and came_through(before, after)
+    and before.place is :walking(along, _)
+    and (along == branch or along.reversed() == branch)
 }
 
 // ## Sugar
@@ -131,5 +132,8 @@ pub spec fn carries_properly(before: Ant, after: Ant, heaps: [Heap]) -> Bool {
 
 // The ant has just carried a grain through the passage, and the gold points back the way it came.
 pub spec fn invites_along(before: Ant, after: Ant, branch: Branch) -> Bool {
-  before.has_grain and came_through(before, after, branch.reversed())
+  before.has_grain
+    and came_through(before, after)
+    and before.place is :walking(along, _)
+    and along.reversed() == branch
 }
