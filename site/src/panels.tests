@@ -2,7 +2,7 @@ import test_tabs { css }
 import ./panels/forecast { describe }
 import ./rules/outlook
 import ./scene/layout { center }
-import ./viewing { open_world, point_at, skip, twin_of }
+import ./viewing { open_world, point_at, skip, touch, twin_of }
 
 with test_tabs
 
@@ -62,4 +62,15 @@ test "the forecast is of the next door, or of the one under the pointer" {
 
     expect tab.texts(css("#forecast")) == ["{opening} {outcomes[door]}."]
   }
+}
+
+test "after a finger has picked one door and then another, the forecast is of the second" {
+  set_time_limit(180s)
+  tab = open_world()
+  world = twin_of(tab)
+  rooms = world.colony.sugar.heaps.map(heap => heap.room)
+  touch(tab, world.barriers[6].hinge, slip: 3.0)
+  touch(tab, world.barriers[5].hinge)
+  outcome = describe(outlook.forecast(world.colony.maze, 5, rooms))
+  expect tab.texts(css("#forecast")) == ["In 13 s, the lit door will {outcome}."]
 }

@@ -60,6 +60,14 @@ pub fn point_at(tab: BrowserTab, place: Vec2, viewport: Viewport = wide) {
   tab.point_at(css("canvas"), F64(point.x), F64(point.y))
 }
 
+// A finger often slips by a few pixels before it's lifted.
+pub fn touch(tab: BrowserTab, place: Vec2, slip: F64 = 0.0, viewport: Viewport = wide) {
+  point = viewport.to_window(place).to_f64()
+  tab.finger_down(css("canvas"), point.x, point.y)
+  if slip > 0.0 { tab.finger_move(css("canvas"), point.x + slip, point.y) }
+  tab.finger_up()
+}
+
 pub data Seen { r: Int, g: Int, b: Int }
 
 // The color at a place in the world.
