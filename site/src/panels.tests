@@ -1,7 +1,9 @@
-import test_tabs { css }
+import shading { Vec2, vec2 }
+import test_tabs { css, wait }
+import ./hand { target_at }
 import ./panels/forecast { describe }
 import ./rules/outlook
-import ./scene/layout { center }
+import ./scene/layout { Viewport, center }
 import ./viewing { open_world, point_at, skip, touch, twin_of }
 
 with test_tabs
@@ -73,4 +75,54 @@ test "after a finger has picked one door and then another, the forecast is of th
   touch(tab, world.barriers[5].hinge)
   outcome = describe(outlook.forecast(world.colony.maze, 5, rooms))
   expect tab.texts(css("#forecast")) == ["In 13 s, the lit door will {outcome}."]
+}
+
+type Deed = point_at_door | point_at_button | tap_door | slip_on_door | resize
+
+test "whichever deed follows another, the forecast is of the lit door unless the pointer is on another" {
+  set_time_limit(5m)
+  tab = open_world()
+  tab.press("p")
+  world = twin_of(tab)
+  rooms = world.colony.sugar.heaps.map(heap => heap.room)
+  var viewport = viewing.wide, lit = world.colony.next_door(), pointer: Vec2? = none
+  for k, deed in Deed.all.flat_map(first => Deed.all.flat_map(second => [first, second])) {
+    door = k % 8
+    hinge = world.barriers[door].hinge
+    match deed {
+      :point_at_door => {
+        point_at(tab, hinge, viewport: viewport)
+        pointer = viewport.to_window(hinge)
+      }
+      :point_at_button => {
+        tab.hover("Pause")
+        pointer = none
+      }
+      :tap_door | :slip_on_door => {
+        touch(tab, hinge, slip: if deed == :tap_door { 0.0 } else { 3.0 }, viewport: viewport)
+        (lit, pointer) = (door, none)
+      }
+      :resize => {
+        viewport = Viewport { size: viewport.size + vec2(60, 40) }
+        tab.resize(viewport.size.x.to_int_clamped(1, 4000), viewport.size.y.to_int_clamped(1, 4000))
+        wait(50ms)
+      }
+    }
+
+    shown = if pointer is some(point)
+        and target_at(viewport.to_world(point), world.colony) is some(:door(under)) {
+      under
+    } else {
+      lit
+    }
+
+    opening = if shown == lit {
+      "In 13 s, the lit door will"
+    } else {
+      "If you pick this door, it will"
+    }
+
+    outcome = describe(outlook.forecast(world.colony.maze, shown, rooms))
+    expect tab.texts(css("#forecast")) == ["{opening} {outcome}."]
+  }
 }
