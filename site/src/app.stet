@@ -42,6 +42,7 @@ view Page() {
       on.pointermove={game.move_pointer(event)}
       on.pointerup={game.release(event)}
       on.pointercancel={game.release(event)}
+      on.pointerleave={game.lose_pointer()}
     ></canvas>
     if @has_gpu == false {
       <p class="no-gpu">"This page needs a browser that has WebGPU."</p>

@@ -17,12 +17,18 @@ pub var world = World.opening()
 pub var viewport = Viewport { size: vec2(1280, 720) }
 pub var is_paused = false
 pub var is_hurried = false
+
+// This is a place in the window, since the maze moves under it when the window is resized.
 var pointer: Vec2? = none
 
 // Of several fingers, only the last to land can drag.
 var dragger: Int? = none
 
-pub live hovered = if @pointer is some(point) { target_at(point, @world.colony) } else { none }
+pub live hovered = if @pointer is some(point) {
+  target_at(@viewport.to_world(point), @world.colony)
+} else {
+  none
+}
 
 pub live cursor: Literal = match @hovered {
   _ if @world.hand is not none => "grabbing"
@@ -68,7 +74,9 @@ fn fit_to(canvas: HTMLCanvasElement) {
 
 // ## The pointer
 
-fn place_of(event: PointerEvent) -> Vec2 { @viewport.to_world(vec2(F32(event.x), F32(event.y))) }
+fn point_of(event: PointerEvent) -> Vec2 { vec2(F32(event.x), F32(event.y)) }
+
+fn place_of(event: PointerEvent) -> Vec2 { @viewport.to_world(point_of(event)) }
 
 pub fn press(event: PointerEvent) {
   if event.button != 0 { return }
@@ -77,9 +85,12 @@ pub fn press(event: PointerEvent) {
 }
 
 pub fn move_pointer(event: PointerEvent) {
-  @pointer = place_of(event)
+  @pointer = point_of(event)
   if @dragger == event.id { @world.drag(place_of(event)) }
 }
+
+// A finger leaves as it's lifted.
+pub fn lose_pointer() { @pointer = none }
 
 pub fn release(event: PointerEvent) {
   if @dragger == event.id { let_go() }
