@@ -68,6 +68,18 @@ test "the keys reach every door and every heap" {
   expect (doors.size, heaps.size) == (8, 3)
 }
 
+test "each press of the up arrow carries a heap up one row, even after it has hit the bottom" {
+  var world = World(1), rows = List<Int>()
+  world.lift_another_heap()
+  for _ in 0..5 { world.nudge(vec2(0, 1)) }
+  for _ in 0..8 {
+    world.nudge(vec2(0, -1))
+    rows.push(world.colony.sugar.heaps[0].room.row)
+  }
+
+  expect rows == [3, 2, 1, 0, -1, -2, -3, -4]
+}
+
 test "the score counts the grains that came in the last 15 seconds, and the seconds at the goal" {
   var world = World(1), arrivals = List<Int>(), streak = 0, best = 0
   for second in 1..=120 {
