@@ -80,6 +80,41 @@ test "each press of the up arrow carries a heap up one row, even after it has hi
   expect rows == [3, 2, 1, 0, -1, -2, -3, -4]
 }
 
+table Arrow | x: Int | y: Int {
+  left      | -1     | 0
+  right     | 1      | 0
+  up        | 0      | -1
+  down      | 0      | 1
+}
+
+// How far one room is from another in an arrow's direction, or none if it isn't in line. Each row
+// lies half a room to the side of the last, so for up and down that still counts as in line.
+fn Arrow.steps_between(self, from: Room, to: Room) -> Int? {
+  (columns, rows) = (to.column - from.column, to.row - from.row)
+  is_in_line = if @y == 0 { rows == 0 } else { (2 * columns + rows).abs() <= 1 }
+  steps = if @y == 0 { columns * @x } else { rows * @y }
+  if is_in_line and steps > 0 { steps } else { none }
+}
+
+test "an arrow carries a heap to the first free room in line, and leaves it if there's none" (
+  start: Spot,
+  arrows: [Arrow; 30],
+) {
+  var world = World(1)
+  world.lift_another_heap()
+  world.drag(start.point())
+  for arrow in arrows {
+    from = world.colony.sugar.heaps[0].room
+    nearest = world.colony.maze.rooms()
+      .filter(room => world.colony.has_space_for(0, room))
+      .filter_map(room => arrow.steps_between(from, room))
+      .min()
+    world.nudge(vec2(F32(arrow.x), F32(arrow.y)))
+    to = world.colony.sugar.heaps[0].room
+    expect if nearest is none { to == from } else { arrow.steps_between(from, to) == nearest }
+  }
+}
+
 test "the score counts the grains that came in the last 15 seconds, and the seconds at the goal" {
   var world = World(1), arrivals = List<Int>(), streak = 0, best = 0
   for second in 1..=120 {
