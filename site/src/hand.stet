@@ -1,9 +1,11 @@
 // What the player's pointer touches, and the heap that it holds.
-import shading { Vec2 }
+import shading { Vec2, vec2 }
 import ./rules/colony { Colony, DoorId }
+import ./rules/hex { Room }
 import ./rules/maze { Door }
 import ./rules/sugar { HeapId }
 import ./scene/layout { along, center, maze_reach }
+import ./scene/paint { seen_facing }
 
 const heap_reach = 0.36
 const door_reach = 0.6
@@ -31,11 +33,31 @@ fn nearest(point: Vec2, places: [Vec2]) -> (Int, F32)? {
 
 pub data Hand { heap: HeapId, at: Vec2 }
 
+fn Hand.free_rooms(self, colony: Colony) -> List<Room> {
+  colony.maze.rooms().filter(room => colony.has_space_for(@heap, room))
+}
+
 // The heap hops from room to room under the hand, so the ants always find it where it's seen.
 pub fn Hand.move_to(edit self, point: Vec2, edit colony: Colony) {
   @at = within_maze(point)
-  rooms = colony.maze.rooms().filter(room => colony.has_space_for(@heap, room))
-  if rooms.min_by(one => (center(one) - @at).length()) is some(room) {
+  if @free_rooms(colony).min_by(one => (center(one) - @at).length()) is some(room) {
     colony.move_heap(@heap, room)
   }
+}
+
+// This takes in the rooms that are half a room to the side, but not those in the next row.
+const line_reach = 0.7
+
+// Carries the heap to the first free room in a direction, if there is one.
+pub fn Hand.nudge(edit self, direction: Vec2, edit colony: Colony) {
+  from = center(colony.sugar.heaps[@heap].room)
+  in_line = @free_rooms(colony).map(center).filter(place => {
+    offset = seen_facing(place - from, direction)
+    offset.x > 0 and offset.y.abs() < line_reach
+  })
+
+  // The next row has two rooms that are equally near. Leaning right and left in turn keeps the heap
+  // from drifting sideways.
+  leaning = vec2(from.x.floor() + 0.25, from.y)
+  if in_line.min_by(one => (one - leaning).length()) is some(place) { @move_to(place, edit colony) }
 }

@@ -1,5 +1,5 @@
 // A colony, together with the things that are only there to be seen.
-import shading { Vec2, vec2 }
+import shading { Vec2 }
 import ./hand { Hand, target_at }
 import ./rules/colony { Colony, ant_count, is_only_rearranged, ticks_between_turns }
 import ./rules/digging { door_count }
@@ -123,10 +123,8 @@ pub fn World.lift_another_heap(edit self) {
   @lift(if @hand is some(held) { (held.heap + 1) % heap_count } else { 0 })
 }
 
-// Moves the hand by one room, or by one row of rooms.
 pub fn World.nudge(edit self, direction: Vec2) {
-  from = @hand?.at else return
-  @drag(from + direction * vec2(1, layout.row_height))
+  if edit @hand is some(held) { held.nudge(direction, edit @colony) }
 }
 
 pub fn World.choose_another_door(edit self) {

@@ -1,3 +1,4 @@
+import shading { vec2 }
 import ./rules/hex { Room, nest }
 import ./scene/paint { to_segment }
 
@@ -78,6 +79,14 @@ test "each press of the up arrow carries a heap up one row, even after it has hi
   }
 
   expect rows == [3, 2, 1, 0, -1, -2, -3, -4]
+}
+
+test "a heap that's carried up and down doesn't drift sideways" {
+  var world = World(1)
+  world.lift_another_heap()
+  world.drag(vec2(-3, 0))
+  for y in [F32(-1), -1, -1, 1, 1, 1, 1, 1, -1, -1] { world.nudge(vec2(0, y)) }
+  expect world.colony.sugar.heaps[0].room == Room { column: -3, row: 0 }
 }
 
 table Arrow | x: Int | y: Int {
