@@ -122,11 +122,7 @@ pub fn Colony.step(edit self) {
   // A heap stays where it is, and only loses what's picked up, until it runs out.
   claim every k, heap in (old @sugar).heaps {
     (now, left) = (@sugar.heaps[k], tick.grains_left(heap, old @ants))
-    if left > 0 {
-      now.room == heap.room and now.grains == left
-    } else {
-      now.grains == 0 or now.grains == full_heap
-    }
+    if left > 0 { now.room == heap.room and now.grains == left } else { now.grains == full_heap }
   }
 
   @ticks += 1
@@ -227,13 +223,14 @@ fn Colony.replace_empty_heaps(edit self) {
   claim identical(self, Colony { ..old self, sugar: @sugar, rng: @rng })
   claim @sugar.delivered == old @sugar.delivered
   claim every k, one in (old @sugar).heaps {
-    @sugar.heaps[k] == one or (one.grains == 0 and @sugar.heaps[k].grains == full_heap)
+    if one.grains == 0 { @sugar.heaps[k].grains == full_heap } else { @sugar.heaps[k] == one }
   }
 
   for heap in 0..heap_count {
     if @sugar.heaps[heap].grains > 0 { continue }
     rooms = @remote_rooms(heap)
-    if @rng.choice(rooms) is some(room) { @sugar.spill(heap, room) }
+    room = @rng.choice(rooms) else panic("the heaps and the nest rule out at most 118 of 127 rooms")
+    @sugar.spill(heap, room)
   }
 }
 
