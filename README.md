@@ -8,6 +8,15 @@ Ants forage in a moonlit maze, drawn in the browser by WebGPU. One that finds su
     stet test     # needs Chromium, for the tests that look at the picture
     stet prove
 
+## Open questions for the owner
+
+The brief doesn't settle these. The figures for the first two are from mazes 1 to 24, each left alone for 20 minutes.
+
+1. **Should a worker with a grain obey a sign on its way home?** It does, since the brief makes no exception. A door can turn an old dead end into the only way home, and laden workers then pace between two rooms, laying gold both ways, until the sign fades or a scout wipes it. In six mazes that held up 30 or more workers for at least ten seconds. In maze 13 it starts after a minute, lasts 80 seconds and catches all 112. The alternative is to let a grain excuse a worker, which loosens the brief's rule.
+2. **Should a scout that's shut in with a grain wipe signs?** It does, wherever it wanders, even at true dead ends, and any laden ant lays gold there. That burst 42 true signs, in five mazes. The alternative is that an ant only marks a passage while it has a way home.
+3. **Must scouts be the only ones to find what's behind a sign?** They're the only ones to wipe a sign, or to pass one by choice. But a worker passes one when every way is warned, and may be beyond it already. Of 300 heaps put far behind a sign, a scout found 241, a worker found 33 once the way was clear, and a worker found 26 while it was still warned. The alternative is that a cornered worker waits.
+4. **Should the best streak be kept?** "New maze", which is one press of `N`, and a reload both lose it without asking. The alternative is to save it for each maze.
+
 ## The rules that it keeps
 
 The colony moves in ticks, 60 to the second. These are proved of the whole tick, `Colony.step`, for every ant and every branch:
@@ -16,7 +25,7 @@ The colony moves in ticks, 60 to the second. These are proved of the whole tick,
 - **Workers avoid a warned branch whenever an unwarned one is open.** That holds each time a worker leaves a room, even on its way home.
 - **Turning a door never destroys an ant or a grain.** It changes neither at all. There are always 120 ants, eight of them scouts, and every grain that has been spilled is in a heap, in an ant's jaws or in the nest.
 - **Warnings fade slowly.** A new one has 100 seconds left, and each tick takes off just one tick. Nothing cuts one short but a scout that has carried a grain through that very passage.
-- **Only an ant with a grain lays gold,** on each passage that it has just come through. Otherwise gold only fades, unless a new warning covers it.
+- **Only an ant with a grain lays gold,** on each passage that it has just come through, and not on one where a door turned it back. Otherwise gold only fades, unless a new warning covers it.
 - **Grains go from a heap to the nest.** An ant only gets one as it enters a heap's room, and keeps it until it enters the nest, where it counts once. A heap loses one grain for each empty ant that comes, and no others.
 - **Every ant takes one step in each tick.** It never jumps or gets into a wall. It pauses for at most a second on entering a room, and then leaves by an open branch if there is one.
 - **A shut door stops an ant** that hasn't yet reached it, which its feelers do about a third of the way along the passage. A door shuts just one passage, from both ends.
@@ -32,15 +41,16 @@ And these are proved of what happens around the ticks:
 
 - The ants move one after another within a tick. That a worker heeds the signs as they stand at its own move is proved of `Ant.step`. The tick's claim compares its start with its end, so it leaves out a sign that's laid or wiped in that same tick.
 - The page's loop in game.stet, `World.run` and `World.opening` have no claims. So how many ticks they run, and that only "New maze" replaces the world, isn't proved.
+- That a heap which runs out is replaced in the same tick is checked on every call: the code panics if it finds no room. That it always finds one is only tested.
 - A proof says nothing of a call that panics or never ends. Some indexes and sums are only checked at run time, and it isn't proved that digging a maze ends.
 
 ### Only tested
 
 - When an ant is disappointed. While the doors and heaps stay put, no sign goes up on a road to sugar or on a way home.
-- Which of the allowed branches an ant picks: that workers follow gold, that an ant with a grain goes straight home, that deliveries keep coming, and that scouts do brave warnings and find a reopened passage. In about two mazes out of three, sugar that's put far behind a warning is found within 40 seconds.
+- Which of the allowed branches an ant picks: that workers follow gold, that an ant with a grain goes straight home if no sign is in its way, that deliveries keep coming, and that scouts do brave warnings and find a reopened passage. In about two mazes out of three, sugar that's put far behind a warning is found within 40 seconds, but about one time in ten it takes over 100.
 - That the ways home are the shortest, against a slow model. It's proved only that they're never out of date.
 - That a new maze is connected, and that turning any one of its doors leaves it so. Several doors together can shut sugar or ants away until one turns back, but no door shuts the passage that another has opened.
-- That a heap which runs out is replaced at once.
+- How much gold an ant lays.
 - The score, the forecasts, the controls and the page's speed.
 - The picture. Tests open the page on a software GPU, and look for the lanes, pebbles, nest, workers, scouts, grains, trails, signs, sparks, doors, heaps, flowers and fireflies. It hasn't been tried on a real GPU.
 
@@ -50,6 +60,7 @@ And these are proved of what happens around the ticks:
 - An ant only warns of a branch if it knows of nothing unwarned down there. Being turned back by a door counts as trying.
 - An ant that has a grain knows the shortest way home, by the nest's smell. A sign only faces one way, so a worker may come home past the back of one, but it stands until it fades or a scout wipes it.
 - Left alone, the doors take turns. Sugar can't be put in the nest or next to it.
+- An arrow key carries a lifted heap to the first free room in that direction, over the nest or another heap.
 
 ## The code
 

@@ -122,7 +122,8 @@ fn Ant.set_out(edit self, room: Room, maze: Maze, ways: WaysHome, scents: Scents
   @place = :walking(taken, 0)
 }
 
-// An ant with a grain heads for home. If a door or a warning stops it, it wanders as the others do.
+// An ant with a grain heads for home, and wanders as the others do if it's shut in. A worker that a
+// warning turns aside heads home again from the next room, so it paces until the sign is gone.
 fn Ant.liking_for(self, branch: Branch, ways: WaysHome, scents: Scents) -> F64 {
   if @has_grain and ways.first_step(branch.room) == branch { return choice.appeal_of_home }
   if @way_back == branch and branch.room != nest { return 0.0 }
