@@ -8,14 +8,17 @@ Ants forage in a moonlit maze, drawn in the browser by WebGPU. One that finds su
     stet test     # needs Chromium, for the tests that look at the picture
     stet prove
 
-## Open questions for the owner
+## The owner's rules
 
-The brief doesn't settle these. The figures for the first two are from mazes 1 to 24, each left alone for 20 minutes.
-
-1. **Should a worker with a grain obey a sign on its way home?** It does, since the brief makes no exception. A door can turn an old dead end into the only way home, and laden workers then pace between two rooms, laying gold both ways, until the sign fades or a scout wipes it. In six mazes that held up 30 or more workers for at least ten seconds. In maze 13 it starts after a minute, lasts 80 seconds and catches all 112. The alternative is to let a grain excuse a worker, which loosens the brief's rule.
-2. **Should a scout that's shut in with a grain wipe signs?** It does, wherever it wanders, even at true dead ends, and any laden ant lays gold there. That burst 42 true signs, in five mazes. The alternative is that an ant only marks a passage while it has a way home.
-3. **Must scouts be the only ones to find what's behind a sign?** They're the only ones to wipe a sign, or to pass one by choice. But a worker passes one when every way is warned, and may be beyond it already. Of 300 heaps put far behind a sign, a scout found 241, a worker found 33 once the way was clear, and a worker found 26 while it was still warned. The alternative is that a cornered worker waits.
-4. **Should the best streak be kept?** "New maze", which is one press of `N`, and a reload both lose it without asking. The alternative is to save it for each maze.
+- **A grain doesn't excuse a worker from the signs.** Each ant has a *way home*, judged afresh whenever it leaves a room. A scout's is the shortest way to the nest by open passages. A worker's is the shortest by open passages on which no sign faces it, and the back of a sign doesn't count.
+- **An ant with a grain takes the first step of its way home.** Where two are equally short, either will do. One that has none keeps its grain. It wanders if it's shut in, and otherwise heads for the nest until a sign turns it aside.
+- **Only the way home is marked.** An ant lays gold, and a scout wipes signs, only on a passage that it set out along as the first step of its way home, and then came through with its grain. Every sign that a scout wipes bursts, and one that just runs out doesn't.
+- **The page says why a crowd has stopped.** It counts the ants that have a grain and no way home, from the room that they're in or last left. They're *shut in* if no open way leads to the nest at all, and otherwise *held up by a sign*. Each count shows while it's 10 or more, and hides neither the maze nor the forecast.
+- A door's dial fills clockwise from twelve o'clock, and a sign's ring shrinks toward six, in a tall window as in a wide one.
+- A worker may find sugar before a scout does, and a cornered worker goes on past a sign without waiting.
+- A worker leaves standing a sign whose back it passes, and several doors together may shut sugar or ants away.
+- "New maze" and a reload start the score afresh.
+- The label "behind a warning" looks at the shortest way only, and the forecast adds up its steps over the heaps.
 
 ## The rules that it keeps
 
@@ -58,7 +61,6 @@ And these are proved of what happens around the ticks:
 
 - The way that a worker came counts as an open branch, so it turns back if everything ahead is warned. If that's warned too, or every way out of the nest is, it goes on past a sign.
 - An ant only warns of a branch if it knows of nothing unwarned down there. Being turned back by a door counts as trying.
-- An ant that has a grain knows the shortest way home, by the nest's smell. A sign only faces one way, so a worker may come home past the back of one, but it stands until it fades or a scout wipes it.
 - Left alone, the doors take turns. Sugar can't be put in the nest or next to it.
 - An arrow key carries a lifted heap to the first free room in that direction, over the nest or another heap.
 
