@@ -1,4 +1,7 @@
-import ./samples { fork, pantry, porch, small_maze, to_dead_end, to_fork, to_pantry, to_porch }
+import ./samples {
+  fork, pantry, porch, small_maze, long_way, looped_maze, short_way, to_dead_end, to_fork,
+  to_pantry, to_porch,
+}
 
 // One ant alone in the small maze, with sugar in the pantry.
 type Trial { ant: Ant, maze: Maze, scents: Scents, sugar: Sugar, rng: Rng }
@@ -151,4 +154,64 @@ test "a scout that a door turns back leaves the signs on that passage standing" 
   for branch in [to_pantry, to_pantry.reversed()] { trial.scents.warn(branch) }
   trial.turn_back_with_grain()
   expect trial.scents.is_warned(to_pantry) and trial.scents.is_warned(to_pantry.reversed())
+}
+
+// ## The way home
+
+// An ant that has a grain, and is about to leave the room.
+fn Trial.laden(caste: Caste, seed: u32, maze: Maze, room: Room) -> Trial {
+  var trial = Trial { ..Trial(caste, seed), maze }
+  expect trial.sugar.pick_up(pantry)
+  trial.ant = Ant { ..trial.ant, has_grain: true, place: :standing(room, 0) }
+  trial
+}
+
+// Takes the ant out of its room and into the next, and returns the branch that it set out along.
+fn Trial.cross(edit self) -> Branch {
+  expect @reaches(now => now.ant.place is :walking(_, _))
+  :walking(taken, _) = copy @ant.place else panic("it has just set out")
+  expect @reaches(now => now.ant.place is :standing(_, _))
+  taken
+}
+
+// The steps that the ant takes until it has delivered its grain, or the first `limit` of them.
+fn Trial.carry(edit self, limit: Int = 20) -> List<Branch> {
+  var steps = List<Branch>()
+  while @ant.has_grain and steps.size < limit { steps.push(@cross()) }
+  steps
+}
+
+// Whether there's gold on just these passages, pointing back the way that the ant came.
+fn Trial.has_gold_on_just(self, way: [Branch]) -> Bool {
+  @branches().all(branch => (@scents.invitation(branch) > 0) == way.has(branch.reversed()))
+}
+
+test "a worker with a grain goes the long way from the fork, wherever a sign faces it on the short one" (
+  seed: u32,
+) {
+  sign = short_way[each(0, 1)]
+  var trial = Trial.laden(:worker, seed, looped_maze(), porch)
+  trial.scents.warn(sign)
+  expect trial.carry() == long_way and trial.sugar.delivered == 1
+  expect trial.has_gold_on_just(long_way) and trial.warned() == [sign]
+}
+
+test "a scout with a grain goes the short way, and wipes the sign that faces it" (seed: u32) {
+  var trial = Trial.laden(:scout, seed, looped_maze(), porch)
+  trial.scents.warn(short_way[each(0, 1)])
+  expect trial.carry() == short_way and trial.sugar.delivered == 1
+  expect trial.has_gold_on_just(short_way) and trial.warned() == []
+}
+
+test "a worker with a grain doesn't go round the back of a sign" (seed: u32) {
+  var trial = Trial.laden(:worker, seed, looped_maze(), porch)
+  for step in short_way { trial.scents.warn(step.reversed()) }
+  expect trial.carry() == short_way and trial.warned().size == 2
+}
+
+test "a worker with a grain thinks again in the next room if a sign goes up ahead" (seed: u32) {
+  var trial = Trial.laden(:worker, seed, looped_maze(), porch)
+  expect trial.cross() == short_way[0]
+  trial.scents.warn(short_way[1])
+  expect trial.carry() == [to_porch] + long_way
 }

@@ -67,6 +67,14 @@ test "a colony that's left alone goes on delivering, and its heaps are replaced"
   expect colony.sugar.spilled > heap_count * sugar.full_heap
 }
 
+test "in maze 2, the workers go round the sign that's on their way home after 83 seconds" {
+  var colony = Colony(2)
+  run(edit colony, 90)
+  before = colony.sugar.delivered
+  run(edit colony, 10)
+  expect colony.sugar.delivered - before >= 30
+}
+
 test "fresh sugar has somewhere to fall, even if the nest is walled in" {
   var colony = Colony(1)
   colony.ways = Maze().ways_home()

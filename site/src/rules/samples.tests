@@ -31,6 +31,21 @@ pub fn small_maze() -> Maze {
   small
 }
 
+// The small maze with a second way home from the porch, which takes four steps and not two.
+pub const short_way: List<Branch> = [to_porch.reversed(), to_fork.reversed()]
+pub const long_way: List<Branch> = [
+  Branch { room: porch, side: :south_west },
+  Branch { room: Room { column: 1, row: 1 }, side: :west },
+  Branch { room: Room { column: 0, row: 1 }, side: :west },
+  Branch { room: Room { column: -1, row: 1 }, side: :north_east },
+]
+
+pub fn looped_maze() -> Maze {
+  var looped = small_maze()
+  for step in long_way { looped.dig(step) }
+  looped
+}
+
 // A full-sized maze, some of whose doors have been turned.
 pub fn played_maze(seed: u32, turned: [Bool]) -> Maze {
   var rng = random.new(seed)
