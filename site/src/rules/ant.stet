@@ -6,6 +6,7 @@ import ./conduct {
   vouches_for, warns_of,
 }
 import ./hex { Branch, Room, nest }
+import ./homeward { has_way_home, heeded_by, starts_way_home }
 import ./maze { Maze, WaysHome }
 import ./scent { Scents, full_warning }
 import ./sugar { Sugar }
@@ -34,6 +35,7 @@ pub type Ant {
   way_back: Branch? = none,
 }
   claim 0 < @pace < doorstep  // Every ant can walk, but not fast enough to skip over a door.
+  claim not (@has_grain and @place is :standing(room, _) and room == nest)
 
 // Ants differ a little in pace, so that they don't march in step.
 pub fn Ant.new(caste: Caste, ticks_asleep: Size = 0, extra_pace: u8 = 0) -> Ant {
@@ -49,6 +51,7 @@ pub fn Ant.step(
   edit rng: Rng,
 ) {
   require not @has_grain or sugar.carried > 0
+  spec heeded = heeded_by(old @caste, old scents)
   claim sugar.carried - Int(@has_grain) == old sugar.carried - Int(old @has_grain)
   claim @caste == old @caste
   claim moves_properly(old self, self, maze)
@@ -101,6 +104,13 @@ pub fn Ant.step(
     taken.room == room
       and maze.is_open(taken)
       and (@caste == :scout or not scents.is_warned(taken) or all_warned)
+  }
+
+  // If it has a grain and a way home, it leaves a room by the first step of that way.
+  claim if old @place is :standing(room, 0)
+      and old @has_grain
+      and has_way_home(room, maze, heeded) {
+    @place is :walking(taken, _) and starts_way_home(taken, maze, heeded)
   }
 
   match @place {

@@ -1,6 +1,6 @@
 import ./samples {
-  fork, pantry, porch, small_maze, long_way, looped_maze, short_way, to_dead_end, to_fork,
-  to_pantry, to_porch,
+  fork, pantry, porch, small_maze, long_way, looped_maze, played_maze, steps_from_nest, short_way,
+  to_dead_end, to_fork, to_pantry, to_porch,
 }
 
 // One ant alone in the small maze, with sugar in the pantry.
@@ -214,4 +214,40 @@ test "a worker with a grain thinks again in the next room if a sign goes up ahea
   expect trial.cross() == short_way[0]
   trial.scents.warn(short_way[1])
   expect trial.carry() == [to_porch] + long_way
+}
+
+// A laden ant somewhere in a full-sized maze. Doors never make a loop, so a few more passages are
+// dug. Half of the signs are put on the shortest way home, where they're most likely to matter.
+fn Trial.scattered(caste: Caste, seed: u32, turned: [Bool]) -> Trial {
+  var maze = played_maze(seed, turned), rng = random.new(seed)
+  rooms = maze.rooms().filter(room => room != nest)
+  walls = rooms.flat_map(room => room.branches()).filter(branch => maze.has_room(branch.end()))
+  for _ in 0..rng.below(40) { maze.dig(walls[rng.below(walls.size)]) }
+  start = rooms[rng.below(rooms.size)]
+  var trial = Trial.laden(caste, seed, maze, start)
+  for places in [trial.branches(), trial.maze.ways_home().route(start) else []] {
+    for _ in 0..rng.below(4) {
+      if rng.choice(places) is some(place) { trial.scents.warn(place) }
+    }
+  }
+
+  trial
+}
+
+// How many steps its way home has, by the slow model.
+fn Trial.steps_home(self) -> Int? {
+  :standing(room, _) = @ant.place else panic("it's between rooms")
+  steps_from_nest(@maze, heeded: if @ant.caste == :worker { @scents } else { Scents() }).get(room)
+}
+
+test "in any maze with any signs, an ant with a grain and a way home gets there in the fewest steps" (
+  caste: Caste,
+  seed: u32,
+  turned: [Bool; 8],
+) {
+  var trial = Trial.scattered(caste, seed, turned)
+  fewest = trial.steps_home() else return
+  way = trial.carry(limit: fewest)
+  expect way.size == fewest and trial.sugar.delivered == 1 and trial.has_gold_on_just(way)
+  expect way.all(step => not trial.scents.is_warned(step))
 }

@@ -109,8 +109,7 @@ pub spec fn vouches_for(before: Ant, after: Ant, branch: Branch) -> Bool {
 spec fn is_entering(one: Ant, room: Room) -> Bool {
   one.place is :walking(branch, progress)
     and progress + one.pace >= passage_length
-    and room.column == branch.room.column + branch.side.columns
-    and room.row == branch.room.row + branch.side.rows
+    and branch.leads_to(room)
 }
 
 pub spec fn comes_for(one: Ant, heap: Heap) -> Bool {

@@ -35,6 +35,11 @@ pub fn Branch.end(self) -> Room {
   Room { column: @room.column + @side.columns, row: @room.row + @side.rows }
 }
 
+// Unlike `end`, this can't overflow, so a claim can ask it of every branch.
+pub spec fn Branch.leads_to(self, room: Room) -> Bool {
+  room.column == @room.column + @side.columns and room.row == @room.row + @side.rows
+}
+
 // The same passage, entered from its other end.
 pub fn Branch.reversed(self) -> Branch {
   claim result.room == @end() and result.end() == @room

@@ -11,6 +11,7 @@ import random
 import ./digging { dig_maze }
 import ./hex { Branch, Room, nest }
 import ./maze { Door, Maze }
+import ./scent { Scents }
 
 pub const fork = Room { column: 1, row: 0 }
 pub const dead_end = Room { column: 2, row: -1 }
@@ -57,9 +58,10 @@ pub fn played_maze(seed: u32, turned: [Bool]) -> Maze {
   played
 }
 
-// A slow model of the ways home. It leaves out the rooms that are shut off.
-pub fn steps_from_nest(maze: Maze) -> Map<Room, Int> {
-  open = maze.dug.keys().filter(branch => maze.is_open(branch))
+// A slow model of the ways home. It leaves out the rooms that are shut off, or whose every way
+// home has one of the heeded signs facing it.
+pub fn steps_from_nest(maze: Maze, heeded: Scents = Scents()) -> Map<Room, Int> {
+  open = maze.dug.keys().filter(branch => maze.is_open(branch) and not heeded.is_warned(branch.reversed()))
   var steps = Map<Room, Int>()
   steps[nest] = 0
   for so_far in 0..maze.rooms().size {
