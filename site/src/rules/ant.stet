@@ -51,6 +51,7 @@ pub fn Ant.step(
   edit rng: Rng,
 ) {
   require not @has_grain or sugar.carried > 0
+  proved require ways.are_shortest(maze, Scents())
   spec heeded = heeded_by(old @caste, old scents)
   claim sugar.carried - Int(@has_grain) == old sugar.carried - Int(old @has_grain)
   claim @caste == old @caste
@@ -122,7 +123,10 @@ pub fn Ant.step(
 }
 
 fn Ant.set_out(edit self, room: Room, maze: Maze, ways: WaysHome, scents: Scents, edit rng: Rng) {
-  options = choice.options(@caste, room, maze, scents)
+  proved require ways.are_shortest(maze, Scents())
+
+  way = if @has_grain { choice.way_home(@caste, room, maze, ways, scents) } else { none }
+  options = if way is some(steps) { [steps[0]] } else { choice.options(@caste, room, maze, scents) }
   weights = options.map(branch => @liking_for(branch, ways, scents))
   taken = choice.pick(options, weights, edit rng) else return
   left_behind = maze.open_branches(room).filter(branch => branch != taken)
@@ -132,8 +136,8 @@ fn Ant.set_out(edit self, room: Room, maze: Maze, ways: WaysHome, scents: Scents
   @place = :walking(taken, 0)
 }
 
-// An ant with a grain heads for home, and wanders as the others do if it's shut in. A worker that a
-// warning turns aside heads home again from the next room, so it paces until the sign is gone.
+// An ant with a grain and no way home wanders as the others do if it's shut in. Otherwise it heads
+// for the nest until a sign turns it aside, and so it paces until there's a clear way.
 fn Ant.liking_for(self, branch: Branch, ways: WaysHome, scents: Scents) -> F64 {
   if @has_grain and ways.first_step(branch.room) == branch { return choice.appeal_of_home }
   if @way_back == branch and branch.room != nest { return 0.0 }

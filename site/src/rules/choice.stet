@@ -1,7 +1,8 @@
 // How an ant picks its way out of a room.
 import random { Rng }
 import ./hex { Branch, Room }
-import ./maze { Maze }
+import ./homeward { has_way_home, heeded_by, is_way_home }
+import ./maze { Maze, WaysHome }
 import ./scent { Scents, full_invitation, full_warning }
 
 // An ant's pace is in thousandths of a passage for each tick. A searching worker seldom heads back
@@ -24,7 +25,29 @@ pub fn options(caste: Caste, room: Room, maze: Maze, scents: Scents) -> List<Bra
   if caste == :scout or unwarned.is_empty() { open } else { unwarned }
 }
 
-// To an ant that has a grain, the way home outweighs everything else.
+// A scout's way home is the shortest that's open. So is a worker's, unless a sign faces it there,
+// and only then does it take a search.
+pub fn way_home(
+  caste: Caste,
+  room: Room,
+  maze: Maze,
+  ways: WaysHome,
+  scents: Scents,
+) -> List<Branch>? {
+  proved require ways.are_shortest(maze, Scents())
+  spec heeded = heeded_by(caste, scents)
+  claim if result is some(route) {
+    is_way_home(route, room, maze, heeded)
+  } else {
+    not has_way_home(room, maze, heeded)
+  }
+
+  shortest = try ways.route(room)
+  if caste == :scout or not shortest.any(step => scents.is_warned(step)) { return shortest }
+  maze.ways_home(heeded: scents).route(room)
+}
+
+// To an ant that has a grain, the nest's smell outweighs everything else.
 pub const appeal_of_home = 1e9
 
 // How much a branch draws a searching ant, where one with no scent has 1. Workers follow the gold.

@@ -30,7 +30,7 @@ pub type Colony {
   claim @maze.doors.size == door_count and @queue.size == door_count
   claim every door: DoorId { @queue.has(door) }
   // The nest's smell is never out of date.
-  claim identical(@ways, @maze.ways_home())
+  claim identical(@ways, @maze.ways_home()) and @ways.are_shortest(@maze, Scents())
   // No ant is ever lost, and each grain that's counted as carried is in some ant's jaws.
   claim @ants.size == 120
   claim @sugar.carried == @ants.count(one => one.has_grain)

@@ -19,7 +19,7 @@ test "a door turns every 15 seconds, and a chosen one jumps the queue" {
   expect turned_doors(colony, original) == [5]
   run(edit colony, 30)
   expect turned_doors(colony, original) == [0, 1, 5]
-  expect colony.ways == colony.maze.ways_home()
+  expect colony.ways.first_steps == colony.maze.ways_home().first_steps
 }
 
 test "a warning that no scout can reach lasts for 100 seconds, through six turns of the doors" {

@@ -34,6 +34,7 @@ pub fn small_maze() -> Maze {
 
 // The small maze with a second way home from the porch, which takes four steps and not two.
 pub const short_way: List<Branch> = [to_porch.reversed(), to_fork.reversed()]
+
 pub const long_way: List<Branch> = [
   Branch { room: porch, side: :south_west },
   Branch { room: Room { column: 1, row: 1 }, side: :west },
@@ -61,7 +62,8 @@ pub fn played_maze(seed: u32, turned: [Bool]) -> Maze {
 // A slow model of the ways home. It leaves out the rooms that are shut off, or whose every way
 // home has one of the heeded signs facing it.
 pub fn steps_from_nest(maze: Maze, heeded: Scents = Scents()) -> Map<Room, Int> {
-  open = maze.dug.keys().filter(branch => maze.is_open(branch) and not heeded.is_warned(branch.reversed()))
+  open = maze.dug.keys()
+    .filter(branch => maze.is_open(branch) and not heeded.is_warned(branch.reversed()))
   var steps = Map<Room, Int>()
   steps[nest] = 0
   for so_far in 0..maze.rooms().size {
