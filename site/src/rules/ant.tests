@@ -216,6 +216,48 @@ test "a worker with a grain thinks again in the next room if a sign goes up ahea
   expect trial.carry() == [to_porch] + long_way
 }
 
+fn Trial.fade_for(edit self, seconds: Int) {
+  for _ in 0..seconds * scent.ticks_per_second { @scents.fade() }
+}
+
+test "a worker that's held up lays no gold, until a sign runs out and it goes home that way" (
+  seed: u32,
+) {
+  var trial = Trial.laden(:worker, seed, looped_maze(), porch)
+  trial.scents.warn(long_way[0])
+  trial.fade_for(50)
+  trial.scents.warn(short_way[0])
+  pacing = trial.carry()
+  expect pacing.size == 20 and pacing.all(step => step == to_pantry or step == to_pantry.reversed())
+  expect trial.ant.has_grain and trial.has_gold_on_just([])
+  trial.fade_for(50)
+  expect trial.carry() == long_way and trial.sugar.delivered == 1
+  expect trial.has_gold_on_just(long_way)
+}
+
+test "a scout that's shut in with a grain marks nothing, until a door lets it go home" (seed: u32) {
+  to_closet = Branch { room: pantry, side: :east }
+  var trial = Trial.laden(:scout, seed, small_maze(), pantry)
+  trial.maze.dig(to_closet)
+  trial.maze.turn(0)
+  trial.scents.warn(to_closet)
+  expect trial.carry().count(step => step == to_closet) == 10
+  expect trial.scents.warning(to_closet) == full_warning and trial.has_gold_on_just([])
+  trial.maze.turn(0)
+  way = [to_pantry.reversed()] + short_way
+  expect trial.carry() == way and trial.sugar.delivered == 1
+  expect trial.has_gold_on_just(way) and trial.warned() == [to_closet]
+}
+
+test "a cornered worker with a grain goes on past a sign, and lays gold only beyond it" (
+  seed: u32,
+) {
+  var trial = Trial.laden(:worker, seed, small_maze(), pantry)
+  trial.scents.warn(to_pantry.reversed())
+  expect trial.carry() == [to_pantry.reversed()] + short_way
+  expect trial.has_gold_on_just(short_way)
+}
+
 // A laden ant somewhere in a full-sized maze. Doors never make a loop, so a few more passages are
 // dug. Half of the signs are put on the shortest way home, where they're most likely to matter.
 fn Trial.scattered(caste: Caste, seed: u32, turned: [Bool]) -> Trial {

@@ -75,6 +75,32 @@ test "in maze 2, the workers go round the sign that's on their way home after 83
   expect colony.sugar.delivered - before >= 30
 }
 
+fn gold_in(colony: Colony) -> Int {
+  colony.maze.dug.keys().sum(branch => colony.scents.invitation(branch))
+}
+
+test "in maze 13, no gold is laid while every worker is held up" {
+  var colony = Colony(13)
+  run(edit colony, 80)
+  for _ in 0..4 * ticks_per_second {
+    before = gold_in(colony)
+    colony.step()
+    expect colony.sugar.carried >= 112 and gold_in(colony) <= before
+  }
+}
+
+test "in maze 19, the scout that's shut in with a grain leaves the signs around it standing" {
+  var colony = Colony(19)
+  run(edit colony, 46)
+  pocket = colony.maze.dug.keys().filter(branch => colony.ways.route(branch.room) is none)
+  expect pocket.any(branch => colony.scents.is_warned(branch))
+  for _ in 0..60 * ticks_per_second {
+    before = pocket.map(branch => colony.scents.warning(branch))
+    colony.step()
+    for k, branch in pocket { expect colony.scents.warning(branch) >= before[k] - 1 }
+  }
+}
+
 test "fresh sugar has somewhere to fall, even if the nest is walled in" {
   var colony = Colony(1)
   colony.ways = Maze().ways_home()
