@@ -24,12 +24,14 @@ const ticks_in_nest = 50
 pub type Place = standing(room: Room, ticks_left: Size) | walking(branch: Branch, progress: Size)
 
 // `tried` has the branches that the ant has set out along since it left the nest, and hasn't yet
-// come back from. It's disappointed while it knows of nothing worth trying behind it.
+// come back from. It's disappointed while it knows of nothing worth trying behind it. It's homing
+// if it last left a room with a grain, by the first step of its way home.
 pub type Ant {
   pub readonly caste: Caste,
   pub readonly place: Place,
   pub readonly has_grain: Bool = false,
   pub readonly is_disappointed: Bool = false,
+  pub readonly is_homing: Bool = false,
   pub readonly tried: List<Branch> = [],
   pub readonly pace: Size,
   way_back: Branch? = none,
@@ -89,7 +91,8 @@ pub fn Ant.step(
       }
   }
 
-  // It lays gold just where it has carried a grain, and only its warning covers any.
+  // It lays gold just where it has carried a grain on its way home, and only its warning covers
+  // any.
   claim every branch: Branch {
     (was, now) = ((old scents).invitation(branch), scents.invitation(branch))
     if invites_along(old self, self, branch) {
@@ -114,6 +117,11 @@ pub fn Ant.step(
     @place is :walking(taken, _) and starts_way_home(taken, maze, heeded)
   }
 
+  // It's homing after just those departures, and not after one with no grain or no way home.
+  claim if old @place is :standing(room, _) and @place is :walking(_, _) {
+    @is_homing == (@has_grain and has_way_home(room, maze, heeded))
+  }
+
   match @place {
     :standing(room, 0) => @set_out(room, maze, ways, scents, edit rng)
     :standing(room, ticks_left) => @place = :standing(room, ticks_left - 1)
@@ -132,6 +140,7 @@ fn Ant.set_out(edit self, room: Room, maze: Maze, ways: WaysHome, scents: Scents
   left_behind = maze.open_branches(room).filter(branch => branch != taken)
   @is_disappointed =
     not @has_grain and room != nest and left_behind.all(branch => @despairs_of(branch, scents))
+  @is_homing = way is not none
   @tried.push(taken)
   @place = :walking(taken, 0)
 }

@@ -166,10 +166,15 @@ fn Trial.laden(caste: Caste, seed: u32, maze: Maze, room: Room) -> Trial {
   trial
 }
 
-// Takes the ant out of its room and into the next, and returns the branch that it set out along.
-fn Trial.cross(edit self) -> Branch {
+// Returns the branch that the ant next sets out along.
+fn Trial.leave(edit self) -> Branch {
   expect @reaches(now => now.ant.place is :walking(_, _))
-  :walking(taken, _) = copy @ant.place else panic("it has just set out")
+  :walking(taken, _) = @ant.place else panic("it has just set out")
+  taken
+}
+
+fn Trial.cross(edit self) -> Branch {
+  taken = @leave()
   expect @reaches(now => now.ant.place is :standing(_, _))
   taken
 }
@@ -292,4 +297,35 @@ test "in any maze with any signs, an ant with a grain and a way home gets there 
   way = trial.carry(limit: fewest)
   expect way.size == fewest and trial.sugar.delivered == 1 and trial.has_gold_on_just(way)
   expect way.all(step => not trial.scents.is_warned(step))
+}
+
+type Upset = nothing | turn(door: u8) | sign_ahead | signs_fade
+
+test "whatever happens along a passage, an ant marks it just if it set out for home and came through" (
+  caste: Caste,
+  seed: u32,
+  turned: [Bool; 8],
+  upsets: [Upset; 4],
+) {
+  var trial = Trial.scattered(caste, seed, turned)
+  for upset in upsets {
+    if not trial.ant.has_grain { break }
+    had_way_home = trial.steps_home() is not none
+    taken = trial.leave()
+    match upset {
+      :nothing => {}
+      :turn(door) => trial.maze.turn(door % 8)
+      :sign_ahead => trial.scents.warn(taken)
+      :signs_fade => trial.fade_for(100)
+    }
+
+    var expected = copy trial.scents
+    if had_way_home and trial.maze.is_open(taken) {
+      expected.invite(taken.reversed())
+      if caste == :scout { expected.overrule(taken) }
+    }
+
+    expect trial.reaches(now => now.ant.place is :standing(_, _))
+    expect trial.scents == expected
+  }
 }

@@ -15,6 +15,7 @@ pub spec fn moves_properly(before: Ant, after: Ant, maze: Maze) -> Bool {
     and only_tries_by_walking(before, after)
     and uses_each_try_once(before, after)
     and remembers_setting_out(before, after)
+    and only_judges_on_leaving(before, after)
 }
 
 // It never jumps, and never dawdles. Once its pause is over, it leaves a room by an open branch,
@@ -66,10 +67,17 @@ spec fn remembers_setting_out(before: Ant, after: Ant) -> Bool {
   }
 }
 
-// The ant has just walked the whole of a passage. One that a door turned back also comes out at the
-// end of a branch, but it never set out along that one.
-spec fn came_through(before: Ant, after: Ant) -> Bool {
-  before.place is :walking(along, _)
+// Whether an ant is homing is settled as it leaves a room, whatever then happens along the passage.
+spec fn only_judges_on_leaving(before: Ant, after: Ant) -> Bool {
+  after.is_homing == before.is_homing or (before.place is :standing(_, _) and after.place is :walking(_, _))
+}
+
+// The ant has just carried a grain along the whole of the first step of its way home. One that a
+// door turned back also comes out at the end of a branch, but it never set out along that one.
+spec fn came_homeward(before: Ant, after: Ant) -> Bool {
+  before.has_grain
+    and before.is_homing
+    and before.place is :walking(along, _)
     and before.tried.last() == along
     and after.place is :standing(_, _)
 }
@@ -94,11 +102,10 @@ pub spec fn warns_of(before: Ant, after: Ant, branch: Branch, maze: Maze) -> Boo
     and (branch.room == nest or maze.is_fork(branch.room))
 }
 
-// A scout has just carried a grain through the branch's passage, in either direction.
+// A scout's way home has just taken it through the branch's passage, in either direction.
 pub spec fn vouches_for(before: Ant, after: Ant, branch: Branch) -> Bool {
   before.caste == :scout
-    and before.has_grain
-    and came_through(before, after)
+    and came_homeward(before, after)
     and before.place is :walking(along, _)
     and (along == branch or along.reversed() == branch)
 }
@@ -129,10 +136,9 @@ pub spec fn carries_properly(before: Ant, after: Ant, heaps: [Heap]) -> Bool {
 
 // ## Gold
 
-// The ant has just carried a grain through the passage, and the gold points back the way it came.
+// The ant's way home has just taken it through the passage, and the gold points back the way it came.
 pub spec fn invites_along(before: Ant, after: Ant, branch: Branch) -> Bool {
-  before.has_grain
-    and came_through(before, after)
+  came_homeward(before, after)
     and before.place is :walking(along, _)
     and along.reversed() == branch
 }

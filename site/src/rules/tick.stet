@@ -57,7 +57,7 @@ pub spec fn workers_heed_warnings(before: Colony, after: Colony, ticks_faded: Si
   }
 }
 
-// Gold is only laid by an ant with a grain. A new warning covers it, and otherwise it only fades.
+// Gold is only laid on a grain's way home. A new warning covers it, and otherwise it only fades.
 pub spec fn gold_follows_grains(before: Colony, after: Colony, ticks_faded: Size) -> Bool {
   every branch: Branch {
     is_laid = any k, one in before.ants { invites_along(one, after.ants[k], branch) }
