@@ -175,7 +175,7 @@ fn Ant.arrive(edit self, walked: Branch, maze: Maze, edit scents: Scents, edit s
   var pause: Size = 0
   if @has_grain {
     // If it set out the other way, a door has turned it back, and it can't speak for the passage.
-    if @tried.last() == walked {
+    if @is_homing and @tried.last() == walked {
       scents.invite(way_back)
       if @caste == :scout { scents.overrule(way_back) }
     }

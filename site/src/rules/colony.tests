@@ -75,17 +75,19 @@ test "in maze 2, the workers go round the sign that's on their way home after 83
   expect colony.sugar.delivered - before >= 30
 }
 
-fn gold_in(colony: Colony) -> Int {
-  colony.maze.dug.keys().sum(branch => colony.scents.invitation(branch))
-}
-
-test "in maze 13, no gold is laid while every worker is held up" {
+test "in maze 13, only a scout lays gold while every worker is held up" {
   var colony = Colony(13)
   run(edit colony, 80)
   for _ in 0..4 * ticks_per_second {
-    before = gold_in(colony)
+    before = copy colony.scents
     colony.step()
-    expect colony.sugar.carried >= 112 and gold_in(colony) <= before
+    expect colony.sugar.carried >= 112
+    for branch in colony.maze.dug {
+      if colony.scents.invitation(branch) <= max(before.invitation(branch) - 1, 0) { continue }
+      expect colony.ants[..scout_count].any(
+        one => one.place is :standing(room, _) and room == branch.room
+      )
+    }
   }
 }
 
