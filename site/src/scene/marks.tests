@@ -28,3 +28,39 @@ test "a sign that's wiped with half a second left bursts, and one that runs out 
 
   expect bursts == (true, false)
 }
+
+type Deed = lay | wipe | wipe_from_behind
+
+// Some ticks in which nothing happens, and then one in which ants do these things.
+data Turn { until_ticks_left: u8?, deeds: List<Deed> }
+
+test "whatever ants do in a tick, a burst starts just when a sign that's standing is wiped" (
+  turns: [Turn; 6],
+) {
+  var scents = Scents(), mark = Mark(to_porch)
+  for turn in turns {
+    while turn.until_ticks_left is some(left) and scents.warning(to_porch) > left {
+      expect_tick(edit scents, edit mark, [])
+    }
+
+    expect_tick(edit scents, edit mark, turn.deeds)
+  }
+}
+
+// As in a colony, the scents fade and then the ants move.
+fn expect_tick(edit scents: Scents, edit mark: Mark, deeds: [Deed]) {
+  var is_wiped = false
+  scents.fade()
+  for deed in deeds {
+    if deed != :lay and scents.is_warned(to_porch) { is_wiped = true }
+    match deed {
+      :lay => scents.warn(to_porch)
+      :wipe => scents.overrule(to_porch)
+      :wipe_from_behind => scents.overrule(to_porch.reversed())
+    }
+  }
+
+  before = copy mark.burst
+  mark.follow(to_porch, scents)
+  expect if is_wiped { mark.burst == 0 } else { mark.burst > before or mark.burst == 1 }
+}
