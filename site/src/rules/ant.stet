@@ -91,6 +91,13 @@ pub fn Ant.step(
       }
   }
 
+  // Each sign that it wipes is noted, so that it can be seen to burst, and no other is.
+  claim every branch: Branch {
+    is_wiped = vouches_for(old self, self, branch) and (old scents).is_warned(branch)
+    scents.ticks_since_wipe(branch)
+      == (if is_wiped { some(0) } else { (old scents).ticks_since_wipe(branch) })
+  }
+
   // It lays gold just where it has carried a grain on its way home, and only its warning covers
   // any.
   claim every branch: Branch {

@@ -7,10 +7,12 @@ pub const ticks_per_second = 60
 pub const full_warning = 100 * ticks_per_second
 pub const full_invitation = 36 * ticks_per_second
 
-// The maps give the tick at which each mark will have faded away.
+// Two maps give the tick at which each mark will have faded away. `wiped_at` has the last tick in
+// which a branch's warning was cut short.
 pub type Scents {
   invited_until: Map<Branch, Int> = Map(),
   warned_until: Map<Branch, Int> = Map(),
+  wiped_at: Map<Branch, Size> = Map(),
   now: Size = 0,
 }
   claim every _, until in @warned_until { 0 <= until <= @now + full_warning }
@@ -28,6 +30,8 @@ pub fn Scents.warning(self, branch: Branch) -> Int {
 
 // However faint a warning is, it counts until it's gone.
 pub fn Scents.is_warned(self, branch: Branch) -> Bool { @warning(branch) > 0 }
+
+pub fn Scents.ticks_since_wipe(self, branch: Branch) -> Int? { @now - try @wiped_at.get(branch) }
 
 pub fn Scents.fade(edit self) {
   claim every branch: Branch { @warning(branch) == max((old self).warning(branch) - 1, 0) }
@@ -62,6 +66,11 @@ pub fn Scents.overrule(edit self, branch: Branch) {
     @warning(other) == (if is_wiped { 0 } else { (old self).warning(other) })
   }
 
+  @wipe(branch)
+  @wipe(branch.reversed())
+}
+
+fn Scents.wipe(edit self, branch: Branch) {
+  if @is_warned(branch) { @wiped_at[branch] = @now }
   @warned_until[branch] = @now
-  @warned_until[branch.reversed()] = @now
 }

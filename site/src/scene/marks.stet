@@ -40,8 +40,12 @@ pub fn Mark.new(branch: Branch) -> Mark {
 pub fn Mark.follow(edit self, branch: Branch, scents: Scents) {
   warning = F32(scents.warning(branch)) / F32(full_warning)
   invitation = F32(scents.invitation(branch)) / F32(full_invitation)
-  is_overruled = @warning > faintest and warning == 0
-  @burst = if is_overruled { 0 } else { min(@burst + 0.012, 1) }
+  @burst = if scents.ticks_since_wipe(branch) is some(ticks) {
+    min(F32(ticks) * 0.012, 1)
+  } else {
+    1
+  }
+
   @warning = warning
   @invitation = mix(@invitation, invitation, 0.1)
   @sign = mix(@sign, if warning > 0 { 1 } else { 0 }, 0.08)
