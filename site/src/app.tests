@@ -4,8 +4,10 @@ import test_tabs { BrowserTab, open_tab, wait }
 import ./rules/hex { Branch, Room, nest }
 import ./world { World }
 import ./scene/bodies { Body }
-import ./scene/layout { center }
-import ./viewing { look, open_world, point_at, redraw, skip, tall, twin_of, wait_for_tick, wide }
+import ./scene/layout { Viewport, center }
+import ./viewing {
+  look, look_at_hour, open_world, point_at, redraw, skip, tall, twin_of, wait_for_tick, wide,
+}
 
 with test_tabs
 
@@ -139,6 +141,20 @@ test "a door that's clicked gets the dial, and swings when that's full" {
   expect look(tab, on_dial).is_coral() and is_barred(tab, door.shut)
   skip(tab, 4s)
   expect is_barred(tab, door.open) and not is_barred(tab, door.shut)
+}
+
+test "a quarter of the way through a door's wait, its dial is lit from twelve o'clock to three" {
+  set_time_limit(10m)
+  viewport = Viewport { size: each(vec2(1280, 800), vec2(390, 800)) }
+  tab = open_world(viewport: viewport)
+  wait_for_tick(tab, 60 * 60 + 15 * 60 / 4)
+  tab.press("p")
+  redraw(tab)
+  world = twin_of(tab)
+  hinge = world.barriers[world.colony.next_door()].hinge
+  hours = List.filled_by(12, hour => hour)
+  expect hours.filter(hour => look_at_hour(tab, hinge, 0.17, F32(hour) + 0.5, viewport).is_coral())
+    == [0, 1, 2]
 }
 
 test "the nest is a dark hole in a bright mound, and pebbles line the lanes" {

@@ -1,4 +1,5 @@
 // Helpers for the tests that open the page and look at its picture.
+import math { tau }
 import shading { Vec2, vec2 }
 import test_tabs { BrowserTab, css, open_blank_tab, wait }
 import ./scene/layout { Viewport }
@@ -75,6 +76,13 @@ pub fn look(tab: BrowserTab, place: Vec2, viewport: Viewport = wide) -> Seen {
   point = viewport.to_window(place)
   color = tab.color_at(css("canvas"), F64(point.x), F64(point.y))
   Seen { r: color.r, g: color.g, b: color.b }
+}
+
+// The color on a ring round a place, at an hour of a clock that hangs upright in the window.
+pub fn look_at_hour(tab: BrowserTab, place: Vec2, radius: F32, hour: F32, viewport: Viewport) -> Seen {
+  angle = hour / 12 * tau
+  point = viewport.to_window(place) + vec2(angle.sin(), -angle.cos()) * (radius * viewport.scale())
+  look(tab, viewport.to_world(point), viewport: viewport)
 }
 
 pub fn Seen.is_sand(self) -> Bool {
