@@ -157,6 +157,35 @@ test "a quarter of the way through a door's wait, its dial is lit from twelve o'
     == [0, 1, 2]
 }
 
+test "each sign's ring is used up from the top, and the dial fills clockwise, whichever way the maze stands" {
+  set_time_limit(10m)
+  viewport = Viewport { size: each(vec2(1100, 700), vec2(700, 1100)) }
+  tab = open_world(viewport: viewport)
+  wait_for_tick(tab, 60 * 60 + 15 * 60 * 2 / 3)
+  tab.press("p")
+  redraw(tab)
+  world = twin_of(tab)
+  var signs = 0
+  for branch, mark in world.marks {
+    // With this much left, the ring takes in four o'clock and eight, but not eleven or one.
+    if 40 * 60 < world.colony.scents.warning(branch) < 75 * 60
+        and is_clear_of_ants(world, mark.sign_at)
+        and world.barriers.all(barrier => (barrier.hinge - mark.sign_at).length() > 0.8) {
+      lit = [F32(1), 4, 6, 8, 11].filter(
+        hour => look_at_hour(tab, mark.sign_at, 0.14, hour, viewport).g > 100
+      )
+      expect lit == [4, 6, 8]
+      signs += 1
+    }
+  }
+
+  expect signs >= 3
+  hinge = world.barriers[world.colony.next_door()].hinge
+  expect [F32(1), 4, 7, 9, 11].filter(
+    hour => look_at_hour(tab, hinge, 0.17, hour, viewport).is_coral()
+  ) == [1, 4, 7]
+}
+
 test "the nest is a dark hole in a bright mound, and pebbles line the lanes" {
   set_time_limit(180s)
   tab = open_world()
