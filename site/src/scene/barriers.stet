@@ -69,7 +69,7 @@ fn Barrier.color_at(self, point: Vec2, shot: Shot) -> Rgba {
   var paint = Paint(shot.pixel_size)
   @add_sweep(edit paint, point, shot.time)
   @add_arm(edit paint, point)
-  @add_dial(edit paint, seen_facing(point, shot.level))
+  @add_dial(edit paint, shot.viewport.orient(point))
   paint.fill(point.length() - 0.115, slate)
   paint.fill(point.length() - 0.095, cream * (0.2 + dome_light(point / 0.095, toward_moon)))
   paint.fill(point.length() - 0.04, coral)

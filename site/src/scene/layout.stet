@@ -23,7 +23,8 @@ pub fn along(branch: Branch, fraction: F32) -> Vec2 {
 const bar_height = 66
 
 // The window's size in CSS pixels. In a tall window the world's x and y are swapped, so that the
-// maze stands on end.
+// maze stands on end. That's a mirroring, so no turn can undo it: what has to be upright on the
+// screen goes through `orient`.
 pub data Viewport { size: Vec2 }
 
 pub fn Viewport.orient(self, v: Vec2) -> Vec2 {

@@ -93,7 +93,7 @@ pub fn draw(edit pass: RenderPass, marks: [Mark], shot: Shot) {
       offset = pixel.position_2d() - mark.sign_at
       var paint = Paint(shot.pixel_size)
       mark.add_mist(edit paint, seen_facing(offset, mark.forward), shot.time)
-      mark.add_sign(edit paint, seen_facing(offset, shot.level))
+      mark.add_sign(edit paint, shot.viewport.orient(offset))
       mark.add_burst(edit paint, offset)
       paint.color
     },

@@ -1,13 +1,13 @@
 // What the shaders draw with. A shape is given as the pixel's distance from its edge, which is
 // negative inside it.
 import shading { Rgb, Rgba, Vec2, saturate, smoothstep, sqrt, transparent, vec2 }
+import ./layout { Viewport }
 
 // The moon is at the top left, which is the same corner when the maze stands on end.
 pub const toward_moon = vec2(-0.7071, -0.7071)
 
-// What any shader may need to know of the frame. `level` is the direction in the world that runs
-// across the screen.
-pub data Shot { time: F32, pixel_size: F32, level: Vec2 }
+// What any shader may need to know of the frame.
+pub data Shot { time: F32, pixel_size: F32, viewport: Viewport }
 
 // One pixel, built up in coats. Its color is premultiplied.
 pub type Paint { pub readonly color: Rgba, pixel_size: F32 }

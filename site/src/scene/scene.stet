@@ -1,7 +1,7 @@
 // Puts a frame together.
 import browser
 import graphics { Frame, RenderPass, Texture }
-import shading { Vec2, black, rgb, tanh, transparent, vec2 }
+import shading { Vec2, black, rgb, tanh, transparent }
 import ../world { World }
 import ./anatomy
 import ./barriers
@@ -48,7 +48,7 @@ pub fn Scene.draw(edit self, world: World, viewport: Viewport, canvas: HTMLCanva
   shot = Shot {
     time: world.time(),
     pixel_size: viewport.camera().size.x / F32(backdrop.width),
-    level: viewport.orient(vec2(1, 0)),
+    viewport,
   }
 
   picture = frame.render_to_texture(backdrop.width, backdrop.height, transparent, (edit pass) => {
