@@ -79,7 +79,13 @@ pub fn look(tab: BrowserTab, place: Vec2, viewport: Viewport = wide) -> Seen {
 }
 
 // The color on a ring round a place, at an hour of a clock that hangs upright in the window.
-pub fn look_at_hour(tab: BrowserTab, place: Vec2, radius: F32, hour: F32, viewport: Viewport) -> Seen {
+pub fn look_at_hour(
+  tab: BrowserTab,
+  place: Vec2,
+  radius: F32,
+  hour: F32,
+  viewport: Viewport,
+) -> Seen {
   angle = hour / 12 * tau
   point = viewport.to_window(place) + vec2(angle.sin(), -angle.cos()) * (radius * viewport.scale())
   look(tab, viewport.to_world(point), viewport: viewport)

@@ -38,10 +38,17 @@ pub type Ant {
 }
   claim 0 < @pace < doorstep  // Every ant can walk, but not fast enough to skip over a door.
   claim not (@has_grain and @place is :standing(room, _) and room == nest)
+  claim @place is :standing(_, _) or not @tried.is_empty()
 
 // Ants differ a little in pace, so that they don't march in step.
 pub fn Ant.new(caste: Caste, ticks_asleep: Size = 0, extra_pace: u8 = 0) -> Ant {
   Ant { caste, place: :standing(nest, ticks_asleep), pace: caste.pace + extra_pace }
+}
+
+// The room that it's in or last left. One that a door has turned back is walking toward that room,
+// so its branch doesn't say.
+pub fn Ant.last_room(self) -> Room {
+  if @place is :standing(room, _) { room } else { @tried[@tried.size - 1].room }
 }
 
 pub fn Ant.step(
@@ -58,6 +65,7 @@ pub fn Ant.step(
   claim sugar.carried - Int(@has_grain) == old sugar.carried - Int(old @has_grain)
   claim @caste == old @caste
   claim moves_properly(old self, self, maze)
+  claim @last_room() == (if @place is :standing(room, _) { room } else { old @last_room() })
   claim carries_properly(old self, self, (old sugar).heaps)
   claim sugar.delivered == old sugar.delivered + Int(is_delivering(old self))
 
@@ -167,6 +175,8 @@ fn Ant.despairs_of(self, branch: Branch, scents: Scents) -> Bool {
 
 // An ant that finds a door shut in its face turns around. One that's past the doorstep slips by.
 fn Ant.walk(edit self, branch: Branch, progress: Size, maze: Maze) {
+  proved require @place == :walking(branch, progress)
+
   if progress < doorstep <= progress + @pace and not maze.is_open(branch) {
     @place = :walking(branch.reversed(), passage_length - progress)
     @is_disappointed = not @has_grain

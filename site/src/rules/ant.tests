@@ -158,11 +158,15 @@ test "a scout that a door turns back leaves the signs on that passage standing" 
 
 // ## The way home
 
-// An ant that has a grain, and is about to leave the room.
+// An ant that's about to leave the room.
+pub fn ant_in(room: Room, caste: Caste = :worker, has_grain: Bool = true) -> Ant {
+  Ant { ..Ant(caste), place: :standing(room, 0), has_grain }
+}
+
 fn Trial.laden(caste: Caste, seed: u32, maze: Maze, room: Room) -> Trial {
   var trial = Trial { ..Trial(caste, seed), maze }
   expect trial.sugar.pick_up(pantry)
-  trial.ant = Ant { ..trial.ant, has_grain: true, place: :standing(room, 0) }
+  trial.ant = ant_in(room, caste: caste)
   trial
 }
 

@@ -69,7 +69,8 @@ spec fn remembers_setting_out(before: Ant, after: Ant) -> Bool {
 
 // Whether an ant is homing is settled as it leaves a room, whatever then happens along the passage.
 spec fn only_judges_on_leaving(before: Ant, after: Ant) -> Bool {
-  after.is_homing == before.is_homing or (before.place is :standing(_, _) and after.place is :walking(_, _))
+  after.is_homing == before.is_homing
+    or (before.place is :standing(_, _) and after.place is :walking(_, _))
 }
 
 // The ant has just carried a grain along the whole of the first step of its way home. One that a
@@ -136,9 +137,8 @@ pub spec fn carries_properly(before: Ant, after: Ant, heaps: [Heap]) -> Bool {
 
 // ## Gold
 
-// The ant's way home has just taken it through the passage, and the gold points back the way it came.
+// The ant's way home has just taken it through the passage, and the gold points back the way it
+// came.
 pub spec fn invites_along(before: Ant, after: Ant, branch: Branch) -> Bool {
-  came_homeward(before, after)
-    and before.place is :walking(along, _)
-    and along.reversed() == branch
+  came_homeward(before, after) and before.place is :walking(along, _) and along.reversed() == branch
 }

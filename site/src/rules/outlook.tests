@@ -1,5 +1,11 @@
+import random
+import ./ant { ant_in }
 import ./hex { Branch }
-import ./samples { cellar, dead_end, pantry, played_maze, small_maze, steps_from_nest, to_porch }
+import ./sugar { Sugar }
+import ./samples {
+  cellar, dead_end, pantry, played_maze, small_maze, steps_from_nest, to_porch, porch, fork,
+  to_pantry, long_way,
+}
 
 test "a room is clear, behind a warning or shut off" {
   var scents = Scents()
@@ -48,4 +54,48 @@ test "a forecast says what turning the door then does" (
       expect said == :same
     }
   }
+}
+
+// The ants that are shut in, and then those that are held up.
+fn counts(ants: [Ant], maze: Maze, scents: Scents) -> (Int, Int) {
+  stranded = count_stranded(ants, maze, maze.ways_home(), scents)
+  (stranded.shut_in, stranded.held_up)
+}
+
+test "only ants with a grain and no way home are counted, as shut in or else as held up" {
+  var small = small_maze(), scents = Scents()
+  var ants = List.filled(9, ant_in(pantry)) + List.filled(11, ant_in(cellar))
+  for room in [cellar, pantry] {
+    ants.extend([ant_in(room, caste: :scout), ant_in(room, has_grain: false)])
+  }
+
+  ants.push(ant_in(fork))
+  scents.warn(to_porch)
+  expect counts(ants, small, scents) == (12, 0)
+  scents.warn(to_porch.reversed())
+  expect counts(ants, small, scents) == (12, 9)
+  ants.push(ant_in(porch))
+  expect counts(ants, small, scents) == (12, 10)
+  for step in long_way + [Branch { room: cellar, side: :west }] { small.dig(step) }
+  expect counts(ants, small, scents) == (0, 0)
+}
+
+test "an ant is counted from the room that it last left, even while a door is turning it back" {
+  var small = small_maze()
+  var scents = Scents()
+  var stock = Sugar()
+  var rng = random.new(1)
+  var one = ant_in(pantry)
+  stock.spill(0, pantry)
+  expect stock.pick_up(pantry)
+  one.step(small, small.ways_home(), edit scents, edit stock, edit rng)
+  small.turn(0)
+  var headings = Set<Branch>()
+  while one.place is :walking(branch, _) {
+    headings.add(branch)
+    expect counts([one], small, scents) == (1, 0)
+    one.step(small, small.ways_home(), edit scents, edit stock, edit rng)
+  }
+
+  expect headings.keys() == [to_pantry.reversed(), to_pantry]
 }
