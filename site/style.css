@@ -6,7 +6,7 @@ main { color: #eef0e6; }
 canvas { position: fixed; inset: 0; width: 100%; height: 100%; touch-action: none; }
 .no-gpu { position: fixed; inset: 45% 1rem auto; text-align: center; }
 
-:root { --gold: #ffcf5c; }
+:root { --gold: #ffcf5c; --warned: #3b1a78e6; --shut-off: #8c2219e6; }
 
 main > footer {
   position: fixed; inset: auto 0 0; height: 66px; padding: 6px 24px 0;

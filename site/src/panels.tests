@@ -1,10 +1,10 @@
 import shading { Vec2, vec2 }
-import test_tabs { css, wait }
+import test_tabs { BrowserTab, css, wait }
 import ./hand { target_at }
 import ./panels/forecast { describe }
 import ./rules/outlook
 import ./scene/layout { Viewport, center }
-import ./viewing { open_world, point_at, skip, touch, twin_of }
+import ./viewing { open_world, point_at, skip, touch, twin_of, wait_for_tick }
 
 with test_tabs
 
@@ -124,5 +124,48 @@ test "whichever deed follows another, the forecast is of the lit door unless the
 
     outcome = describe(outlook.forecast(world.colony.maze, shown, rooms))
     expect tab.texts(css("#forecast")) == ["{opening} {outcome}."]
+  }
+}
+
+// Left alone, maze 54 has a crowd of one kind, then of both, then of the other, and then none.
+fn open_maze_54() -> BrowserTab {
+  tab = open_world()
+  for _ in 1..54 { tab.press("n") }
+  tab
+}
+
+fn crowds_at(tab: BrowserTab, second: Int) -> List<Text> {
+  wait_for_tick(tab, second * 60)
+  tab.texts(css("#crowds b"))
+}
+
+test "the page tells of each crowd of ten or more that can't get home, for as long as it lasts" {
+  set_time_limit(10m)
+  tab = open_maze_54()
+  expect crowds_at(tab, 55) == []
+  expect crowds_at(tab, 125) == ["87 ants held up by a sign"]
+  expect crowds_at(tab, 132) == ["10 ants shut in", "89 ants held up by a sign"]
+  expect crowds_at(tab, 175) == ["11 ants shut in"]
+  expect crowds_at(tab, 212) == []
+  expect tab.is_visible("Drag sugar, pick doors, and keep up 240 grains a minute.")
+}
+
+test "in any window, both crowds are told of above the maze, and clear of the score and the forecast" {
+  set_time_limit(10m)
+  tab = open_maze_54()
+  expect crowds_at(tab, 132).size == 2
+  tab.press("p")
+  for (width, height) in [(320, 640), (390, 800), (667, 375), (721, 400), (1280, 800)] {
+    tab.resize(width, height)
+    wait(50ms)
+    viewport = Viewport { size: vec2(F32(width), F32(height)) }
+    maze_top = F64(viewport.to_window(layout.maze_reach * -1).y)
+    (score, boxes) = (tab.bounding_box(css("header dl")), tab.bounding_boxes(css("#crowds b")))
+    expect boxes.size == 2 and tab.bounding_box(css("#forecast")).y > maze_top
+    for box in boxes {
+      (right, bottom) = (box.x + box.width, box.y + box.height)
+      expect box.x >= 0.0 and box.y >= 0.0 and right <= F64(width) and bottom <= maze_top
+      expect box.height >= 18.0 and (bottom <= score.y or right <= score.x)
+    }
   }
 }

@@ -44,6 +44,7 @@ pub fn wait_for_tick(tab: BrowserTab, tick: Int) {
   tab.press("f")
   while ticks_of(tab) < tick - 300 { wait(1s) }
   tab.press("f")
+  while ticks_of(tab) < tick - 40 { wait(500ms) }
   tab.set_frame_rate(60)
   while ticks_of(tab) < tick { wait(16ms) }
 }

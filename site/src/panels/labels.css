@@ -6,5 +6,5 @@ li {
   font-size: 11px; line-height: 16px; white-space: nowrap; font-variant-numeric: tabular-nums;
   background: #071114cc;
 }
-li[data-access="warned"] { background: #3b1a78e6; }
-li[data-access="shut_off"] { background: #8c2219e6; }
+li[data-access="warned"] { background: var(--warned); }
+li[data-access="shut_off"] { background: var(--shut-off); }

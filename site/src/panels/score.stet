@@ -1,12 +1,14 @@
 // The bar along the top, which shows how the deliveries are going.
 import ../game
 import ../rules/flow { goal, history_seconds }
+import ./crowds { Crowds }
 
 pub view Score() {
   <header>
     <hgroup>
       <h1>"The No Entry Scent"</h1>
       <p>"Drag sugar, pick doors, and keep up {goal} grains a minute."</p>
+      <Crowds/>
     </hgroup>
     <dl class.flowing={game.world.flow.streak > 0}>
       <div><dt>"Delivered"</dt><dd>{game.world.colony.sugar.delivered.with_commas()}</dd></div>
