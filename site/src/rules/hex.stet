@@ -40,13 +40,6 @@ pub spec fn Branch.leads_to(self, room: Room) -> Bool {
   room.column == @room.column + @side.columns and room.row == @room.row + @side.rows
 }
 
-// The branches that lead into this room from its neighbors.
-pub fn Room.entrances(self) -> List<Branch> {
-  claim every branch: Branch { result.has(branch) == branch.leads_to(self) }
-
-  @branches().map(branch => branch.reversed())
-}
-
 // The same passage, entered from its other end.
 pub fn Branch.reversed(self) -> Branch {
   claim result.room == @end() and result.end() == @room

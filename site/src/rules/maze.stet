@@ -112,12 +112,24 @@ spec fn has_no_short_cut(
   }
 }
 
-fn Maze.steps_into(self, room: Room, heeded: Scents) -> List<Branch> {
+spec fn leads_to_any(step: Branch, rooms: [Room]) -> Bool {
+  any room in rooms { step.leads_to(room) }
+}
+
+fn Maze.steps_into(self, rooms: [Room], heeded: Scents) -> List<Branch> {
   claim every step: Branch {
-    result.has(step) == (can_take(step, self, heeded) and step.leads_to(room))
+    result.has(step) == (can_take(step, self, heeded) and leads_to_any(step, rooms))
   }
 
-  room.entrances().filter(step => @is_open(step) and not heeded.is_warned(step))
+  var found = List<Branch>()
+  for room in rooms {
+    for side in Side.all {
+      step = Branch { room, side }.reversed()
+      if @is_open(step) and not heeded.is_warned(step) { found.push(step) }
+    }
+  }
+
+  found
 }
 
 // Spreads out from the nest a step at a time. No way takes a step that a heeded sign faces.
@@ -139,7 +151,7 @@ pub fn Maze.ways_home(self, heeded: Scents = Scents()) -> WaysHome {
       if steps.has(room) and steps[room] < reach { has_no_short_cut(room, steps, self, heeded) }
     }
 
-    inward = farthest.flat_map(room => @steps_into(room, heeded))
+    inward = @steps_into(farthest, heeded)
     spec known = steps
     prove every step in inward {
       can_take(step, self, heeded) and every next: Room {
