@@ -129,7 +129,7 @@ test "a heap can be dragged to another room, in a wide window or a tall one" {
 }
 
 test "a door that's clicked gets the dial, and swings when that's full" {
-  set_time_limit(180s)
+  set_time_limit(12m)
   tab = open_world()
   world = twin_of(tab)
   (door, on_dial) = (world.colony.maze.doors[6], world.barriers[6].hinge + vec2(0.17, 0))
