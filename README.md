@@ -2,7 +2,7 @@
 
 Ants forage in a moonlit maze, drawn in the browser by WebGPU. One that finds sugar lays a golden trail on its way home, and one that comes back empty leaves a violet "no entry" sign at the fork. Every 15 seconds a door swings, shutting one passage and opening another, and old signs can become wrong. Workers obey them anyway. Eight cyan scouts go where they're told not to, and when one comes back with sugar, the signs on its way burst.
 
-**Drag a heap of sugar** to move it, or press a lane to fetch the nearest one. **Press a door** to have it swing next, and the bottom line says what that will do. Keep 240 grains a minute coming, and the garden flowers outward from the nest. When a heap runs out, a fresh one falls somewhere awkward. There are buttons to pause, to fast forward and to dig a new maze, and `?` opens the help, which lists the keys.
+**Drag a heap of sugar** to move it, or press a lane to fetch the nearest one. **Press a door** to have it swing next, and the bottom line says what that will do. Keep 240 grains a minute coming, and the garden flowers outward from the nest. When a heap runs out, a fresh one falls somewhere awkward. If a crowd can't get home, the top bar says why. There are buttons to pause, to fast forward and to dig a new maze, and `?` opens the help, which lists the keys.
 
     stet run      # serves it at http://127.0.0.1:8080
     stet test     # needs Chromium, for the tests that look at the picture
@@ -27,34 +27,42 @@ The colony moves in ticks, 60 to the second. These are proved of the whole tick,
 - **An ant marks a branch as bad only after trying it and returning empty.** A warning appears or gets stronger only as an ant with no grain steps back out of a branch that it had set out along since it last entered that room, and only at a fork or the nest. If the ant is disappointed, it does lay one there.
 - **Workers avoid a warned branch whenever an unwarned one is open.** That holds each time a worker leaves a room, even on its way home.
 - **Turning a door never destroys an ant or a grain.** It changes neither at all. There are always 120 ants, eight of them scouts, and every grain that has been spilled is in a heap, in an ant's jaws or in the nest.
-- **Warnings fade slowly.** A new one has 100 seconds left, and each tick takes off just one tick. Nothing cuts one short but a scout that has carried a grain through that very passage.
-- **Only an ant with a grain lays gold,** on each passage that it has just come through, and not on one where a door turned it back. Otherwise gold only fades, unless a new warning covers it.
+- **Warnings fade slowly.** A new one has 100 seconds left, and each tick takes off just one tick. Nothing cuts one short but a scout that has just carried a grain through that very passage, on its way home.
+- **Only an ant with a grain lays gold,** on each passage of its way home that it has just come through, and not on one where a door turned it back. Otherwise gold only fades, unless a new warning covers it.
 - **Grains go from a heap to the nest.** An ant only gets one as it enters a heap's room, and keeps it until it enters the nest, where it counts once. A heap loses one grain for each empty ant that comes, and no others.
 - **Every ant takes one step in each tick.** It never jumps or gets into a wall. It pauses for at most a second on entering a room, and then leaves by an open branch if there is one.
 - **A shut door stops an ant** that hasn't yet reached it, which its feelers do about a third of the way along the passage. A door shuts just one passage, from both ends.
 - **Doors turn on the beat.** The one that's next turns every 15 seconds of the colony's time and goes to the back of the queue, and no other turns.
 
+These are proved of each ant's own move, `Ant.step`, by the doors and signs as they stand at that moment:
+
+- **An ant with a grain that has a way home always takes it.** It leaves each room by the first step of a shortest way to the nest. Only shut doors, and for a worker the signs that face it, rule a way out.
+- It counts as on its way home, for laying gold and wiping signs, just when it left its last room like that. So an ant with no way home marks nothing.
+- Each standing sign that it wipes is noted for a burst, and no other.
+
 And these are proved of what happens around the ticks:
 
 - A new colony has every ant in the nest, and nothing tried, marked or fetched.
 - Each step of the world, `World.step`, changes the colony by exactly one tick.
+- The counts of ants that are shut in and held up by a sign are exact.
 - The player can only reorder the doors and move heaps, which changes no ant, scent, delivery or heap's size. A chosen door goes to the front, and the others keep their order. A heap can go in any room but the nest, its neighbors and another heap's room, and is never anywhere else.
 
 ### Where the proofs stop
 
-- The ants move one after another within a tick. That a worker heeds the signs as they stand at its own move is proved of `Ant.step`. The tick's claim compares its start with its end, so it leaves out a sign that's laid or wiped in that same tick.
+- The ants move one after another within a tick. That a worker heeds the signs as they stand at its own move is proved of `Ant.step`. The tick's claim compares its start with its end, so it leaves out a sign that's laid or wiped in that same tick, and takes each ant's word for whether it's on its way home.
 - The page's loop in game.stet, `World.run` and `World.opening` have no claims. So how many ticks they run, and that only "New maze" replaces the world, isn't proved.
 - That a heap which runs out is replaced in the same tick is checked on every call: the code panics if it finds no room. That it always finds one is only tested.
-- A proof says nothing of a call that panics or never ends. Some indexes and sums are only checked at run time, and it isn't proved that digging a maze ends.
+- A proof says nothing of a call that panics or never ends. Some indexes and sums are only checked at run time, and it isn't proved that digging a maze or searching it ends.
 
 ### Only tested
 
 - When an ant is disappointed. While the doors and heaps stay put, no sign goes up on a road to sugar or on a way home.
-- Which of the allowed branches an ant picks: that workers follow gold, that an ant with a grain goes straight home if no sign is in its way, that deliveries keep coming, and that scouts do brave warnings and find a reopened passage. In about two mazes out of three, sugar that's put far behind a warning is found within 40 seconds, but about one time in ten it takes over 100.
-- That the ways home are the shortest, against a slow model. It's proved only that they're never out of date.
+- Which of the allowed branches an ant picks if it has no grain or no way home: that workers follow gold, that deliveries keep coming, and that scouts do brave warnings and find a reopened passage. In about two mazes out of three, sugar that's put far behind a warning is found within 40 seconds, but about one time in ten it takes over 100.
 - That a new maze is connected, and that turning any one of its doors leaves it so. Several doors together can shut sugar or ants away until one turns back, but no door shuts the passage that another has opened.
 - How much gold an ant lays.
 - The score, the forecasts, the controls and the page's speed.
+- That the page shows a count just when it's 10 or more, and where it shows it.
+- That a sign which is noted as wiped is then seen to burst, and that dials and rings are upright.
 - The picture. Tests open the page on a software GPU, and look for the lanes, pebbles, nest, workers, scouts, grains, trails, signs, sparks, doors, heaps, flowers and fireflies. It hasn't been tried on a real GPU.
 
 ## Where the brief was silent
@@ -62,10 +70,11 @@ And these are proved of what happens around the ticks:
 - The way that a worker came counts as an open branch, so it turns back if everything ahead is warned. If that's warned too, or every way out of the nest is, it goes on past a sign.
 - An ant only warns of a branch if it knows of nothing unwarned down there. Being turned back by a door counts as trying.
 - Left alone, the doors take turns. Sugar can't be put in the nest or next to it.
+- The notice of a crowd takes the place of the line under the title, or on a phone of the title, so the maze keeps its size.
 - An arrow key carries a lifted heap to the first free room in that direction, over the nest or another heap.
 
 ## The code
 
-In site/src, rules/ is the simulation, which knows nothing of the screen. Start with ant.stet and colony.stet, whose claims use the definitions in conduct.stet and tick.stet. scene/ has a module for each thing that's drawn, and scene.stet puts a frame together. world.stet joins the two, game.stet is the page's state and its loop, and panels/ has what lies over the canvas.
+In site/src, rules/ is the simulation, which knows nothing of the screen. Start with ant.stet and colony.stet, whose claims use the definitions in conduct.stet, homeward.stet and tick.stet. scene/ has a module for each thing that's drawn, and scene.stet puts a frame together. world.stet joins the two, game.stet is the page's state and its loop, and panels/ has what lies over the canvas.
 
-The page uses Stet's look, icons, dialog, tooltips and shortcuts. It leaves out extra/zoomable, because the whole maze is always in view and a drag moves sugar, and toasts, because they would cover the maze to say what a heap's own label says.
+The page uses Stet's look, icons, dialog, tooltips and shortcuts. It leaves out extra/zoomable, because the whole maze is always in view and a drag moves sugar, and toasts, because they would cover the maze to say what a heap's own label or the top bar says.

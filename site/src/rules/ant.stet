@@ -106,8 +106,7 @@ pub fn Ant.step(
       == (if is_wiped { some(0) } else { (old scents).ticks_since_wipe(branch) })
   }
 
-  // It lays gold just where it has carried a grain on its way home, and only its warning covers
-  // any.
+  // It lays gold just where it has carried a grain home, and only its warning covers any.
   claim every branch: Branch {
     (was, now) = ((old scents).invitation(branch), scents.invitation(branch))
     if invites_along(old self, self, branch) {
@@ -191,7 +190,8 @@ fn Ant.arrive(edit self, walked: Branch, maze: Maze, edit scents: Scents, edit s
   room = way_back.room
   var pause: Size = 0
   if @has_grain {
-    // If it set out the other way, a door has turned it back, and it can't speak for the passage.
+    // It can only speak for a passage on its way home. If it set out the other way, a door has
+    // turned it back.
     if @is_homing and @tried.last() == walked {
       scents.invite(way_back)
       if @caste == :scout { scents.overrule(way_back) }

@@ -267,7 +267,7 @@ test "a cornered worker with a grain goes on past a sign, and lays gold only bey
   expect trial.has_gold_on_just(short_way)
 }
 
-// A laden ant somewhere in a full-sized maze. Doors never make a loop, so a few more passages are
+// A laden ant somewhere in a full-sized maze. Doors seldom make a loop, so a few more passages are
 // dug. Half of the signs are put on the shortest way home, where they're most likely to matter.
 fn Trial.scattered(caste: Caste, seed: u32, turned: [Bool]) -> Trial {
   var maze = played_maze(seed, turned), rng = random.new(seed)
