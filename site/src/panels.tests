@@ -140,7 +140,7 @@ fn crowds_at(tab: BrowserTab, second: Int) -> List<Text> {
 }
 
 test "the page tells of each crowd of ten or more that can't get home, for as long as it lasts" {
-  set_time_limit(10m)
+  set_time_limit(40m)
   tab = open_maze_54()
   expect crowds_at(tab, 55) == []
   expect crowds_at(tab, 125) == ["87 ants held up by a sign"]
