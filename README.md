@@ -20,6 +20,17 @@ Ants forage in a moonlit maze, drawn in the browser by WebGPU. One that finds su
 - "New maze" and a reload start the score afresh.
 - The label "behind a warning" looks at the shortest way only, and the forecast adds up its steps over the heaps.
 
+### Seven nights
+
+- **Choosing.** The page opens in free play. "Nights" lists the seven nights with their quotas and best results, and offers free play, which starts afresh in the maze on show. Each night after the first is locked until the one before is won.
+- **A night.** Night N is played in maze N with a new colony, for exactly 180 seconds of the colony's time. Night 1's quota is 700 grains, and each later one is 150 more. The player may act while paused. A night stands still while the list or the help is open, and "New maze" does nothing during one.
+- **Sparks.** A night starts with 10. Each sign that a scout bursts gives one more, up to 20, and a sign that runs out gives none. Picking a door is free.
+- **Sugar has a price.** Moving a heap costs 2 sparks for each room of distance, ignoring walls and doors. A heap that's picked stays in its room, where ants go on taking from it, and a marker shows where it would go, the price, and whether the player can pay. Releasing the pointer, or pressing Enter, pays and moves it. If sparks are then too few, or the room is taken, nothing moves, nothing is paid, and the page says why.
+- **A move is called off, free,** by Escape, lifting another heap, a canceled touch, the heap running out, opening the list or the help, or dawn.
+- **Dawn.** The light warms over the last 20 seconds. After the last tick the colony stops, and the player can't change it. The night is won if the grains delivered reach the quota. A card gives the result, the quota and any new best, and offers the same night again, the next if that's open, and the list. Winning night 7 says that all seven are won.
+- **Remembering.** Each night's best result at dawn, won or lost, is kept in the browser. A night that's left before dawn records nothing, and nor does free play. If what's saved can't be read, there are no results. If the browser won't save, play goes on.
+- **On the page.** A night always shows its number, the time left, the grains against the quota, and the sparks. They hide neither the maze, the forecast nor the notice of a crowd.
+
 ## The rules that it keeps
 
 The colony moves in ticks, 60 to the second. These are proved of the whole tick, `Colony.step`, for every ant and every branch:
