@@ -106,6 +106,12 @@ pub fn Ant.step(
       == (if is_wiped { some(0) } else { (old scents).ticks_since_wipe(branch) })
   }
 
+  // Each of those signs is listed as a burst just once, since a night pays a spark for it.
+  claim every branch: Branch {
+    is_wiped = vouches_for(old self, self, branch) and (old scents).is_warned(branch)
+    scents.bursts.count_of(branch) == (old scents).bursts.count_of(branch) + Int(is_wiped)
+  }
+
   // It lays gold just where it has carried a grain home, and only its warning covers any.
   claim every branch: Branch {
     (was, now) = ((old scents).invitation(branch), scents.invitation(branch))

@@ -115,6 +115,7 @@ pub fn Colony.step(edit self) {
   claim tick.all_ants_move(old self, self)
   claim tick.new_warnings_are_earned(old self, self)
   claim tick.warnings_follow_ants(old self, self, 1)
+  claim tick.bursts_are_earned(old self, self)
   claim tick.workers_heed_warnings(old self, self, 1)
   claim tick.gold_follows_grains(old self, self, 1)
   claim tick.deliveries_are_earned(old self, self)
@@ -145,6 +146,7 @@ fn Colony.move_ants(edit self) {
   claim identical(@maze, old @maze) and @queue == old @queue and @ticks == old @ticks
   claim tick.all_ants_move(old self, self)
   claim tick.warnings_follow_ants(old self, self, 0)
+  claim if old @scents.bursts.is_empty() { tick.bursts_are_earned(old self, self) }
   claim tick.workers_heed_warnings(old self, self, 0)
   claim tick.gold_follows_grains(old self, self, 0)
   claim tick.deliveries_are_earned(old self, self)

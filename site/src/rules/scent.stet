@@ -8,11 +8,13 @@ pub const full_warning = 100 * ticks_per_second
 pub const full_invitation = 36 * ticks_per_second
 
 // Two maps give the tick at which each mark will have faded away. `wiped_at` has the last tick in
-// which a branch's warning was cut short.
+// which a branch's warning was cut short, and `bursts` has a branch for each sign that has been
+// wiped in this tick.
 pub type Scents {
   invited_until: Map<Branch, Int> = Map(),
   warned_until: Map<Branch, Int> = Map(),
   wiped_at: Map<Branch, Size> = Map(),
+  pub readonly bursts: List<Branch> = [],
   now: Size = 0,
 }
   claim every _, until in @warned_until { 0 <= until <= @now + full_warning }
@@ -35,8 +37,10 @@ pub fn Scents.ticks_since_wipe(self, branch: Branch) -> Int? { @now - try @wiped
 
 pub fn Scents.fade(edit self) {
   claim every branch: Branch { @warning(branch) == max((old self).warning(branch) - 1, 0) }
+  claim @bursts.is_empty()
 
   @now += 1
+  @bursts.clear()
 }
 
 // A warning covers any invitation that was there.
@@ -71,6 +75,10 @@ pub fn Scents.overrule(edit self, branch: Branch) {
 }
 
 fn Scents.wipe(edit self, branch: Branch) {
-  if @is_warned(branch) { @wiped_at[branch] = @now }
+  if @is_warned(branch) {
+    @wiped_at[branch] = @now
+    @bursts.push(branch)
+  }
+
   @warned_until[branch] = @now
 }

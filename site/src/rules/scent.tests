@@ -33,3 +33,23 @@ test "overruling wipes the warnings from one passage alone" {
   scents.overrule(to_porch)
   expect warned.filter(branch => scents.is_warned(branch)) == [to_dead_end]
 }
+
+test "each standing sign that's wiped is a burst, for that tick alone" {
+  var scents = Scents()
+  for branch in [to_porch, to_porch.reversed()] { scents.warn(branch) }
+  for branch in [to_porch, to_porch, to_dead_end] { scents.overrule(branch) }
+  expect scents.bursts == [to_porch, to_porch.reversed()]
+  scents.warn(to_porch)
+  scents.overrule(to_porch)
+  expect scents.bursts.size == 3
+  scents.fade()
+  expect scents.bursts == []
+}
+
+test "a sign that runs out is no burst, even if a scout comes by in that tick" {
+  var scents = Scents()
+  scents.warn(to_porch)
+  fade_for(edit scents, 100)
+  scents.overrule(to_porch)
+  expect scents.bursts == []
+}

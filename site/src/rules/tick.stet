@@ -39,6 +39,13 @@ pub spec fn warnings_follow_ants(before: Colony, after: Colony, ticks_faded: Siz
   }
 }
 
+// A sign only bursts as a scout comes through its passage with a grain, and never by running out.
+pub spec fn bursts_are_earned(before: Colony, after: Colony) -> Bool {
+  every branch in after.scents.bursts {
+    any k, one in before.ants { vouches_for(one, after.ants[k], branch) }
+  }
+}
+
 // A worker that had an unwarned way out passes no warning, unless a scout has just wiped it. Scouts
 // move first, so a way that's unwarned after the tick was unwarned when the worker chose.
 pub spec fn workers_heed_warnings(before: Colony, after: Colony, ticks_faded: Size) -> Bool {
