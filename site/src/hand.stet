@@ -31,26 +31,26 @@ fn nearest(point: Vec2, places: [Vec2]) -> (Int, F32)? {
   (try places.find(place), (place - point).length())
 }
 
-pub data Hand { heap: HeapId, at: Vec2 }
+// `room` is where the heap is wanted: the free room that was nearest when the hand last moved.
+pub data Hand { heap: HeapId, at: Vec2, room: Room }
 
 fn Hand.free_rooms(self, colony: Colony) -> List<Room> {
   colony.maze.rooms().filter(room => colony.has_space_for(@heap, room))
 }
 
-// The heap hops from room to room under the hand, so the ants always find it where it's seen.
-pub fn Hand.move_to(edit self, point: Vec2, edit colony: Colony) {
+pub fn Hand.move_to(edit self, point: Vec2, colony: Colony) {
   @at = within_maze(point)
   if @free_rooms(colony).min_by(one => (center(one) - @at).length()) is some(room) {
-    colony.move_heap(@heap, room)
+    @room = room
   }
 }
 
 // This takes in the rooms that are half a room to the side, but not those in the next row.
 const line_reach = 0.7
 
-// Carries the heap to the first free room in a direction, if there is one.
-pub fn Hand.nudge(edit self, direction: Vec2, edit colony: Colony) {
-  from = center(colony.sugar.heaps[@heap].room)
+// Goes to the first free room in a direction, if there is one.
+pub fn Hand.nudge(edit self, direction: Vec2, colony: Colony) {
+  from = center(@room)
   in_line = @free_rooms(colony).map(center).filter(place => {
     offset = seen_facing(place - from, direction)
     offset.x > 0 and offset.y.abs() < line_reach
@@ -59,5 +59,5 @@ pub fn Hand.nudge(edit self, direction: Vec2, edit colony: Colony) {
   // The next row has two rooms that are equally near. Leaning right and left in turn keeps the heap
   // from drifting sideways.
   leaning = vec2(from.x.floor() + 0.25, from.y)
-  if in_line.min_by(one => (one - leaning).length()) is some(place) { @move_to(place, edit colony) }
+  if in_line.min_by(one => (one - leaning).length()) is some(place) { @move_to(place, colony) }
 }

@@ -1,10 +1,12 @@
-// A colony, together with the things that are only there to be seen.
+// A colony and the night that it's playing, if any, together with the things that are only there to
+// be seen.
 import shading { Vec2 }
 import ./hand { Hand, target_at }
-import ./rules/colony { Colony, ant_count, is_only_rearranged, ticks_between_turns }
+import ./rules/colony { Colony, DoorId, ant_count, is_only_rearranged, ticks_between_turns }
 import ./rules/digging { door_count }
 import ./rules/flow { Flow }
 import ./rules/hex { Branch }
+import ./rules/night { Night, NightNumber, Refusal, night_ticks, price_of_moves }
 import ./rules/scent { ticks_per_second }
 import ./rules/sugar { HeapId, heap_count }
 import ./scene/barriers { Barrier }
@@ -17,6 +19,7 @@ import ./scene/piles { Pile }
 pub type World {
   pub readonly maze_number: Int,
   pub readonly colony: Colony,
+  pub readonly night: Night? = none,
   pub readonly flow: Flow = Flow(),
   pub readonly bodies: List<Body>,
   pub readonly marks: Map<Branch, Mark>,
@@ -27,6 +30,18 @@ pub type World {
 }
   // Nothing that the player does, and nothing that's only for show, can get around a tick's rules.
   claim every method except [step_colony, step, run] { is_only_rearranged(old @colony, @colony) }
+  // In a night, the sparks go down by the whole price of each move, and only a tick can raise them.
+  claim every method except [step_colony, step, run] {
+    if old @night is some(before) {
+      @night?.sparks == before.sparks - price_of_moves(old @colony, @colony)
+    }
+  }
+  // A night stays the same night, lasts no more than 180 seconds, and then nothing changes it.
+  claim every method { @night?.number == old @night?.number }
+  claim @night is none or @colony.ticks <= 180 * 60
+  claim every method {
+    if old @is_dawn() { identical(@colony, old @colony) and @night == old @night }
+  }
 
 // A maze's number is its seed, so it's the same for everyone.
 pub fn World.new(maze_number: Int) -> World {
@@ -37,6 +52,12 @@ pub fn World.new(maze_number: Int) -> World {
   barriers = colony.maze.doors.map(door => Barrier(door))
   piles = colony.sugar.heaps.map(heap => Pile(heap))
   World { maze_number, garden: Garden(colony.maze), colony, bodies, marks, barriers, piles }
+}
+
+pub fn World.for_night(number: NightNumber) -> World {
+  claim identical(result.colony, Colony(number)) and result.night == Night(number)
+
+  World { ..World(number), night: Night(number) }
 }
 
 // The page opens on a colony that's already at work. What's seen needs only the last few seconds to
@@ -50,17 +71,35 @@ pub fn World.opening() -> World {
 
 // ## Time
 
-fn World.step_colony(edit self) {
-  claim identical(@colony, (old @colony).after_tick())
+pub fn World.is_dawn(self) -> Bool {
+  claim result == (@night is not none and @colony.ticks == 180 * 60)
 
+  @night is not none and @colony.ticks >= night_ticks
+}
+
+// The colony has had just one tick, and a night has had a spark for each sign that burst in it.
+spec fn has_ticked(before: World, after: World) -> Bool {
+  identical(after.colony, before.colony.after_tick())
+    and if before.night is some(was) {
+      after.night?.sparks == min(was.sparks + after.colony.scents.bursts.size, 20)
+    }
+}
+
+fn World.step_colony(edit self) {
+  claim old @is_dawn() or has_ticked(old self, self)
+
+  if @is_dawn() { return }
   @colony.step()
+  if edit @night is some(playing) { playing.collect_sparks(@colony) }
   if @colony.ticks % ticks_per_second == 0 { @flow.record(@colony.sugar.delivered) }
 }
 
 pub fn World.step(edit self) {
-  claim identical(@colony, (old @colony).after_tick())
+  claim old @is_dawn() or has_ticked(old self, self)
 
+  if @is_dawn() { return @animate() }
   @step_colony()
+  if @is_dawn() { @let_go() }
   jostle(edit @bodies)
   for k, ant in @colony.ants { @bodies[k].follow(ant) }
   for branch, edit mark in @marks { mark.follow(branch, @colony.scents) }
@@ -70,7 +109,7 @@ pub fn World.step(edit self) {
 
 // Moves the things that answer to the player, which they do even while the colony is paused.
 pub fn World.animate(edit self) {
-  claim identical(@colony, old @colony)
+  claim identical(@colony, old @colony) and @night == old @night
 
   waited = 1 - F32(@colony.ticks_to_turn()) / F32(ticks_between_turns)
   for k, door in @colony.maze.doors {
@@ -81,7 +120,10 @@ pub fn World.animate(edit self) {
     is_fresh = heap.grains > @piles[k].grains
     if is_fresh and @hand?.heap == k { @hand = none }
     if is_fresh { @piles[k] = Pile(heap) }
-    @piles[k].follow(heap, if @hand?.heap == k { @hand?.at } else { none })
+
+    // In a night the pile is only lifted, and doesn't lean toward the hand.
+    pull = if @night is none { @hand?.at } else { layout.center(heap.room) }
+    @piles[k].follow(heap, if @hand?.heap == k { pull } else { none })
   }
 }
 
@@ -101,7 +143,7 @@ pub fn World.press(edit self, point: Vec2) {
   @let_go()
   target = target_at(point, @colony) else return
   match target {
-    :door(door) => @colony.choose_door(door)
+    :door(door) => @choose_door(door)
     :heap(heap) | :ground(heap) => {
       @lift(heap)
       @drag(point)
@@ -110,23 +152,59 @@ pub fn World.press(edit self, point: Vec2) {
 }
 
 fn World.lift(edit self, heap: HeapId) {
-  @hand = Hand { heap, at: layout.center(@colony.sugar.heaps[heap].room) }
+  if @is_dawn() { return }
+  room = @colony.sugar.heaps[heap].room
+  @hand = Hand { heap, at: layout.center(room), room }
 }
 
 pub fn World.drag(edit self, point: Vec2) {
-  if edit @hand is some(held) { held.move_to(point, edit @colony) }
+  if edit @hand is some(held) { held.move_to(point, @colony) }
+  @carry()
 }
 
-pub fn World.let_go(edit self) { @hand = none }
+// In free play the heap hops from room to room under the hand, so the ants always find it where
+// it's seen. In a night it waits for `release`.
+fn World.carry(edit self) {
+  if @night is none and @hand is some(held) { @colony.move_heap(held.heap, held.room) }
+}
+
+// In a night, this calls the move off.
+pub fn World.let_go(edit self) {
+  claim @hand is none and identical(@colony, old @colony)
+
+  @hand = none
+}
+
+// In a night, this pays for the move and makes it, or says why it can't.
+pub fn World.release(edit self) -> Refusal? {
+  claim @hand is none
+  claim if old @hand is some(held) and old @night is some(was) and not old @is_dawn() {
+    result == was.refusal(old @colony, held.heap, held.room)
+      and (result is not none or @colony.sugar.heaps[held.heap].room == held.room)
+  }
+
+  claim if result is not none or old @hand is none { identical(@colony, old @colony) }
+
+  held = try @hand.take()
+  if @is_dawn() { return none }
+  if edit @night is some(playing) {
+    playing.move_heap(edit @colony, held.heap, held.room)
+  } else {
+    none
+  }
+}
 
 pub fn World.lift_another_heap(edit self) {
   @lift(if @hand is some(held) { (held.heap + 1) % heap_count } else { 0 })
 }
 
 pub fn World.nudge(edit self, direction: Vec2) {
-  if edit @hand is some(held) { held.nudge(direction, edit @colony) }
+  if edit @hand is some(held) { held.nudge(direction, @colony) }
+  @carry()
 }
 
-pub fn World.choose_another_door(edit self) {
-  @colony.choose_door((@colony.next_door() + 1) % door_count)
+fn World.choose_door(edit self, door: DoorId) {
+  if not @is_dawn() { @colony.choose_door(door) }
 }
+
+pub fn World.choose_another_door(edit self) { @choose_door((@colony.next_door() + 1) % door_count) }

@@ -1,0 +1,184 @@
+// The rules of a night, played in a world with no page.
+import shading { Vec2, vec2 }
+import ./player { hold, rooms_of, run_to, sparks_of, take_turn }
+import ./rules/hex { Room }
+import ./rules/night { quota }
+import ./scene/layout { center }
+import ./world { World }
+
+test "left alone, night 1 has 15 sparks after one minute and two, and 20 after 12 bursts" {
+  var world = World.for_night(1), sparks = List<Int>(), bursts = 0
+  for tick in 0..180 * 60 {
+    if tick % 3600 == 0 { sparks.push(sparks_of(world)) }
+    expect not world.is_dawn()
+    world.step()
+    bursts += world.marks.count((_, mark) => mark.burst == 0)
+  }
+
+  expect world.is_dawn() and sparks == [10, 15, 15] and (sparks_of(world), bursts) == (20, 12)
+}
+
+test "left alone, a night delivers just what its maze does in 180 seconds of free play, and stops" {
+  set_time_limit(120s)
+  number = each(1..=7)
+  var world = World.for_night(number), free = World(number)
+  world.run(190)
+  free.run(180)
+  expect world.colony.sugar.delivered == [576, 547, 719, 737, 983, 1165, 770][number - 1]
+  expect (world.colony.ants, world.colony.sugar) == (free.colony.ants, free.colony.sugar)
+  expect not free.is_dawn()
+}
+
+test "each night can be won" {
+  set_time_limit(120s)
+  number = each(1..=7)
+  var world = World.for_night(number)
+  while not world.is_dawn() {
+    take_turn(edit world)
+    world.run(3)
+  }
+
+  expect world.colony.sugar.delivered >= quota(number)
+}
+
+// In maze 1 the heaps start here. The first lasts for 143 seconds, and its replacement falls in
+// `fresh_room`.
+const first_room = Room { column: 4, row: 2 }
+const second_room = Room { column: 7, row: -4 }
+const fresh_room = Room { column: 2, row: -2 }
+const first_runs_out = 8633
+
+fn west_of(room: Room, by: Int) -> Room { Room { column: room.column - by, row: room.row } }
+
+test "a heap that's dragged all round the maze stays put and feeds the ants, until it's released" {
+  var world = World.for_night(1), free = World(1)
+  (grains, target) = (world.colony.sugar.heaps[2].grains, Room { column: -5, row: 3 })
+  (before, ways) = (rooms_of(world), world.colony.ways)
+  expect ways.route(target)?.has(target.branches()[3]) == false
+  world.press(center(before[2]))
+  free.press(center(before[2]))
+  for room in world.colony.maze.rooms().filter(one => free.colony.has_space_for(2, one)) {
+    world.drag(center(room))
+    free.drag(center(room))
+    for _ in 0..12 { world.step() }
+    expect rooms_of(world) == before and world.hand?.room == room and rooms_of(free)[2] == room
+  }
+
+  expect world.colony.sugar.heaps[2].grains < grains and sparks_of(world) == 10
+  world.drag(center(target))
+  expect world.release() is none
+  expect (rooms_of(world)[2], sparks_of(world)) == (target, 4)
+}
+
+test "with 4 sparks a move of 3 rooms is refused, one of 2 is made, and a door is still free" {
+  var world = World.for_night(1)
+  hold(edit world, 0, west_of(first_room, 3))
+  expect world.release() is none
+  hold(edit world, 1, west_of(second_room, 3))
+  expect world.release() == :too_dear(6, 4)
+  expect (rooms_of(world)[1], sparks_of(world)) == (second_room, 4) and world.hand is none
+  hold(edit world, 1, west_of(second_room, 2))
+  expect world.release() is none
+  world.press(world.barriers[5].hinge)
+  expect (rooms_of(world)[1], sparks_of(world)) == (west_of(second_room, 2), 0)
+  expect world.colony.next_door() == 5
+}
+
+test "a heap's own room is free, and a press on a lane only moves a heap when it's released" {
+  var world = World.for_night(1)
+  hold(edit world, 1, Room { column: -3, row: -3 })
+  world.drag(center(second_room))
+  expect world.release() is none and sparks_of(world) == 10
+  world.press(center(west_of(second_room, 2)))
+  expect rooms_of(world)[1] == second_room
+  expect world.release() is none
+  expect (rooms_of(world)[1], sparks_of(world)) == (west_of(second_room, 2), 6)
+}
+
+test "the keys carry a marker, which costs nothing if it's let go or another heap is lifted" {
+  var world = World.for_night(1)
+  before = rooms_of(world)
+  ending = each("let go", "lift another", "release")
+  world.lift_another_heap()
+  for _ in 0..2 { world.nudge(vec2(-1, 0)) }
+  expect world.hand?.room == west_of(first_room, 2) and rooms_of(world) == before
+  if ending == "let go" { world.let_go() }
+  if ending == "lift another" { world.lift_another_heap() }
+  expect world.release() is none
+  if ending == "release" {
+    expect (rooms_of(world)[0], sparks_of(world)) == (west_of(first_room, 2), 6)
+  } else {
+    expect (rooms_of(world), sparks_of(world)) == (before, 10)
+  }
+}
+
+test "a heap that runs out while it's held is replaced as usual, and the release does nothing" {
+  var world = World.for_night(1)
+  hold(edit world, 0, west_of(first_room, 2))
+  run_to(edit world, first_runs_out - 1)
+  expect world.hand is not none
+  world.step()
+  world.drag(center(west_of(fresh_room, 1)))
+  expect world.release() is none
+  expect (rooms_of(world)[0], sparks_of(world)) == (fresh_room, 16)
+}
+
+test "a move is refused if fresh sugar has fallen in the marker's room" {
+  var world = World.for_night(1)
+  hold(edit world, 1, fresh_room)
+  run_to(edit world, first_runs_out)
+  expect world.release() == :taken
+  expect (rooms_of(world)[1], sparks_of(world)) == (second_room, 16)
+}
+
+test "dawn calls a move off, and then nothing that the player does changes the colony" {
+  var world = World.for_night(1)
+  hold(edit world, 1, west_of(second_room, 1))
+  world.run(180)
+  (before, door) = (rooms_of(world), world.colony.next_door())
+  expect world.hand is none and world.release() is none
+  hold(edit world, 1, west_of(second_room, 1))
+  world.lift_another_heap()
+  expect world.hand is none and world.release() is none
+  world.choose_another_door()
+  world.press(world.barriers[(door + 2) % 8].hinge)
+  expect (rooms_of(world), world.colony.next_door(), sparks_of(world)) == (before, door, 20)
+}
+
+// A spot is in tenths of a room from the nest.
+data Spot { x: i8, y: i8 }
+
+type Gesture = press(Spot) | drag(Spot) | nudge(Spot) | release | let_go | lift | choose | wait(u8)
+
+fn Spot.point(self) -> Vec2 { vec2(F32(@x), F32(@y)) / 10 }
+
+test "whatever the player does, a heap only moves to its marker, on a release that's paid for" (
+  gestures: [Gesture; 40],
+) {
+  set_time_limit(120s)
+  var world = World.for_night(1), rooms = rooms_of(world), sparks = 10
+  for gesture in gestures {
+    match gesture {
+      :press(spot) => world.press(spot.point())
+      :drag(spot) => world.drag(spot.point())
+      :nudge(spot) => world.nudge(spot.point())
+      :let_go => world.let_go()
+      :lift => world.lift_another_heap()
+      :choose => world.choose_another_door()
+      :wait(ticks) => for _ in 0..ticks {
+        world.step()
+        sparks = min(sparks + world.marks.count((_, mark) => mark.burst == 0), 20)
+      }
+      :release => {
+        if world.hand is some(held) and 2 * rooms[held.heap].distance_to(held.room) <= sparks {
+          sparks -= 2 * rooms[held.heap].distance_to(held.room)
+          rooms[held.heap] = held.room
+        }
+
+        _ = world.release()
+      }
+    }
+
+    expect (rooms_of(world), sparks_of(world)) == (rooms, sparks)
+  }
+}
