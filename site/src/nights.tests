@@ -3,6 +3,7 @@ import shading { Vec2, vec2 }
 import ./player { hold, rooms_of, run_to, sparks_of, take_turn }
 import ./rules/hex { Room }
 import ./rules/night { quota }
+import ./rules/results { Results }
 import ./scene/layout { center }
 import ./world { World }
 
@@ -143,6 +144,33 @@ test "dawn calls a move off, and then nothing that the player does changes the c
   world.choose_another_door()
   world.press(world.barriers[(door + 2) % 8].hinge)
   expect (rooms_of(world), world.colony.next_door(), sparks_of(world)) == (before, door, 20)
+}
+
+// These openings end on each side of the quota, both with over 30 more grains on their way.
+test "night 1 is lost with 699 delivered, however many are being carried, and won with 700" {
+  (room, door, delivered) =
+    each((Room { column: 2, row: 3 }, 0, 699), (Room { column: 3, row: 4 }, 4, 700))
+  var world = World.for_night(1), results = Results()
+  hold(edit world, 0, room)
+  expect world.release() is none
+  world.press(world.barriers[door].hinge)
+  world.run(180)
+  expect world.colony.sugar.carried >= 30
+  expect world.record_in(edit results)?.is_won == (delivered == 700)
+  expect results.best(1) == delivered and results.is_open(2) == (delivered == 700)
+}
+
+test "a night that has passed its quota goes on, and records nothing before dawn, nor does free play" {
+  var world = World.for_night(2), free = World(2), results = Results()
+  while world.colony.ticks < 170 * 60 {
+    take_turn(edit world)
+    world.run(5)
+  }
+
+  free.run(180)
+  expect world.colony.sugar.delivered >= 900 and not world.is_dawn()
+  expect world.record_in(edit results) is none and free.record_in(edit results) is none
+  expect results == Results()
 }
 
 // A spot is in tenths of a room from the nest.

@@ -6,7 +6,8 @@ import ./rules/colony { Colony, DoorId, ant_count, is_only_rearranged, ticks_bet
 import ./rules/digging { door_count }
 import ./rules/flow { Flow }
 import ./rules/hex { Branch }
-import ./rules/night { Night, NightNumber, Refusal, night_ticks, price_of_moves }
+import ./rules/night { Night, NightNumber, Refusal, night_ticks, price_of_moves, quota }
+import ./rules/results { Outcome, Results }
 import ./rules/scent { ticks_per_second }
 import ./rules/sugar { HeapId, heap_count }
 import ./scene/barriers { Barrier }
@@ -129,6 +130,21 @@ pub fn World.animate(edit self) {
 
 pub fn World.run(edit self, seconds: Size) {
   for _ in 0..seconds * ticks_per_second { @step() }
+}
+
+// Only a night that has reached its dawn has a result, and grains that are being carried don't count.
+pub fn World.record_in(self, edit results: Results) -> Outcome? {
+  claim (result is not none) == @is_dawn()
+  claim if result is some(outcome) {
+    outcome.number == @night?.number
+      and outcome.delivered == @colony.sugar.delivered
+      and outcome.is_won == (outcome.delivered >= quota(outcome.number))
+  } else {
+    results == old results
+  }
+
+  if not @is_dawn() { return none }
+  results.record(try @night?.number, @colony.sugar.delivered)
 }
 
 // The time in seconds, for shaders. It starts again each hour, before an F32 gets too coarse.
