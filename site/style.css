@@ -15,8 +15,18 @@ main > footer {
 }
 
 .tools { display: flex; gap: 2px; }
+.tools > .named { width: auto; margin-right: 6px; padding: 0 12px; border: 1px solid #ffcf5c80; color: var(--gold); }
 .tools [aria-pressed="true"] { color: var(--gold); }
 
 @media (max-width: 720px) {
   main > footer { padding: 6px 6px 0 14px; gap: 6px; font-size: 12px; }
+  /* The buttons get narrower with the window, so that the forecast keeps its room. */
+  .tools { gap: 0; }
+  .tools > button { min-width: 0; width: min(10vw, 44px); }
+  .tools > .named { margin: 0; padding: 0 6px; font-size: 12px; }
 }
+
+/* All four of the list's columns have to fit a phone. */
+#nights { max-width: min(21rem, 100vw - 2rem); }
+#nights table { width: 100%; }
+#nights :is(th, td) { height: auto; padding: 4px; }

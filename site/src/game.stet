@@ -3,6 +3,8 @@ import browser
 import graphics
 import shading { Vec2, vec2 }
 import ./hand { target_at }
+import ./progress
+import ./rules/night { NightNumber }
 import ./rules/scent { ticks_per_second }
 import ./scene/layout { Viewport }
 import ./scene/scene { Scene }
@@ -17,6 +19,11 @@ pub var world = World.opening()
 pub var viewport = Viewport { size: vec2(1280, 720) }
 pub var is_paused = false
 pub var is_hurried = false
+
+pub type Dialog = help | night_list
+
+pub var open_dialog: Dialog? = none
+pub live is_night = @world.night is not none
 
 // This is a place in the window, since the maze moves under it when the window is resized.
 var pointer: Vec2? = none
@@ -58,7 +65,7 @@ pub fn play(canvas: HTMLCanvasElement) {
 }
 
 fn tick() {
-  if @is_paused {
+  if @is_paused or (@is_night and @open_dialog is not none) {
     @world.animate()
   } else {
     for _ in 0..(if @is_hurried { hurried_speed } else { 1 }) { @world.step() }
@@ -107,9 +114,27 @@ pub fn toggle_pause() { @is_paused = not @is_paused }
 
 pub fn toggle_hurry() { @is_hurried = not @is_hurried }
 
-pub fn start_next_maze() {
-  @world = World(@world.maze_number + 1)
+pub fn show_dialog(wanted: Dialog) {
+  @open_dialog = wanted
+  if @is_night { let_go() }
+}
+
+pub fn close_dialog() { @open_dialog = none }
+
+fn start(take fresh: World) {
+  @world = fresh
   @is_paused = false
+  close_dialog()
+}
+
+pub fn start_next_maze() {
+  if not @is_night { start(World(@world.maze_number + 1)) }
+}
+
+pub fn start_free_play() { start(World(@world.maze_number)) }
+
+pub fn start_night(number: NightNumber) {
+  if progress.results.is_open(number) { start(World.for_night(number)) }
 }
 
 pub fn choose_another_door() { @world.choose_another_door() }

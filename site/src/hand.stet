@@ -40,9 +40,7 @@ fn Hand.free_rooms(self, colony: Colony) -> List<Room> {
 
 pub fn Hand.move_to(edit self, point: Vec2, colony: Colony) {
   @at = within_maze(point)
-  if @free_rooms(colony).min_by(one => (center(one) - @at).length()) is some(room) {
-    @room = room
-  }
+  if @free_rooms(colony).min_by(one => (center(one) - @at).length()) is some(room) { @room = room }
 }
 
 // This takes in the rooms that are half a room to the side, but not those in the next row.

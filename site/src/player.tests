@@ -47,15 +47,15 @@ pub fn best_move(world: World) -> (HeapId, Room)? {
 }
 
 pub fn best_door(world: World) -> DoorId {
-  List.filled_by<DoorId>(8, door => door).min_by(
-    door => match forecast(world.colony.maze, door, rooms_of(world)) {
-      :lets_in => -100
-      :shortens(steps) => -steps
-      :same => 0
-      :lengthens(steps) => steps
-      :shuts_off => 100
-    }
-  ) else panic("there are doors")
+  List.filled_by<DoorId>(8, door => door)
+      .min_by(door => match forecast(world.colony.maze, door, rooms_of(world)) {
+        :lets_in => -100
+        :shortens(steps) => -steps
+        :same => 0
+        :lengthens(steps) => steps
+        :shuts_off => 100
+      })
+    else panic("there are doors")
 }
 
 pub fn take_turn(edit world: World) {

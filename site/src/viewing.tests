@@ -10,13 +10,40 @@ pub const tall = Viewport { size: vec2(390, 800) }
 
 // The test's GPU is slow, so nothing is drawn but the first frames and those that `redraw` asks
 // for.
-pub fn open_world(viewport: Viewport = wide) -> BrowserTab {
+pub fn open_world(viewport: Viewport = wide, saved: Str? = none) -> BrowserTab {
   tab = open_blank_tab()
+  if saved is not none { tab.store(:local, "nights", saved) }
   tab.add_gpu()
   tab.resize(viewport.size.x.to_int_clamped(1, 4000), viewport.size.y.to_int_clamped(1, 4000))
   tab.visit("/")
   redraw(tab)
   tab
+}
+
+// What the browser has saved once the first nights have had these results.
+pub fn saved_bests(bests: [Int]) -> Text {
+  each_night = List.filled_by(7, k => bests.get(k).map(best => "{best}") else "null")
+  "\{\"bests\":[{each_night.join(",")}]}"
+}
+
+// Each night before this one has been won.
+pub fn open_night(number: Int, viewport: Viewport = wide) -> BrowserTab {
+  tab = open_world(viewport: viewport, saved: saved_bests(List.filled(number - 1, 2000)))
+  tab.click("Nights")
+  tab.click("Play night {number}")
+  tab
+}
+
+// The figures in the top bar.
+pub fn figures(tab: BrowserTab) -> List<Text> { tab.texts(css("header dd")) }
+
+// The rows of the list of nights, which has to be open.
+pub fn listed(tab: BrowserTab) -> List<Text> { tab.texts(css("#nights tbody tr")) }
+
+pub fn click_at(tab: BrowserTab, place: Vec2) {
+  point_at(tab, place)
+  tab.pointer_down()
+  tab.pointer_up()
 }
 
 pub fn redraw(tab: BrowserTab) {

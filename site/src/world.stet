@@ -132,7 +132,8 @@ pub fn World.run(edit self, seconds: Size) {
   for _ in 0..seconds * ticks_per_second { @step() }
 }
 
-// Only a night that has reached its dawn has a result, and grains that are being carried don't count.
+// Only a night that has reached its dawn has a result, and grains that are being carried don't
+// count.
 pub fn World.record_in(self, edit results: Results) -> Outcome? {
   claim (result is not none) == @is_dawn()
   claim if result is some(outcome) {

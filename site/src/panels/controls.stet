@@ -5,6 +5,7 @@ import widgets/shortcuts { Command }
 import widgets/tooltips
 import ../game
 import ./help { Help }
+import ./night_list { NightList }
 
 table Action | label: Str                     | keys: Str {
   next_door  | "Pick another door"            | "d"
@@ -17,13 +18,13 @@ table Action | label: Str                     | keys: Str {
   pause      | "Pause"                        | "p"
   hurry      | "Fast forward"                 | "f"
   new_maze   | "New maze"                     | "n"
+  nights     | "Nights"                       | "l"
   show_help  | "How it works"                 | "?"
 }
 
 const commands = Action.all.map(id => Command { id, label: id.label, keys: id.keys })
 
 var listener = shortcuts.Listener()
-var shows_help = false
 
 pub fn press_key(event: KeyEvent) {
   if @listener.press(event, commands) is some(chosen) { perform(chosen) }
@@ -41,20 +42,26 @@ fn perform(chosen: Action) {
     :pause => game.toggle_pause()
     :hurry => game.toggle_hurry()
     :new_maze => game.start_next_maze()
-    :show_help => @shows_help = true
+    :nights => game.show_dialog(:night_list)
+    :show_help => game.show_dialog(:help)
   }
 }
 
 pub view Controls() {
   <div class="tools">
+    <Tool does={:nights} class="named">"Nights"</Tool>
     <Tool does={:pause} aria-pressed={game.is_paused}><Icon name={icons.pause}/></Tool>
     <Tool does={:hurry} aria-pressed={game.is_hurried}><Icon name={icons.fast_forward}/></Tool>
-    <Tool does={:new_maze}><Icon name={icons.shuffle}/></Tool>
+    <Tool does={:new_maze} disabled={game.is_night}><Icon name={icons.shuffle}/></Tool>
     <Tool does={:show_help}><Icon name={icons.info}/></Tool>
   </div>
   <tooltips.Tooltips/>
-  if @shows_help {
-    <Help on.close={@shows_help = false}><shortcuts.Sheet commands={commands}/></Help>
+  match game.open_dialog {
+    some(:help) => <Help on.close={game.close_dialog()}>
+      <shortcuts.Sheet commands={commands}/>
+    </Help>
+    some(:night_list) => <NightList on.close={game.close_dialog()}/>
+    none => {}
   }
 }
 

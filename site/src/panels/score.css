@@ -12,7 +12,8 @@ hgroup:has(:global(#crowds)) p { display: none; }
 dl { display: flex; gap: 18px; margin: 0; text-align: right; }
 dt { font-size: 10px; letter-spacing: 0.08em; text-transform: uppercase; color: #b9cbc8; white-space: nowrap; }
 dd { margin: 0; font-size: 20px; line-height: 1.1; font-variant-numeric: tabular-nums; }
-.flowing .lit { color: var(--gold); }
+dd small { font-size: 0.7em; line-height: 1; color: #b9cbc8; white-space: nowrap; }
+.flowing .lit, .gold { color: var(--gold); }
 svg { width: 130px; height: 36px; overflow: visible; }
 line, polyline { fill: none; vector-effect: non-scaling-stroke; }
 line { stroke: #b9cbc8; stroke-dasharray: 2 4; }

@@ -1,23 +1,50 @@
 // The bar along the top, which shows how the deliveries are going.
 import ../game
 import ../rules/flow { goal, history_seconds }
+import ../rules/night { Night, most_sparks, night_ticks, quota }
+import ../rules/scent { ticks_per_second }
 import ./crowds { Crowds }
 
 pub view Score() {
   <header>
     <hgroup>
       <h1>"The No Entry Scent"</h1>
-      <p>"Drag sugar, pick doors, and keep up {goal} grains a minute."</p>
+      if game.is_night {
+        <p>"Spend sparks on sugar, and meet the quota by dawn."</p>
+      } else {
+        <p>"Drag sugar, pick doors, and keep up {goal} grains a minute."</p>
+      }
       <Crowds/>
     </hgroup>
-    <dl class.flowing={game.world.flow.streak > 0}>
-      <div><dt>"Delivered"</dt><dd>{game.world.colony.sugar.delivered.with_commas()}</dd></div>
-      <div><dt>"A minute"</dt><dd class="lit">{game.world.flow.rate()}</dd></div>
-      <div><dt>"Flowing"</dt><dd class="lit">{clock(game.world.flow.streak)}</dd></div>
-      <div><dt>"Best"</dt><dd>{clock(game.world.flow.best_streak)}</dd></div>
-    </dl>
-    <Graph rates={game.world.flow.rates}/>
+    if game.world.night is some(playing) { <NightScore playing={playing}/> } else { <Streaks/> }
   </header>
+}
+
+view Streaks() {
+  <dl class.flowing={game.world.flow.streak > 0}>
+    <div><dt>"Delivered"</dt><dd>{game.world.colony.sugar.delivered.with_commas()}</dd></div>
+    <div><dt>"A minute"</dt><dd class="lit">{game.world.flow.rate()}</dd></div>
+    <div><dt>"Flowing"</dt><dd class="lit">{clock(game.world.flow.streak)}</dd></div>
+    <div><dt>"Best"</dt><dd>{clock(game.world.flow.best_streak)}</dd></div>
+  </dl>
+  <Graph rates={game.world.flow.rates}/>
+}
+
+view NightScore(playing: Night) {
+  (delivered, wanted) = (game.world.colony.sugar.delivered, quota(playing.number))
+  seconds_left = (night_ticks - game.world.colony.ticks).ceil_div(ticks_per_second)
+
+  <dl>
+    <div><dt>"Night"</dt><dd>{playing.number}</dd></div>
+    <div><dt>"Dawn in"</dt><dd>{clock(seconds_left)}</dd></div>
+    <div>
+      <dt>"Grains"</dt>
+      <dd class.gold={delivered >= wanted}>
+        {delivered.with_commas()}<small>" of {wanted.with_commas()}"</small>
+      </dd>
+    </div>
+    <div><dt>"Sparks"</dt><dd>{playing.sparks}<small>" of {most_sparks}"</small></dd></div>
+  </dl>
 }
 
 fn clock(seconds: Int) -> Text { "{seconds / 60}:{(seconds % 60).zero_pad(2)}" }
