@@ -6,6 +6,7 @@ import ./panels/controls { Controls, press_key }
 import ./panels/forecast { DoorForecast }
 import ./panels/help { Legend }
 import ./panels/labels { HeapLabels }
+import ./panels/prices { PriceTag }
 import ./panels/score { Score }
 
 var screen: HTMLCanvasElement? = none
@@ -41,7 +42,7 @@ view Page() {
       on.pointerdown={game.press(event)}
       on.pointermove={game.move_pointer(event)}
       on.pointerup={game.release(event)}
-      on.pointercancel={game.release(event)}
+      on.pointercancel={game.cancel(event)}
       on.pointerleave={game.lose_pointer()}
     ></canvas>
     if @has_gpu == false {
@@ -49,6 +50,7 @@ view Page() {
     } else {
       <Score/>
       <HeapLabels/>
+      <PriceTag/>
       <footer><DoorForecast/><Legend/><Controls/></footer>
     }
   </main>

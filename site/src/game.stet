@@ -4,7 +4,8 @@ import graphics
 import shading { Vec2, vec2 }
 import ./hand { target_at }
 import ./progress
-import ./rules/night { NightNumber }
+import ./rules/hex { Room }
+import ./rules/night { NightNumber, Refusal }
 import ./rules/scent { ticks_per_second }
 import ./scene/layout { Viewport }
 import ./scene/scene { Scene }
@@ -24,6 +25,9 @@ pub type Dialog = help | night_list
 
 pub var open_dialog: Dialog? = none
 pub live is_night = @world.night is not none
+
+// The room of a move that has just been refused, and why.
+pub var refused: (Room, Refusal)? = none
 
 // This is a place in the window, since the maze moves under it when the window is resized.
 var pointer: Vec2? = none
@@ -100,7 +104,26 @@ pub fn move_pointer(event: PointerEvent) {
 pub fn lose_pointer() { @pointer = none }
 
 pub fn release(event: PointerEvent) {
+  if @dragger == event.id { put_down() }
+}
+
+pub fn cancel(event: PointerEvent) {
   if @dragger == event.id { let_go() }
+}
+
+pub fn put_down() {
+  @dragger = none
+  room = @world.hand?.room else return
+  @refused = none
+  if @world.release() is some(why) { show_refusal(room, why) }
+}
+
+action show_refusal(room: Room, why: Refusal) {
+  restart if running
+
+  @refused = (room, why)
+  await sleep(4s)
+  @refused = none
 }
 
 pub fn let_go() {
@@ -124,6 +147,7 @@ pub fn close_dialog() { @open_dialog = none }
 fn start(take fresh: World) {
   @world = fresh
   @is_paused = false
+  @refused = none
   close_dialog()
 }
 
@@ -139,7 +163,11 @@ pub fn start_night(number: NightNumber) {
 
 pub fn choose_another_door() { @world.choose_another_door() }
 
-pub fn lift_another_heap() { @world.lift_another_heap() }
+// In a night this ends a drag, so that the pointer's release can't pay for a heap it didn't pick.
+pub fn lift_another_heap() {
+  if @is_night { @dragger = none }
+  @world.lift_another_heap()
+}
 
 // `direction` is as it looks on the screen.
 pub fn nudge_heap(direction: Vec2) { @world.nudge(@viewport.orient(direction)) }

@@ -40,6 +40,13 @@ pub fn figures(tab: BrowserTab) -> List<Text> { tab.texts(css("header dd")) }
 // The rows of the list of nights, which has to be open.
 pub fn listed(tab: BrowserTab) -> List<Text> { tab.texts(css("#nights tbody tr")) }
 
+// Presses a place and drags to another, without releasing.
+pub fn drag(tab: BrowserTab, from: Vec2, to: Vec2) {
+  point_at(tab, from)
+  tab.pointer_down()
+  point_at(tab, to)
+}
+
 pub fn click_at(tab: BrowserTab, place: Vec2) {
   point_at(tab, place)
   tab.pointer_down()
@@ -138,5 +145,7 @@ pub fn Seen.is_violet(self) -> Bool { @b > @g + 70 and @b > @r > @g + 15 }
 pub fn Seen.is_lilac(self) -> Bool { @b > 170 and @b > @r > @g > 140 }
 
 pub fn Seen.is_coral(self) -> Bool { @r > 220 and @g < 160 and @b < 160 }
+
+pub fn Seen.is_mint(self) -> Bool { @g > 200 and @g > @b > @r + 20 }
 
 pub fn Seen.is_pink(self) -> Bool { @r > 120 and @r > @b > @g }

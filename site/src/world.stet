@@ -14,6 +14,7 @@ import ./scene/barriers { Barrier }
 import ./scene/bodies { Body, jostle }
 import ./scene/garden { Garden }
 import ./scene/layout
+import ./scene/marker { Marker }
 import ./scene/marks { Mark }
 import ./scene/piles { Pile }
 
@@ -208,6 +209,15 @@ pub fn World.release(edit self) -> Refusal? {
     playing.move_heap(edit @colony, held.heap, held.room)
   } else {
     none
+  }
+}
+
+pub fn World.marker(self) -> Marker? {
+  (playing, held) = (try @night, try @hand)
+  Marker {
+    from: layout.center(@colony.sugar.heaps[held.heap].room),
+    at: layout.center(held.room),
+    is_refused: playing.refusal(@colony, held.heap, held.room) is not none,
   }
 }
 

@@ -14,6 +14,7 @@ table Action | label: Str                     | keys: Str {
   right      | "Carry it right"               | "right"
   up         | "Carry it up"                  | "up"
   down       | "Carry it down"                | "down"
+  put_down   | "Pay and move it, in a night"  | "enter"
   let_go     | "Let it go"                    | "escape"
   pause      | "Pause"                        | "p"
   hurry      | "Fast forward"                 | "f"
@@ -27,7 +28,10 @@ const commands = Action.all.map(id => Command { id, label: id.label, keys: id.ke
 var listener = shortcuts.Listener()
 
 pub fn press_key(event: KeyEvent) {
-  if @listener.press(event, commands) is some(chosen) { perform(chosen) }
+  // Unless it's paying for a move, Enter is left to press the button that has the focus.
+  is_paying = game.is_night and (game.world.hand is not none or event.repeat)
+  offered = commands.filter(command => command.id != :put_down or is_paying)
+  if @listener.press(event, offered) is some(chosen) { perform(chosen) }
 }
 
 fn perform(chosen: Action) {
@@ -38,6 +42,7 @@ fn perform(chosen: Action) {
     :right => game.nudge_heap(vec2(1, 0))
     :up => game.nudge_heap(vec2(0, -1))
     :down => game.nudge_heap(vec2(0, 1))
+    :put_down => game.put_down()
     :let_go => game.let_go()
     :pause => game.toggle_pause()
     :hurry => game.toggle_hurry()

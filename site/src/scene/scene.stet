@@ -84,6 +84,7 @@ fn draw_things(edit pass: RenderPass, world: World, shot: Shot) {
   barriers.draw(edit pass, world.barriers, shot)
   piles.draw(edit pass, world.piles, shot)
   world.garden.draw_fireflies(edit pass, shot)
+  if world.marker() is some(marker) { marker.draw(edit pass, shot) }
 }
 
 // Leaves dark colors alone, and lets bright ones fade gently toward white.

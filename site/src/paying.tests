@@ -1,0 +1,120 @@
+// Moving sugar on the page, in a night.
+import shading { Vec2, vec2 }
+import test_tabs { BrowserTab, css, wait }
+import ./rules/hex { Room }
+import ./scene/layout { center }
+import ./viewing { drag, figures, look, open_night, point_at, redraw, wait_for_tick, wide }
+
+with test_tabs
+
+// Maze 1's heaps start here, and each has free rooms to one side.
+const first = center(Room { column: 4, row: 2 })
+const second = center(Room { column: 7, row: -4 })
+const west = vec2(-1, 0)
+
+fn sparks(tab: BrowserTab) -> Text { figures(tab)[3] }
+
+fn price_tag(tab: BrowserTab) -> List<Text> { tab.texts(css("#price p")) }
+
+// A heap's label lies under its room.
+fn is_heap_at(tab: BrowserTab, heap: Int, place: Vec2) -> Bool {
+  (box, point) = (tab.bounding_boxes(css("li[data-access]"))[heap], wide.to_window(place).to_f64())
+  (box.x + box.width / 2.0 - point.x).abs() < 2.0 and 10.0 < box.y - point.y < 30.0
+}
+
+test "a drag shows a marker and its price, and the release pays, or says why it can't" {
+  set_time_limit(5m)
+  tab = open_night(1)
+  tab.press("p")
+  drag(tab, first, first + vec2(0.1, 0))
+  expect price_tag(tab) == ["Stay for free"]
+  point_at(tab, first + west * 3)
+  redraw(tab)
+  expect price_tag(tab) == ["Pay 6 sparks"] and sparks(tab) == "10 of 20"
+  expect look(tab, first + west * 3.36).is_mint() and is_heap_at(tab, 0, first)
+  tab.pointer_up()
+  expect price_tag(tab) == [] and sparks(tab) == "4 of 20" and is_heap_at(tab, 0, first + west * 3)
+
+  drag(tab, second, second + west * 3)
+  redraw(tab)
+  expect price_tag(tab) == ["6 sparks · too dear"] and look(tab, second + west * 3.36).is_coral()
+  expect not look(tab, first + west * 3.36).is_mint()
+  tab.pointer_up()
+  expect price_tag(tab) == ["That takes 6 sparks, and you have 4."]
+  expect sparks(tab) == "4 of 20" and is_heap_at(tab, 1, second)
+  wait(4100ms)
+  expect price_tag(tab) == []
+
+  drag(tab, second, second + west * 2)
+  tab.pointer_up()
+  expect sparks(tab) == "0 of 20" and is_heap_at(tab, 1, second + west * 2)
+}
+
+test "a move that's too dear can be paid for once a scout has burst a sign" {
+  set_time_limit(10m)
+  tab = open_night(1)
+
+  // The first two bursts come at ticks 1,512 and 1,593.
+  wait_for_tick(tab, 1520)
+  drag(tab, first, first + west * 3)
+  tab.pointer_up()
+  drag(tab, second, second + west * 3)
+  expect sparks(tab) == "5 of 20" and price_tag(tab) == ["6 sparks · too dear"]
+  wait_for_tick(tab, 1600)
+  expect sparks(tab) == "6 of 20" and price_tag(tab) == ["Pay 6 sparks"]
+  tab.pointer_up()
+  expect sparks(tab) == "0 of 20" and is_heap_at(tab, 1, second + west * 3)
+}
+
+test "Escape calls off a move by the keys, and Enter pays for it without pressing a button" {
+  set_time_limit(5m)
+  tab = open_night(1)
+  expect tab.is_focused("Nights")
+  for key in ["s", "left", "left"] { tab.press(key) }
+  expect price_tag(tab) == ["Pay 4 sparks"]
+  tab.press("escape")
+  expect price_tag(tab) == [] and sparks(tab) == "10 of 20" and is_heap_at(tab, 0, first)
+  for key in ["s", "left", "left"] { tab.press(key) }
+  tab.key_down("enter")
+  tab.key_repeat("enter")
+  tab.key_up("enter")
+  expect sparks(tab) == "6 of 20" and is_heap_at(tab, 0, first + west * 2)
+  expect not tab.is_visible("Seven nights")
+  tab.press("enter")
+  expect tab.is_visible("Seven nights")
+}
+
+test "a drag is called off by Escape, another heap, the list, the help or a canceled touch" {
+  set_time_limit(5m)
+  tab = open_night(1)
+  for keys in ["escape", "s", "l escape", "? escape"] {
+    drag(tab, first, first + west * 2)
+    expect price_tag(tab) == ["Pay 4 sparks"]
+    for key in keys.words() { tab.press(key) }
+    point_at(tab, second + west)
+    tab.pointer_up()
+    expect sparks(tab) == "10 of 20" and is_heap_at(tab, 0, first) and is_heap_at(tab, 1, second)
+  }
+
+  lane = wide.to_window(second + west * 2).to_f64()
+  tab.finger_down(css("canvas"), lane.x, lane.y)
+  expect price_tag(tab) == ["Pay 4 sparks"]
+  tab.cancel_touch()
+  expect price_tag(tab) == [] and sparks(tab) == "10 of 20" and is_heap_at(tab, 1, second)
+}
+
+test "of two fingers, only the last to land pays" {
+  set_time_limit(5m)
+  tab = open_night(1)
+  for k, place in [first + west * 3, second + west] {
+    point = wide.to_window(place).to_f64()
+    tab.finger_down(css("canvas"), point.x, point.y, finger: k + 1)
+  }
+
+  tab.finger_up(finger: 1)
+  expect sparks(tab) == "10 of 20" and price_tag(tab) == ["Pay 2 sparks"]
+  tab.finger_up(finger: 2)
+  expect sparks(tab) == "8 of 20"
+    and is_heap_at(tab, 0, first)
+    and is_heap_at(tab, 1, second + west)
+}
