@@ -30,3 +30,6 @@ main > footer {
 #nights { max-width: min(21rem, 100vw - 2rem); }
 #nights table { width: 100%; }
 #nights :is(th, td) { height: auto; padding: 4px; }
+
+/* The morning shows through, round the card. */
+#dawn::backdrop { background: #0002; }

@@ -6,6 +6,7 @@ import ./hand { target_at }
 import ./progress
 import ./rules/hex { Room }
 import ./rules/night { NightNumber, Refusal }
+import ./rules/results { Outcome }
 import ./rules/scent { ticks_per_second }
 import ./scene/layout { Viewport }
 import ./scene/scene { Scene }
@@ -25,6 +26,9 @@ pub type Dialog = help | night_list
 
 pub var open_dialog: Dialog? = none
 pub live is_night = @world.night is not none
+
+// How the night went, once it's dawn.
+pub var outcome: Outcome? = none
 
 // The room of a move that has just been refused, and why.
 pub var refused: (Room, Refusal)? = none
@@ -74,6 +78,8 @@ fn tick() {
   } else {
     for _ in 0..(if @is_hurried { hurried_speed } else { 1 }) { @world.step() }
   }
+
+  if @world.is_dawn() and @outcome is none { @outcome = progress.record(@world) }
 }
 
 fn fit_to(canvas: HTMLCanvasElement) {
@@ -148,6 +154,7 @@ fn start(take fresh: World) {
   @world = fresh
   @is_paused = false
   @refused = none
+  @outcome = none
   close_dialog()
 }
 

@@ -11,7 +11,7 @@ test "left alone, night 1 has 15 sparks after one minute and two, and 20 after 1
   var world = World.for_night(1), sparks = List<Int>(), bursts = 0
   for tick in 0..180 * 60 {
     if tick % 3600 == 0 { sparks.push(sparks_of(world)) }
-    expect not world.is_dawn()
+    expect not world.is_dawn() and (world.daybreak() > 0) == (tick > 160 * 60)
     world.step()
     bursts += world.marks.count((_, mark) => mark.burst == 0)
   }
@@ -27,7 +27,7 @@ test "left alone, a night delivers just what its maze does in 180 seconds of fre
   free.run(180)
   expect world.colony.sugar.delivered == [576, 547, 719, 737, 983, 1165, 770][number - 1]
   expect (world.colony.ants, world.colony.sugar) == (free.colony.ants, free.colony.sugar)
-  expect not free.is_dawn()
+  expect not free.is_dawn() and (free.daybreak(), world.daybreak()) == (0, 1)
 }
 
 test "each night can be won" {

@@ -28,7 +28,8 @@ pub fn saved_bests(bests: [Int]) -> Text {
 
 // Each night before this one has been won.
 pub fn open_night(number: Int, viewport: Viewport = wide) -> BrowserTab {
-  tab = open_world(viewport: viewport, saved: saved_bests(List.filled(number - 1, 2000)))
+  won = saved_bests(List.filled(number - 1, 2000))
+  tab = open_world(viewport: viewport, saved: if number > 1 { won } else { none })
   tab.click("Nights")
   tab.click("Play night {number}")
   tab

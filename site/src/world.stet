@@ -149,6 +149,12 @@ pub fn World.record_in(self, edit results: Results) -> Outcome? {
   results.record(try @night?.number, @colony.sugar.delivered)
 }
 
+// How far the light has warmed, from 0 to 1 over a night's last 20 seconds.
+pub fn World.daybreak(self) -> F32 {
+  if @night is none { return 0 }
+  max(1 - F32(night_ticks - @colony.ticks) / F32(20 * ticks_per_second), 0)
+}
+
 // The time in seconds, for shaders. It starts again each hour, before an F32 gets too coarse.
 pub fn World.time(self) -> F32 {
   F32(@colony.ticks % (3600 * ticks_per_second)) / F32(ticks_per_second)

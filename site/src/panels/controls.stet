@@ -4,6 +4,7 @@ import shading { vec2 }
 import widgets/shortcuts { Command }
 import widgets/tooltips
 import ../game
+import ./dawn { DawnCard }
 import ./help { Help }
 import ./night_list { NightList }
 
@@ -66,7 +67,7 @@ pub view Controls() {
       <shortcuts.Sheet commands={commands}/>
     </Help>
     some(:night_list) => <NightList on.close={game.close_dialog()}/>
-    none => {}
+    none => if game.outcome is some(outcome) { <DawnCard outcome={outcome}/> }
   }
 }
 

@@ -26,6 +26,11 @@ pub view DoorForecast() {
   live rooms = game.world.colony.sugar.heaps.map(heap => heap.room)
   live outcome = forecast(@maze, @door, @rooms)
 
+  if game.world.is_dawn() {
+    <p id="forecast">"It's dawn, and the colony has stopped."</p>
+    return
+  }
+
   <p id="forecast">
     if @door == @next {
       "In {@seconds} s, the lit door will "

@@ -17,7 +17,7 @@ pub type Results { bests: List<Size?> } where bests.size == night_count
     }
   }
 
-pub Results is Json
+pub Results is Json { is_saved = true }
 
 pub fn Results.new() -> Results {
   claim every number: NightNumber {

@@ -13,6 +13,7 @@ import ./paint { Shot }
 import ./piles
 
 const moonlight = rgb(0.56, 0.76, 1.15)
+const morning = rgb(2.5, 1.6, 0.95)
 const hearth = rgb(0.9, 0.5, 0.2)
 
 // The share of a lamp's light that hangs in the air.
@@ -45,6 +46,7 @@ pub fn Scene.draw(edit self, world: World, viewport: Viewport, canvas: HTMLCanva
   var frame = Frame(canvas)
   backdrop = @ground(world, viewport, frame)
   lamplight = light.gather(edit frame, viewport.camera(), lamps(world))
+  skylight = moonlight.mix(morning, world.daybreak())
   shot = Shot {
     time: world.time(),
     pixel_size: viewport.camera().size.x / F32(backdrop.width),
@@ -55,7 +57,7 @@ pub fn Scene.draw(edit self, world: World, viewport: Viewport, canvas: HTMLCanva
     pass.camera = viewport.camera()
     pass.fill(pixel => {
       shine = lamplight.sample(pixel.uv).rgb()
-      backdrop.sample(pixel.uv).rgb() * (moonlight + shine) + shine * haze
+      backdrop.sample(pixel.uv).rgb() * (skylight + shine) + shine * haze
     })
 
     draw_things(edit pass, world, shot)
