@@ -6,7 +6,7 @@ import ./panels/controls { Controls, press_key }
 import ./panels/forecast { DoorForecast }
 import ./panels/help { Legend }
 import ./panels/labels { HeapLabels }
-import ./panels/prices { PriceTag }
+import ./panels/prices { PriceTag, Prizes }
 import ./panels/score { Score }
 
 var screen: HTMLCanvasElement? = none
@@ -50,6 +50,7 @@ view Page() {
     } else {
       <Score/>
       <HeapLabels/>
+      <Prizes/>
       <PriceTag/>
       <footer><DoorForecast/><Legend/><Controls/></footer>
     }

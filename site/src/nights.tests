@@ -19,6 +19,20 @@ test "left alone, night 1 has 15 sparks after one minute and two, and 20 after 1
   expect world.is_dawn() and sparks == [10, 15, 15] and (sparks_of(world), bursts) == (20, 12)
 }
 
+test "each spark that's won shows at its sign, but none shows at the limit or in free play" {
+  var world = World.for_night(1), free = World(1), shown = 0
+  while not world.is_dawn() {
+    world.step()
+    for prize in world.prizes.filter(one => one.age < 0.01) {
+      expect world.marks.any((_, mark) => mark.burst == 0 and mark.sign_at == prize.at)
+      shown += 1
+    }
+  }
+
+  run_to(edit free, 1520)
+  expect shown == 10 and world.prizes.is_empty() and free.prizes.is_empty()
+}
+
 test "left alone, a night delivers just what its maze does in 180 seconds of free play, and stops" {
   set_time_limit(120s)
   number = each(1..=7)

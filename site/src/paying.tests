@@ -55,7 +55,10 @@ test "a move that's too dear can be paid for once a scout has burst a sign" {
   tab = open_night(1)
 
   // The first two bursts come at ticks 1,512 and 1,593.
+  wait_for_tick(tab, 1500)
+  expect tab.texts(css(".prize")) == [] and sparks(tab) == "10 of 20"
   wait_for_tick(tab, 1520)
+  expect tab.texts(css(".prize")) == ["+1 spark"] and sparks(tab) == "11 of 20"
   drag(tab, first, first + west * 3)
   tab.pointer_up()
   drag(tab, second, second + west * 3)

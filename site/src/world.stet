@@ -18,6 +18,11 @@ import ./scene/marker { Marker }
 import ./scene/marks { Mark }
 import ./scene/piles { Pile }
 
+// A spark that has just been won at a sign. Its `age` runs from 0 to 1, and then it's gone.
+pub data Prize { at: Vec2, age: F32 = 0 }
+
+const prize_ticks = 150
+
 pub type World {
   pub readonly maze_number: Int,
   pub readonly colony: Colony,
@@ -28,6 +33,7 @@ pub type World {
   pub readonly barriers: List<Barrier>,
   pub readonly piles: List<Pile>,
   pub readonly garden: Garden,
+  pub readonly prizes: List<Prize> = [],
   pub readonly hand: Hand? = none,
 }
   // Nothing that the player does, and nothing that's only for show, can get around a tick's rules.
@@ -100,7 +106,12 @@ pub fn World.step(edit self) {
   claim old @is_dawn() or has_ticked(old self, self)
 
   if @is_dawn() { return @animate() }
+  sparks_before = @night?.sparks else 0
   @step_colony()
+  for branch in @colony.scents.bursts[..(@night?.sparks else 0) - sparks_before] {
+    @prizes.push(Prize { at: Mark(branch).sign_at })
+  }
+
   if @is_dawn() { @let_go() }
   jostle(edit @bodies)
   for k, ant in @colony.ants { @bodies[k].follow(ant) }
@@ -113,6 +124,8 @@ pub fn World.step(edit self) {
 pub fn World.animate(edit self) {
   claim identical(@colony, old @colony) and @night == old @night
 
+  for edit prize in @prizes { prize.age += 1 / F32(prize_ticks) }
+  @prizes.retain(prize => prize.age < 1)
   waited = 1 - F32(@colony.ticks_to_turn()) / F32(ticks_between_turns)
   for k, door in @colony.maze.doors {
     @barriers[k].follow(door, if k == @colony.next_door() { waited } else { none })

@@ -7,3 +7,4 @@ p {
   color: #06210f; background: #7dffb0; pointer-events: none;
 }
 .refused { color: white; background: var(--shut-off); }
+.prize { color: #2b1c00; background: var(--gold); box-shadow: 0 0 12px var(--gold); }

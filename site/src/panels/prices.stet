@@ -1,4 +1,4 @@
-// What the move at the marker would cost, and then why it was refused, if it was.
+// The sparks, where they're won and spent: what a move would cost, and why one was refused.
 import ../game
 import ../rules/hex { Room }
 import ../rules/night { Refusal, price }
@@ -34,6 +34,20 @@ pub view PriceTag() {
       <Tag room={room} is_refused={true}>{explain(why)}</Tag>
     }
   </div>
+}
+
+pub view Prizes() {
+  for k, prize in game.world.prizes key k {
+    point = game.viewport.to_window(prize.at)
+    <p
+      class="prize"
+      style.--x="{point.x}px"
+      style.--y="{point.y - 8 - prize.age * 24}px"
+      style.opacity="{min((1 - prize.age) * 4, 1)}"
+    >
+      "+1 spark"
+    </p>
+  }
 }
 
 // It's above the room, where a finger won't hide it.
