@@ -1,5 +1,5 @@
 import shading { vec2 }
-import test_tabs { BrowserTab, css, wait }
+import test_tabs { BrowserTab, css, role, wait }
 import ./scene/layout { center }
 import ./viewing { look, open_world, redraw, tall, ticks_of, wide }
 import ./world { World }
@@ -64,6 +64,8 @@ test "the help opens and closes, and the bars fit a phone" {
     and not tab.overflows_horizontally(css("footer"))
   tab.click("How it works")
   expect tab.is_visible("Yesterday's dead end is today's road")
+  expect tab.has_text(role(:dialog), "Each of the seven lasts three minutes.")
+  expect tab.has_text(role(:dialog), "Moving a heap costs 2 for each room of distance")
   tab.click("Back to the ants")
   expect not tab.is_visible("Yesterday's dead end is today's road")
 }

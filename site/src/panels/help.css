@@ -3,6 +3,9 @@ li { display: flex; align-items: center; gap: 7px; margin: 0; }
 .legend { display: flex; gap: 16px; font-size: 13px; color: #b9cbc8; }
 .sights { display: grid; gap: 12px; margin: 16px 0; }
 .sights li { gap: 14px; }
+p + p { margin-top: 10px; }
+/* The button has the focus, so in a small window it would scroll the top out of sight with it. */
+.text { max-height: calc(100dvh - 13rem); margin: 0 -6px 12px; padding: 0 6px; overflow-y: auto; }
 details { margin: 12px 0; }
 
 i { flex: none; width: 18px; height: 10px; border-radius: 50%; }

@@ -29,7 +29,7 @@ pub view NightList(on.close) {
   live table = data_table.table(@rows, row => row.night, @columns, is_paged: false)
 
   <dialog.Dialog id="nights" aria-label="Nights" on.close={on.close()}>
-    <h2>"Seven nights"</h2>
+    <h2 tabindex="-1" autofocus>"Seven nights"</h2>
     <p>"Deliver a night's quota of grains in three minutes, and the next one opens."</p>
     <data_table.Table table={@table} label="Quotas and best results" cards={false}>
       view cell(row, field) {
@@ -42,7 +42,7 @@ pub view NightList(on.close) {
     </data_table.Table>
     <footer class="row">
       <button on.click={game.start_free_play()}>"Free play"</button>
-      <button class="ghost end" autofocus on.click={on.close()}>"Back"</button>
+      <button class="ghost end" on.click={on.close()}>"Back"</button>
     </footer>
   </dialog.Dialog>
 }
