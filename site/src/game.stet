@@ -134,6 +134,7 @@ action show_refusal(room: Room, why: Refusal) {
 
 pub fn let_go() {
   @dragger = none
+  @refused = none
   @world.let_go()
 }
 

@@ -45,6 +45,12 @@ test "a drag shows a marker and its price, and the release pays, or says why it 
   wait(4100ms)
   expect price_tag(tab) == []
 
+  // A refusal that's been replaced by a new marker doesn't come back.
+  drag(tab, second, second + west * 3)
+  tab.pointer_up()
+  for key in ["s", "escape"] { tab.press(key) }
+  expect price_tag(tab) == []
+
   drag(tab, second, second + west * 2)
   tab.pointer_up()
   expect sparks(tab) == "0 of 20" and is_heap_at(tab, 1, second + west * 2)
