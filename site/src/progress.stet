@@ -1,5 +1,5 @@
-// The player's results, which the browser keeps. This doesn't use `storage.slot`, since after a save
-// has been refused, that stops hearing what other tabs save.
+// The player's results, which the browser keeps. This doesn't use `storage.slot`, since after a
+// save has been refused, that stops hearing what other tabs save.
 import json
 import storage
 import ./rules/results { Outcome, Results }

@@ -154,8 +154,16 @@ pub fn World.record_in(self, edit results: Results) -> Outcome? {
     outcome.number == @night?.number
       and outcome.delivered == @colony.sugar.delivered
       and outcome.is_won == (outcome.delivered >= quota(outcome.number))
+      and results.best(outcome.number)
+        == max((old results).best(outcome.number) else 0, outcome.delivered)
   } else {
     results == old results
+  }
+
+  // No night opens unless the one before it has just been won.
+  claim every number: NightNumber {
+    is_earned = result is some(outcome) and outcome.is_won and number == outcome.number + 1
+    results.is_open(number) == ((old results).is_open(number) or is_earned)
   }
 
   if not @is_dawn() { return none }

@@ -23,7 +23,9 @@ pub view DawnCard(outcome: Outcome) {
     </p>
     if outcome.is_new_best { <p class="won">"A new best!"</p> }
     if progress.is_unsaved {
-      <p>"This browser wouldn't save your results, so they'll only last until you leave the page."</p>
+      <p>
+        "This browser wouldn't save your results, so they'll only last until you leave the page."
+      </p>
     }
     <footer class="row">
       if has_next {

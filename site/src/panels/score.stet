@@ -43,7 +43,12 @@ view NightScore(playing: Night) {
         {delivered.with_commas()}<small>" of {wanted.with_commas()}"</small>
       </dd>
     </div>
-    <div><dt>"Sparks"</dt><dd class.gold={not game.world.prizes.is_empty()}>{playing.sparks}<small>" of {most_sparks}"</small></dd></div>
+    <div>
+      <dt>"Sparks"</dt>
+      <dd class.gold={not game.world.prizes.is_empty()}>
+        {playing.sparks}<small>" of {most_sparks}"</small>
+      </dd>
+    </div>
   </dl>
 }
 
