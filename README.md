@@ -4,6 +4,8 @@ Ants forage in a moonlit maze, drawn in the browser by WebGPU. One that finds su
 
 **Drag a heap of sugar** to move it, or press a lane to fetch the nearest one. **Press a door** to have it swing next, and the bottom line says what that will do. Keep 240 grains a minute coming, and the garden flowers outward from the nest. When a heap runs out, a fresh one falls somewhere awkward. If a crowd can't get home, the top bar says why. There are buttons to pause, to fast forward and to dig a new maze, and `?` opens the help, which lists the keys.
 
+That's free play. **Nights**, or `L`, opens a game of seven nights, each with a quota to meet by dawn, in which moving sugar costs sparks that the scouts earn.
+
     stet run      # serves it at http://127.0.0.1:8080
     stet test     # needs Chromium, for the tests that look at the picture
     stet prove
@@ -39,6 +41,7 @@ The colony moves in ticks, 60 to the second. These are proved of the whole tick,
 - **Workers avoid a warned branch whenever an unwarned one is open.** That holds each time a worker leaves a room, even on its way home.
 - **Turning a door never destroys an ant or a grain.** It changes neither at all. There are always 120 ants, eight of them scouts, and every grain that has been spilled is in a heap, in an ant's jaws or in the nest.
 - **Warnings fade slowly.** A new one has 100 seconds left, and each tick takes off just one tick. Nothing cuts one short but a scout that has just carried a grain through that very passage, on its way home.
+- **A sign only counts as burst** in a tick in which such a scout has come through its passage.
 - **Only an ant with a grain lays gold,** on each passage of its way home that it has just come through, and not on one where a door turned it back. Otherwise gold only fades, unless a new warning covers it.
 - **Grains go from a heap to the nest.** An ant only gets one as it enters a heap's room, and keeps it until it enters the nest, where it counts once. A heap loses one grain for each empty ant that comes, and no others.
 - **Every ant takes one step in each tick.** It never jumps or gets into a wall. It pauses for at most a second on entering a room, and then leaves by an open branch if there is one.
@@ -49,19 +52,29 @@ These are proved of each ant's own move, `Ant.step`, by the doors and signs as t
 
 - **An ant with a grain that has a way home always takes it.** It leaves each room by the first step of a shortest way to the nest. Only shut doors, and for a worker the signs that face it, rule a way out.
 - It counts as on its way home, for laying gold and wiping signs, just when it left its last room like that. So an ant with no way home marks nothing.
-- Each standing sign that it wipes is noted for a burst, and no other.
+- Each standing sign that it wipes is noted for a burst, just once, and no other.
 
 And these are proved of what happens around the ticks:
 
 - A new colony has every ant in the nest, and nothing tried, marked or fetched.
-- Each step of the world, `World.step`, changes the colony by exactly one tick.
+- Each step of the world, `World.step`, changes the colony by exactly one tick, unless a night has reached its dawn. So all of the rules above hold in a night too.
 - The counts of ants that are shut in and held up by a sign are exact.
 - The player can only reorder the doors and move heaps, which changes no ant, scent, delivery or heap's size. A chosen door goes to the front, and the others keep their order. A heap can go in any room but the nest, its neighbors and another heap's room, and is never anywhere else.
+
+And these are proved of a world that's playing a night, and of the results:
+
+- Night N starts with maze N's new colony and 10 sparks. It ends after exactly 180 seconds of ticks, and then nothing changes its colony or its sparks.
+- **No heap is moved without paying its whole price.** Whatever the player does, the sparks go down by 2 for each room of distance that a heap has moved, and by nothing else. A release moves the held heap to its marker just when the room is free and there are enough sparks, and otherwise changes nothing.
+- **Sparks stay between 0 and 20, and only come from bursts.** Each tick adds one for each sign that burst in it, up to 20.
+- Only a night at dawn has a result. That's the grains delivered, and it's a win just when they reach the quota.
+- **A best result never falls,** whether a result is recorded or another tab's are merged in. Recording a win opens the next night, and no other result opens any.
 
 ### Where the proofs stop
 
 - The ants move one after another within a tick. That a worker heeds the signs as they stand at its own move is proved of `Ant.step`. The tick's claim compares its start with its end, so it leaves out a sign that's laid or wiped in that same tick, and takes each ant's word for whether it's on its way home.
-- The page's loop in game.stet, `World.run` and `World.opening` have no claims. So how many ticks they run, and that only "New maze" replaces the world, isn't proved.
+- The page's loop in game.stet, `World.run` and `World.opening` have no claims. So how many ticks they run, and that only "New maze", the list and the card replace the world, isn't proved. Nor is it proved that the page refuses to start a locked night, or that it saves and loads the results. Those are tested.
+- The claims about prices use the code's own `Room.distance_to`. That it's the fewest hops is only tested, against a search of each of the seven mazes.
+- The browser has no lock on what it saves, so if two tabs reach dawn within a few milliseconds, one may overwrite the other's result until that one next saves.
 - That a heap which runs out is replaced in the same tick is checked on every call: the code panics if it finds no room. That it always finds one is only tested.
 - A proof says nothing of a call that panics or never ends. Some indexes and sums are only checked at run time, and it isn't proved that digging a maze or searching it ends.
 
@@ -71,6 +84,9 @@ And these are proved of what happens around the ticks:
 - Which of the allowed branches an ant picks if it has no grain or no way home: that workers follow gold, that deliveries keep coming, and that scouts do brave warnings and find a reopened passage. In about two mazes out of three, sugar that's put far behind a warning is found within 40 seconds, but about one time in ten it takes over 100.
 - That a new maze is connected, and that turning any one of its doors leaves it so. Several doors together can shut sugar or ants away until one turns back, but no door shuts the passage that another has opened.
 - How much gold an ant lays.
+- That each night can be won, and is lost if it's left alone.
+- Where the marker goes and what it says, what calls a move off, and that a night stands still under the list or the help.
+- The list, the card, a night's figures in the top bar, the spark that's seen to be won, and the morning light.
 - The score, the forecasts, the controls and the page's speed.
 - That the page shows a count just when it's 10 or more, and where it shows it.
 - That a sign which is noted as wiped is then seen to burst, and that dials and rings are upright.
@@ -82,10 +98,17 @@ And these are proved of what happens around the ticks:
 - An ant only warns of a branch if it knows of nothing unwarned down there. Being turned back by a door counts as trying.
 - Left alone, the doors take turns. Sugar can't be put in the nest or next to it.
 - The notice of a crowd takes the place of the line under the title, or on a phone of the title, so the maze keeps its size.
-- An arrow key carries a lifted heap to the first free room in that direction, over the nest or another heap.
+- An arrow key carries a lifted heap to the first free room in that direction, over the nest or another heap. In a night it carries the marker in the same way.
+- The marker goes to the free room that's nearest the pointer, as a heap does in free play. So its room is only ever taken because fresh sugar has fallen there since.
+- A refused move ends the hold, and the reason stays by the room for four seconds. Any new press on the maze calls off a held move too, even one on a door, but the `D` key doesn't.
+- A night starts unpaused, and fast forward stays as it was. A night's figures take the place of the streaks and the graph.
+- A burst at 20 sparks shows no spark, since none is won.
+- A night's first result is a new best, even if it's lost, and a tie isn't.
+- The card stays until one of its offers is taken. Escape opens the list, and closing that goes back to the card.
+- If the browser won't save, the card says so, and the results last until the page is left. Tabs share their results, and keep the better of each.
 
 ## The code
 
-In site/src, rules/ is the simulation, which knows nothing of the screen. Start with ant.stet and colony.stet, whose claims use the definitions in conduct.stet, homeward.stet and tick.stet. scene/ has a module for each thing that's drawn, and scene.stet puts a frame together. world.stet joins the two, game.stet is the page's state and its loop, and panels/ has what lies over the canvas.
+In site/src, rules/ is the simulation, which knows nothing of the screen. Start with ant.stet and colony.stet, whose claims use the definitions in conduct.stet, homeward.stet and tick.stet. night.stet has the sparks and prices, and results.stet the best results. scene/ has a module for each thing that's drawn, and scene.stet puts a frame together. world.stet joins the two, game.stet is the page's state and its loop, progress.stet keeps the results in the browser, and panels/ has what lies over the canvas.
 
-The page uses Stet's look, icons, dialog, tooltips and shortcuts. It leaves out extra/zoomable, because the whole maze is always in view and a drag moves sugar, and toasts, because they would cover the maze to say what a heap's own label or the top bar says.
+The page uses Stet's look, icons, dialog, tooltips and shortcuts, and extra/data_table for the list of nights. It leaves out extra/zoomable, because the whole maze is always in view and a drag moves sugar, and toasts, because they would cover the maze to say what a heap's own label, the marker's or the top bar says.
