@@ -326,7 +326,7 @@ test "whatever happens along a passage, an ant marks it just if it set out for h
     var expected = copy trial.scents
     if had_way_home and trial.maze.is_open(taken) {
       expected.invite(taken.reversed())
-      if caste == :scout { expected.overrule(taken) }
+      if caste == :scout { expected.overrule(taken.reversed()) }
     }
 
     expect trial.reaches(now => now.ant.place is :standing(_, _))
