@@ -33,6 +33,16 @@ That's free play. **Nights**, or `L`, opens a game of seven nights, each with a 
 - **Remembering.** Each night's best result at dawn, won or lost, is kept in the browser. A night that's left before dawn records nothing, and nor does free play. If what's saved can't be read, there are no results. If the browser won't save, play goes on.
 - **On the page.** A night always shows its number, the time left, the grains against the quota, and the sparks. They hide neither the maze, the forecast nor the notice of a crowd.
 
+### Pins
+
+- **A long press.** Holding a press on a door for half a second of real time pins it, or frees it if it's pinned, and doesn't pick it. The browser opens no menu, and the release does nothing more.
+- **A short press** picks the door as it's released, and frees it if it's pinned. A press that's canceled or slides off the door first does nothing.
+- **Keys.** `H` pins the lit door, and `U` frees all pinned doors. `D` passes over pinned doors.
+- **A pinned door never turns.** It leaves the queue, and the others keep their order. So pinning the lit door lights the one after it, and the forecast follows.
+- A door that's freed by a long press or by `U` joins the back of the queue. Several join in the order in which they were pinned.
+- A pinned door is plainly marked, on a phone too.
+- **Pins cost nothing,** and pinning or freeing a door changes no ant, sign, heap or spark. They work in free play and in a night, paused or not, until dawn. Each new maze, night or free play starts with none.
+
 ## The rules that it keeps
 
 The colony moves in ticks, 60 to the second. These are proved of the whole tick, `Colony.step`, for every ant and every branch:
