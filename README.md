@@ -121,4 +121,4 @@ And these are proved of a world that's playing a night, and of the results:
 
 In site/src, rules/ is the simulation, which knows nothing of the screen. Start with ant.stet and colony.stet, whose claims use the definitions in conduct.stet, homeward.stet and tick.stet. night.stet has the sparks and prices, and results.stet the best results. scene/ has a module for each thing that's drawn, and scene.stet puts a frame together. world.stet joins the two, game.stet is the page's state and its loop, progress.stet keeps the results in the browser, and panels/ has what lies over the canvas.
 
-The page uses Stet's look, icons, dialog, tooltips and shortcuts, and extra/data_table for the list of nights. It leaves out extra/zoomable, because the whole maze is always in view and a drag moves sugar, and toasts, because they would cover the maze to say what a heap's own label, the marker's or the top bar says.
+The page uses Stet's look, icons, dialog, tooltips and shortcuts. The list of nights is a plain table, because extra/data_table opts out of a safety check however little of it is used, and package.stet now rules out such opt-outs. The page also leaves out extra/zoomable, because the whole maze is always in view and a drag moves sugar, and toasts, because they would cover the maze to say what a heap's own label, the marker's or the top bar says.

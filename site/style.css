@@ -28,8 +28,6 @@ main > footer {
 
 /* All four of the list's columns have to fit a phone. */
 #nights { max-width: min(21rem, 100vw - 2rem); }
-#nights table { width: 100%; }
-#nights :is(th, td) { height: auto; padding: 4px; }
 
 /* The morning shows through, round the card. */
 #dawn::backdrop { background: #0002; }

@@ -27,6 +27,19 @@ test "the list has each night's quota and best, and locks those after the first 
   expect button.x + button.width < card.x + card.width <= 320.0
 }
 
+test "the list is a table with a heading for each column, and Tab goes through its buttons" {
+  set_time_limit(180s)
+  tab = open_world(saved: saved_bests([1395]))
+  tab.press("l")
+  expect tab.name_of(css("#nights table")) == "Quotas and best results"
+  expect tab.texts(css("#nights th")) == ["Night", "Quota", "Best", "Play"]
+  expect tab.bounding_boxes(css("#nights th")).map(box => box.width) == [64.0, 54.0, 96.0, 72.0]
+  for stop in [css("#nights .scroller"), "Play night 1", "Play night 2", "Free play", "Back"] {
+    tab.press("tab")
+    expect tab.is_focused(stop)
+  }
+}
+
 test "if what's saved can't be read, there are no results, and night 1 can be played" {
   set_time_limit(180s)
   tab = open_world(saved: `{"bests":[700,`)

@@ -1,50 +1,45 @@
-// The list of nights, from which the player picks one or goes back to free play.
-import fields
-import extra/data_table
+// The list of nights, from which the player picks one or goes back to free play. It's a plain
+// table, since any use of extra/data_table opts out of one of the page's safety checks.
 import widgets/dialog
 import ../game
 import ../progress
 import ../rules/night { NightNumber, night_count, quota }
 
-data Row { number: NightNumber, night: Text, quota: Text, best: Text }
-Row is fields.Fields
-
-fn row_for(number: NightNumber, best: Int?) -> Row {
-  Row {
-    number,
-    night: "{number}",
-    quota: quota(number).with_commas(),
-    best: best.map(grains => grains.with_commas()) else "–",
-  }
-}
-
 pub view NightList(on.close) {
-  live rows = List.filled_by(night_count, k => row_for(k + 1, progress.results.best(k + 1)))
-  live columns = [
-    data_table.column("night", "Night", sortable: false, width: 64),
-    data_table.column("quota", "Quota", sortable: false, width: 54, numeric: true),
-    data_table.column("best", "Best", sortable: false, width: 54, numeric: true),
-    data_table.actions_column("Play", width: 72),
-  ]
-  live table = data_table.table(@rows, row => row.night, @columns, is_paged: false)
-
   <dialog.Dialog id="nights" aria-label="Nights" on.close={on.close()}>
     <h2 tabindex="-1" autofocus>"Seven nights"</h2>
     <p>"Deliver a night's quota of grains in three minutes, and the next one opens."</p>
-    <data_table.Table table={@table} label="Quotas and best results" cards={false}>
-      view cell(row, field) {
-        match field {
-          "actions" => <Start number={row.number}/>
-          "night" if progress.results.is_won(row.number) => <span>"{row.night} "<b>"Won"</b></span>
-          else => "{@table.cell_text(row, field)}"
-        }
-      }
-    </data_table.Table>
+    <div class="scroller" role="region" aria-label="Quotas and best results" tabindex="0">
+      <table aria-label="Quotas and best results">
+        <thead>
+          <tr>
+            <th scope="col">"Night"</th>
+            <th scope="col">"Quota"</th>
+            <th scope="col">"Best"</th>
+            <th scope="col"><span class="sr-only">"Play"</span></th>
+          </tr>
+        </thead>
+        <tbody>
+          for number in 1..=night_count { <Row number={number}/> }
+        </tbody>
+      </table>
+    </div>
     <footer class="row">
       <button on.click={game.start_free_play()}>"Free play"</button>
       <button class="ghost end" on.click={on.close()}>"Back"</button>
     </footer>
   </dialog.Dialog>
+}
+
+view Row(number: NightNumber) {
+  <tr>
+    <td>
+      "{number} " if progress.results.is_won(number) { <b>"Won"</b> }
+    </td>
+    <td>{quota(number).with_commas()}</td>
+    <td>{progress.results.best(number).map(grains => grains.with_commas()) else "–"}</td>
+    <td><Start number={number}/></td>
+  </tr>
 }
 
 view Start(number: NightNumber) {
