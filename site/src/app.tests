@@ -1,6 +1,7 @@
 import math { tau }
 import shading { Vec2, direction, vec2 }
 import test_tabs { BrowserTab, open_tab, wait }
+import ./player { lit_door }
 import ./rules/hex { Branch, Room, nest }
 import ./world { World }
 import ./scene/bodies { Body }
@@ -151,7 +152,7 @@ test "a quarter of the way through a door's wait, its dial is lit from twelve o'
   tab.press("p")
   redraw(tab)
   world = twin_of(tab)
-  hinge = world.barriers[world.colony.next_door()].hinge
+  hinge = world.barriers[lit_door(world)].hinge
   hours = List.filled_by(12, hour => hour)
   expect hours.filter(hour => look_at_hour(tab, hinge, 0.17, F32(hour) + 0.5, viewport).is_coral())
     == [0, 1, 2]
@@ -180,7 +181,7 @@ test "each sign's ring is used up from the top, and the dial fills clockwise, wh
   }
 
   expect signs >= 3
-  hinge = world.barriers[world.colony.next_door()].hinge
+  hinge = world.barriers[lit_door(world)].hinge
   expect [F32(1), 4, 7, 9, 11].filter(
     hour => look_at_hour(tab, hinge, 0.17, hour, viewport).is_coral()
   ) == [1, 4, 7]

@@ -1,6 +1,6 @@
 // The rules of a night, played in a world with no page.
 import shading { Vec2, vec2 }
-import ./player { hold, rooms_of, run_to, sparks_of, take_turn }
+import ./player { hold, lit_door, rooms_of, run_to, sparks_of, take_turn }
 import ./rules/hex { Room }
 import ./rules/night { quota }
 import ./rules/results { Results }
@@ -150,14 +150,14 @@ test "dawn calls a move off, and then nothing that the player does changes the c
   var world = World.for_night(1)
   hold(edit world, 1, west_of(second_room, 1))
   world.run(180)
-  (before, door) = (rooms_of(world), world.colony.next_door())
+  (before, door) = (rooms_of(world), lit_door(world))
   expect world.hand is none and world.release() is none
   hold(edit world, 1, west_of(second_room, 1))
   world.lift_another_heap()
   expect world.hand is none and world.release() is none
   world.choose_another_door()
   world.press(world.barriers[(door + 2) % 8].hinge)
-  expect (rooms_of(world), world.colony.next_door(), sparks_of(world)) == (before, door, 20)
+  expect (rooms_of(world), lit_door(world), sparks_of(world)) == (before, door, 20)
 }
 
 // These openings end on each side of the quota, both with over 30 more grains on their way.

@@ -2,6 +2,7 @@ import shading { Vec2, vec2 }
 import test_tabs { BrowserTab, css, wait }
 import ./hand { target_at }
 import ./panels/forecast { describe }
+import ./player { lit_door }
 import ./rules/outlook
 import ./scene/layout { Viewport, center }
 import ./viewing { open_world, point_at, skip, touch, twin_of, wait_for_tick }
@@ -85,7 +86,7 @@ test "whichever deed follows another, the forecast is of the lit door unless the
   tab.press("p")
   world = twin_of(tab)
   rooms = world.colony.sugar.heaps.map(heap => heap.room)
-  var viewport = viewing.wide, lit = world.colony.next_door(), pointer: Vec2? = none
+  var viewport = viewing.wide, lit = lit_door(world), pointer: Vec2? = none
   for k, deed in Deed.all.flat_map(first => Deed.all.flat_map(second => [first, second])) {
     door = k % 8
     hinge = world.barriers[door].hinge

@@ -261,4 +261,11 @@ fn World.choose_door(edit self, door: DoorId) {
   if not @is_dawn() { @colony.choose_door(door) }
 }
 
-pub fn World.choose_another_door(edit self) { @choose_door((@colony.next_door() + 1) % door_count) }
+// Picks the first door after the lit one, by number, that isn't pinned.
+pub fn World.choose_another_door(edit self) {
+  lit = @colony.next_door() else return
+  for ahead in 1..door_count {
+    door = (lit + ahead) % door_count
+    if not @colony.pinned.has(door) { return @choose_door(door) }
+  }
+}

@@ -58,7 +58,7 @@ test "however crowded it gets, each body stays in a lane, and near where the rul
 }
 
 test "the keys reach every door and every heap" {
-  var world = World(1), doors = Set<Int>(), heaps = Set<Int?>()
+  var world = World(1), doors = Set<Int?>(), heaps = Set<Int?>()
   for _ in 0..8 {
     world.choose_another_door()
     world.lift_another_heap()

@@ -1,4 +1,4 @@
-// The whole colony in its maze, and the two things that a player can do to it.
+// The whole colony in its maze, and what a player can do to its doors and its sugar.
 import random { Rng }
 import ./ant { Ant, Place, passage_length }
 import ./conduct { carries_properly, is_delivering }
@@ -15,8 +15,9 @@ pub const ticks_between_turns = 15 * ticks_per_second
 
 pub type DoorId = Int where 0 <= it < door_count
 
-// The doors wait in `queue` for their turns. The claims in this file spell out README.md's numbers,
-// so that a slip in a constant can't change the rule along with the code.
+// The doors wait in `queue` for their turns, apart from those in `pinned`, which are in the order
+// in which they were pinned. The claims in this file spell out README.md's numbers, so that a slip
+// in a constant can't change the rule along with the code.
 pub type Colony {
   pub readonly maze: Maze,
   pub readonly ways: WaysHome,
@@ -24,11 +25,17 @@ pub type Colony {
   pub readonly scents: Scents = Scents(),
   pub readonly sugar: Sugar = Sugar(),
   pub readonly ticks: Size = 0,
+  pub readonly pinned: List<DoorId> = [],
   queue: List<DoorId>,
   rng: Rng,
 }
-  claim @maze.doors.size == door_count and @queue.size == door_count
-  claim every door: DoorId { @queue.has(door) }
+  claim @maze.doors.size == door_count
+  // Each door is either pinned or waiting, and has just one place.
+  claim every door: DoorId { @queue.count_of(door) + @pinned.count_of(door) == 1 }
+  // A door never turns while it's pinned.
+  claim every method {
+    every door in old @pinned { @maze.doors[door] == (old @maze).doors[door] }
+  }
   // The nest's smell is never out of date.
   claim identical(@ways, @maze.ways_home()) and @ways.are_shortest(@maze, Scents())
   // No ant is ever lost, and each grain that's counted as carried is in some ant's jaws.
@@ -43,7 +50,7 @@ pub type Colony {
   claim every heap in @sugar.heaps { heap.grains == 0 or is_dug(heap.room, @maze.dug) }
   claim every pub method except [step] { is_only_rearranged(old self, self) }
 
-// All that can change between ticks is the order of the doors, and the rooms that the heaps are in.
+// All that can change between ticks is the doors' order and pins, and the rooms of the heaps.
 pub spec fn is_only_rearranged(before: Colony, after: Colony) -> Bool {
   identical(after.maze, before.maze)
     and identical(after.ants, before.ants)
@@ -67,6 +74,7 @@ spec fn is_in_maze(place: Place, dug: Set<Branch>) -> Bool {
 pub fn Colony.new(seed: Int) -> Colony {
   // It begins with nothing tried, marked or fetched, so all of that has to come from ticks.
   claim result.ticks == 0 and result.sugar.carried == 0 and result.sugar.delivered == 0
+  claim result.pinned.is_empty()
   claim every one in result.ants {
     one.place is :standing(room, _) and room == nest and one.tried.is_empty()
   }
@@ -105,8 +113,14 @@ pub fn Colony.step(edit self) {
   claim @ticks == old @ticks + 1
   claim identical(@maze.dug, old @maze.dug)
 
-  // On the beat, the next door turns and goes to the back of the queue.
-  claim @queue == (if is_on_beat { (old @queue)[1..] + [old @next_door()] } else { old @queue })
+  // On the beat, the next door turns and goes to the back of the queue, unless they're all pinned.
+  claim @pinned == old @pinned
+  claim if is_on_beat and old @next_door() is some(due) {
+    @queue == (old @queue)[1..] + [due]
+  } else {
+    @queue == old @queue
+  }
+
   claim every k, door in (old @maze).doors {
     is_due = is_on_beat and k == old @next_door()
     @maze.doors[k] == (if is_due { Door { shut: door.open, open: door.shut } } else { door })
@@ -143,7 +157,8 @@ pub spec fn Colony.after_tick(self) -> Colony {
 }
 
 fn Colony.move_ants(edit self) {
-  claim identical(@maze, old @maze) and @queue == old @queue and @ticks == old @ticks
+  claim identical(@maze, old @maze) and @ticks == old @ticks
+  claim @queue == old @queue and @pinned == old @pinned
   claim tick.all_ants_move(old self, self)
   claim tick.warnings_follow_ants(old self, self, 0)
   claim if old @scents.bursts.is_empty() { tick.bursts_are_earned(old self, self) }
@@ -174,7 +189,12 @@ fn Colony.move_ants(edit self) {
 
 // ## Doors
 
-pub fn Colony.next_door(self) -> DoorId { @queue[0] }
+pub fn Colony.next_door(self) -> DoorId? {
+  claim (result is none) == (every door: DoorId { @pinned.has(door) })
+  claim if result is some(door) { not @pinned.has(door) }
+
+  @queue.first()
+}
 
 pub fn Colony.ticks_to_turn(self) -> Int {
   claim 0 < result <= ticks_between_turns and (@ticks + result) % ticks_between_turns == 0
@@ -182,20 +202,54 @@ pub fn Colony.ticks_to_turn(self) -> Int {
   ticks_between_turns - @ticks % ticks_between_turns
 }
 
-// The door jumps the queue, but still waits for the next turn.
+// The door jumps the queue, and is freed if it's pinned, but still waits for the next turn.
 pub fn Colony.choose_door(edit self, door: DoorId) {
   claim @next_door() == door
   claim @queue.filter(other => other != door) == (old @queue).filter(other => other != door)
-  claim identical(self, Colony { ..old self, queue: @queue })
+  claim @pinned == (old @pinned).filter(other => other != door)
+  claim only_doors_are_reordered(old self, self)
 
-  place = @queue.find(door) else panic("every door is in the queue")
-  _ = @queue.remove(place)
+  @pinned.retain(other => other != door)
+  @queue.retain(other => other != door)
   @queue.insert(0, door)
+}
+
+// A waiting door leaves the queue, and a pinned one joins the back of it.
+pub fn Colony.toggle_pin(edit self, door: DoorId) {
+  claim if (old @pinned).has(door) {
+    @pinned == (old @pinned).filter(other => other != door) and @queue == old @queue + [door]
+  } else {
+    @queue == (old @queue).filter(other => other != door) and @pinned == old @pinned + [door]
+  }
+
+  claim only_doors_are_reordered(old self, self)
+
+  if @pinned.has(door) {
+    @pinned.retain(other => other != door)
+    @queue.push(door)
+  } else {
+    @queue.retain(other => other != door)
+    @pinned.push(door)
+  }
+}
+
+pub fn Colony.free_doors(edit self) {
+  claim @pinned.is_empty() and @queue == old @queue + old @pinned
+  claim only_doors_are_reordered(old self, self)
+
+  @queue.extend(@pinned)
+  @pinned.clear()
+}
+
+// No door has turned, and every ant, sign and heap is just as it was.
+pub spec fn only_doors_are_reordered(before: Colony, after: Colony) -> Bool {
+  identical(after, Colony { ..before, queue: after.queue, pinned: after.pinned })
 }
 
 fn Colony.turn_door(edit self) {
   claim identical(@ants, old @ants) and identical(@sugar, old @sugar)
 
+  if @queue.is_empty() { return }
   door = @queue.remove(0)
   @queue.push(door)
   @maze.turn(door)

@@ -22,6 +22,32 @@ test "a door turns every 15 seconds, and a chosen one jumps the queue" {
   expect colony.ways.first_steps == colony.maze.ways_home().first_steps
 }
 
+test "a pinned door misses its turns, and freed doors join the back in the order of their pins" {
+  var colony = Colony(1)
+  original = copy colony.maze
+  for door in [DoorId(6), 0, 2, 4] { colony.toggle_pin(door) }
+  run(edit colony, 45)
+  expect turned_doors(colony, original) == [1, 3, 5] and colony.queue == [7, 1, 3, 5]
+  colony.toggle_pin(2)
+  colony.choose_door(4)
+  expect colony.queue == [4, 7, 1, 3, 5, 2] and colony.pinned == [6, 0]
+  colony.free_doors()
+  expect colony.queue == [4, 7, 1, 3, 5, 2, 6, 0] and colony.pinned == []
+}
+
+test "with every door pinned none turns, and one that's freed waits for the usual beat" {
+  var colony = Colony(1)
+  original = copy colony.maze
+  for door in 0..door_count { colony.toggle_pin(door) }
+  run(edit colony, 40)
+  expect colony.next_door() is none and turned_doors(colony, original) == []
+  colony.toggle_pin(3)
+  run(edit colony, 4)
+  expect turned_doors(colony, original) == []
+  run(edit colony, 1)
+  expect turned_doors(colony, original) == [3] and colony.next_door() == 3
+}
+
 test "a warning that no scout can reach lasts for 100 seconds, through six turns of the doors" {
   var colony = Colony(1)
   outside = Branch { room: Room { column: 0, row: 5 }, side: :east }
@@ -188,15 +214,17 @@ test "in most of a hundred mazes, sugar behind a warning is found within 40 seco
     > 50
 }
 
-type Move = choose(DoorId) | carry(HeapId, room: u8) | wait_for_turn
+type Move = choose(DoorId) | pin(DoorId) | free | carry(HeapId, room: u8) | wait_for_turn
 
-test "whatever the player does, no ant gets into a wall or jumps" (seed: u8, moves: [Move; 6]) {
+test "whatever the player does, no ant gets into a wall or jumps" (seed: u8, moves: [Move; 10]) {
   set_time_limit(120s)
   var colony = Colony(seed)
   rooms = colony.ways.rooms()
   for move in moves {
     match move {
       :choose(door) => colony.choose_door(door)
+      :pin(door) => colony.toggle_pin(door)
+      :free => colony.free_doors()
       :carry(heap, room) => colony.move_heap(heap, rooms[room % rooms.size])
       :wait_for_turn => for _ in 0..ticks_between_turns + 30 { step_and_watch(edit colony) }
     }
