@@ -6,6 +6,7 @@ import ./panels/controls { Controls, press_key }
 import ./panels/forecast { DoorForecast }
 import ./panels/help { Legend }
 import ./panels/labels { HeapLabels }
+import ./panels/pins { Pins }
 import ./panels/prices { PriceTag, Prizes }
 import ./panels/score { Score }
 
@@ -50,6 +51,7 @@ view Page() {
     } else {
       <Score/>
       <HeapLabels/>
+      <Pins/>
       <Prizes/>
       <PriceTag/>
       <footer><DoorForecast/><Legend/><Controls/></footer>

@@ -171,6 +171,10 @@ pub fn start_night(number: NightNumber) {
 
 pub fn choose_another_door() { @world.choose_another_door() }
 
+pub fn pin_lit_door() { @world.pin_lit_door() }
+
+pub fn free_doors() { @world.free_doors() }
+
 // In a night this ends a drag, so that the pointer's release can't pay for a heap it didn't pick.
 pub fn lift_another_heap() {
   if @is_night { @dragger = none }

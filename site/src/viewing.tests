@@ -1,7 +1,7 @@
 // Helpers for the tests that open the page and look at its picture.
 import math { tau }
 import shading { Vec2, vec2 }
-import test_tabs { BrowserTab, css, open_blank_tab, wait }
+import test_tabs { BrowserTab, css, open_blank_tab, role, wait }
 import ./scene/layout { Viewport }
 import ./world { World }
 
@@ -40,6 +40,11 @@ pub fn figures(tab: BrowserTab) -> List<Text> { tab.texts(css("header dd")) }
 
 // The rows of the list of nights, which has to be open.
 pub fn listed(tab: BrowserTab) -> List<Text> { tab.texts(css("#nights tbody tr")) }
+
+// The doors that are marked as pinned, which are numbered from 1 here, as they are for the player.
+pub fn marked(tab: BrowserTab) -> List<Int> {
+  List.filled_by(8, k => k + 1).filter(number => tab.count(role(:img, "Door {number} is pinned")) > 0)
+}
 
 // Presses a place and drags to another, without releasing.
 pub fn drag(tab: BrowserTab, from: Vec2, to: Vec2) {

@@ -2,7 +2,9 @@
 // be seen.
 import shading { Vec2 }
 import ./hand { Hand, target_at }
-import ./rules/colony { Colony, DoorId, ant_count, is_only_rearranged, ticks_between_turns }
+import ./rules/colony {
+  Colony, DoorId, ant_count, is_only_rearranged, only_doors_are_reordered, ticks_between_turns,
+}
 import ./rules/digging { door_count }
 import ./rules/flow { Flow }
 import ./rules/hex { Branch }
@@ -257,15 +259,42 @@ pub fn World.nudge(edit self, direction: Vec2) {
   @carry()
 }
 
+// ## Doors
+
+// Nothing has been spent, and no ant, sign or heap has changed.
+spec fn costs_nothing(before: World, after: World) -> Bool {
+  only_doors_are_reordered(before.colony, after.colony) and after.night == before.night
+}
+
 fn World.choose_door(edit self, door: DoorId) {
   if not @is_dawn() { @colony.choose_door(door) }
 }
 
 // Picks the first door after the lit one, by number, that isn't pinned.
 pub fn World.choose_another_door(edit self) {
+  claim @colony.pinned == old @colony.pinned and costs_nothing(old self, self)
+
   lit = @colony.next_door() else return
   for ahead in 1..door_count {
     door = (lit + ahead) % door_count
     if not @colony.pinned.has(door) { return @choose_door(door) }
   }
+}
+
+pub fn World.pin_lit_door(edit self) {
+  claim costs_nothing(old self, self)
+  claim if not old @is_dawn() and old @colony.next_door() is some(lit) {
+    @colony.pinned == old @colony.pinned + [lit]
+  } else {
+    identical(@colony, old @colony)
+  }
+
+  if not @is_dawn() and @colony.next_door() is some(lit) { @colony.toggle_pin(lit) }
+}
+
+pub fn World.free_doors(edit self) {
+  claim costs_nothing(old self, self)
+  claim old @is_dawn() or @colony.pinned.is_empty()
+
+  if not @is_dawn() { @colony.free_doors() }
 }

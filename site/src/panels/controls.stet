@@ -10,6 +10,8 @@ import ./night_list { NightList }
 
 table Action | label: Str                     | keys: Str {
   next_door  | "Pick another door"            | "d"
+  pin_door   | "Pin the lit door"             | "h"
+  free_doors | "Free all pinned doors"        | "u"
   next_heap  | "Lift a heap, or the next one" | "s"
   left       | "Carry it left"                | "left"
   right      | "Carry it right"               | "right"
@@ -32,12 +34,17 @@ pub fn press_key(event: KeyEvent) {
   // Unless it's paying for a move, Enter is left to press the button that has the focus.
   is_paying = game.is_night and (game.world.hand is not none or event.repeat)
   offered = commands.filter(command => command.id != :put_down or is_paying)
-  if @listener.press(event, offered) is some(chosen) { perform(chosen) }
+  chosen = @listener.press(event, offered) else return
+
+  // If H repeated while it's held, it would pin every door.
+  if chosen != :pin_door or not event.repeat { perform(chosen) }
 }
 
 fn perform(chosen: Action) {
   match chosen {
     :next_door => game.choose_another_door()
+    :pin_door => game.pin_lit_door()
+    :free_doors => game.free_doors()
     :next_heap => game.lift_another_heap()
     :left => game.nudge_heap(vec2(-1, 0))
     :right => game.nudge_heap(vec2(1, 0))

@@ -1,0 +1,91 @@
+// Pinning doors on the page. Doors are numbered from 1 here, as they are for the player.
+import shading { Vec2, vec2 }
+import test_tabs { BrowserTab, css, wait }
+import ./panels/forecast { describe }
+import ./player { rooms_of, run_to }
+import ./rules/outlook
+import ./scene/layout { Viewport }
+import ./viewing {
+  figures, look_at_hour, marked, open_night, open_world, redraw, tall, ticks_of, wait_for_tick,
+  wide,
+}
+import ./world { World }
+
+with test_tabs
+
+// Where the doors' posts are in maze 1.
+const posts: List<Vec2> = World(1).barriers.map(barrier => barrier.hinge)
+
+// The doors that have a dial, in a game that's paused at least five seconds after a turn. An arm is
+// partly coral too, but can't cross both of these places.
+fn lit(tab: BrowserTab, viewport: Viewport = wide) -> List<Int> {
+  wait(500ms)
+  redraw(tab)
+  List
+    .filled_by(8, k => k + 1)
+    .filter(
+      number => [F32(0.5), 3].all(
+        hour => look_at_hour(tab, posts[number - 1], 0.17, hour, viewport).is_coral()
+      )
+    )
+}
+
+test "H marks the lit door and lights the next, for no sparks, and the forecast follows" {
+  set_time_limit(10m)
+  tab = open_night(1)
+  wait_for_tick(tab, 39 * 60)
+  tab.press("p")
+  var twin = World.for_night(1)
+  run_to(edit twin, ticks_of(tab))
+  effects = [2, 3].map(door => describe(outlook.forecast(twin.colony.maze, door, rooms_of(twin))))
+  before = figures(tab)
+  expect effects[0] != effects[1] and lit(tab) == [3] and marked(tab) == []
+  expect tab.texts(css("#forecast")) == ["In 6 s, the lit door will {effects[0]}."]
+
+  tab.key_down("h")
+  tab.key_repeat("h")
+  tab.key_up("h")
+  expect marked(tab) == [3] and lit(tab) == [4] and figures(tab) == before
+  expect tab.texts(css("#forecast")) == ["In 6 s, the lit door will {effects[1]}."]
+}
+
+test "D passes over pinned doors, and a new maze, a night and free play each start with none" {
+  set_time_limit(5m)
+  tab = open_night(1)
+  tab.press("h")
+  expect marked(tab) == [1]
+  tab.press("l")
+  tab.click("Free play")
+  expect marked(tab) == []
+  wait_for_tick(tab, 5 * 60)
+  for key in "p d h d h".words() { tab.press(key) }
+  expect marked(tab) == [2, 3] and lit(tab) == [1]
+  tab.press("d")
+  expect marked(tab) == [2, 3] and lit(tab) == [4]
+
+  tab.press("n")
+  before = tab.screen()
+  tab.press("u")
+  expect marked(tab) == [] and tab.screen() == before
+  for key in ["h", "l"] { tab.press(key) }
+  tab.click("Play night 1")
+  expect marked(tab) == []
+}
+
+test "with every door pinned, each has a pin on its post and none is lit, until U frees them" {
+  set_time_limit(5m)
+  viewport = each(wide, tall, Viewport { size: vec2(320, 640) })
+  tab = open_night(1, viewport: viewport)
+  wait_for_tick(tab, 5 * 60)
+  for key in "p h h h h h h h h h d".words() { tab.press(key) }
+  expect tab.texts(css("#forecast")) == ["Every door is pinned, so none will turn."]
+  boxes = tab.bounding_boxes(css(".pin"))
+  expect boxes.size == 8 and lit(tab, viewport: viewport) == []
+  for k, box in boxes {
+    middle = vec2(F32(box.x + box.width / 2.0), F32(box.y + box.height / 2.0))
+    expect (middle - viewport.to_window(posts[k])).length() < 1 and box.width >= 20.0
+  }
+
+  tab.press("u")
+  expect marked(tab) == [] and lit(tab, viewport: viewport) == [1]
+}
