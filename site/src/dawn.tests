@@ -1,6 +1,6 @@
 // Whole nights, played on the page.
 import test_tabs { BrowserTab, css, wait }
-import ./player { best_door, best_move, hold, run_to }
+import ./player { best_door, best_move, hold, pick, run_to }
 import ./rules/hex { Room }
 import ./scene/layout { center }
 import ./viewing {
@@ -124,7 +124,7 @@ fn play_until(tab: BrowserTab, number: Int, tick: Int) {
     door = best_door(twin)
     if door != twin.colony.next_door() {
       click_at(tab, twin.barriers[door].hinge)
-      twin.press(twin.barriers[door].hinge)
+      pick(edit twin, door)
     }
 
     wait(1s)

@@ -110,7 +110,10 @@ pub fn move_pointer(event: PointerEvent) {
 pub fn lose_pointer() { @pointer = none }
 
 pub fn release(event: PointerEvent) {
-  if @dragger == event.id { put_down() }
+  if @dragger != event.id { return }
+  @dragger = none
+  @world.release_door()
+  put_down()
 }
 
 pub fn cancel(event: PointerEvent) {
@@ -118,8 +121,8 @@ pub fn cancel(event: PointerEvent) {
 }
 
 pub fn put_down() {
-  @dragger = none
   room = @world.hand?.room else return
+  @dragger = none
   @refused = none
   if @world.release() is some(why) { show_refusal(room, why) }
 }
@@ -146,7 +149,7 @@ pub fn toggle_hurry() { @is_hurried = not @is_hurried }
 
 pub fn show_dialog(wanted: Dialog) {
   @open_dialog = wanted
-  if @is_night { let_go() }
+  if @is_night or @world.door_press is not none { let_go() }
 }
 
 pub fn close_dialog() { @open_dialog = none }

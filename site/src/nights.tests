@@ -1,6 +1,6 @@
 // The rules of a night, played in a world with no page.
 import shading { Vec2, vec2 }
-import ./player { hold, lit_door, rooms_of, run_to, sparks_of, take_turn }
+import ./player { hold, lit_door, pick, rooms_of, run_to, sparks_of, take_turn }
 import ./rules/hex { Room }
 import ./rules/night { quota }
 import ./rules/results { Results }
@@ -94,7 +94,7 @@ test "with 4 sparks a move of 3 rooms is refused, one of 2 is made, and a door i
   expect (rooms_of(world)[1], sparks_of(world)) == (second_room, 4) and world.hand is none
   hold(edit world, 1, west_of(second_room, 2))
   expect world.release() is none
-  world.press(world.barriers[5].hinge)
+  pick(edit world, 5)
   expect (rooms_of(world)[1], sparks_of(world)) == (west_of(second_room, 2), 0)
   expect world.colony.next_door() == 5
 }
@@ -156,7 +156,7 @@ test "dawn calls a move off, and then nothing that the player does changes the c
   world.lift_another_heap()
   expect world.hand is none and world.release() is none
   world.choose_another_door()
-  world.press(world.barriers[(door + 2) % 8].hinge)
+  pick(edit world, (door + 2) % 8)
   expect (rooms_of(world), lit_door(world), sparks_of(world)) == (before, door, 20)
 }
 
@@ -167,7 +167,7 @@ test "night 1 is lost with 699 delivered, however many are being carried, and wo
   var world = World.for_night(1), results = Results()
   hold(edit world, 0, room)
   expect world.release() is none
-  world.press(world.barriers[door].hinge)
+  pick(edit world, door)
   world.run(180)
   expect world.colony.sugar.carried >= 30
   expect world.record_in(edit results)?.is_won == (delivered == 700)
@@ -217,6 +217,7 @@ test "whatever the player does, a heap only moves to its marker, on a release th
           rooms[held.heap] = held.room
         }
 
+        world.release_door()
         _ = world.release()
       }
     }

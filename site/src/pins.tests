@@ -1,5 +1,5 @@
 // Pins, in a world with no page. Doors are numbered from 1 here, as they are for the player.
-import ./player { lit_door, sparks_of }
+import ./player { lit_door, pick, sparks_of }
 import ./world { World }
 
 // Plays until a second of the colony's time, and lists the doors that turned.
@@ -41,6 +41,16 @@ test "with door 3 pinned at 39 seconds, door 4 takes its turn, and night 1 deliv
   expect lit(world) == 4 and world.colony.ticks_to_turn() == 6 * 60
   expect turns_until(edit world, 180) == [4, 5, 6, 7, 8, 1, 2, 4, 5, 6]
   expect world.colony.sugar.delivered == 625
+}
+
+test "a short press frees door 1 and lights it, and night 1 delivers 670" {
+  var world = World.for_night(1)
+  world.pin_lit_door()
+  expect turns_until(edit world, 20) == [2]
+  pick(edit world, 0)
+  expect pins(world) == [] and lit(world) == 1
+  expect turns_until(edit world, 180) == [1, 3, 4, 5, 6, 7, 8, 2, 1, 3, 4]
+  expect world.colony.sugar.delivered == 670
 }
 
 test "the key for another door passes over pins, even when that leaves one door or none" {

@@ -20,6 +20,12 @@ pub fn hold(edit world: World, heap: HeapId, room: Room) {
   world.drag(center(room))
 }
 
+// Makes a short press on a door.
+pub fn pick(edit world: World, door: DoorId) {
+  world.press(world.barriers[door].hinge)
+  world.release_door()
+}
+
 pub fn run_to(edit world: World, tick: Int) {
   for _ in world.colony.ticks..tick { world.step() }
 }
@@ -66,5 +72,5 @@ pub fn take_turn(edit world: World) {
     expect world.release() is none
   }
 
-  world.press(world.barriers[best_door(world)].hinge)
+  pick(edit world, best_door(world))
 }

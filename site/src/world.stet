@@ -1,7 +1,7 @@
 // A colony and the night that it's playing, if any, together with the things that are only there to
 // be seen.
 import shading { Vec2 }
-import ./hand { Hand, target_at }
+import ./hand { DoorPress, Hand, target_at }
 import ./rules/colony {
   Colony, DoorId, ant_count, is_only_rearranged, only_doors_are_reordered, ticks_between_turns,
 }
@@ -37,6 +37,7 @@ pub type World {
   pub readonly garden: Garden,
   pub readonly prizes: List<Prize> = [],
   pub readonly hand: Hand? = none,
+  pub readonly door_press: DoorPress? = none,
 }
   // Nothing that the player does, and nothing that's only for show, can get around a tick's rules.
   claim every method except [step_colony, step, run] { is_only_rearranged(old @colony, @colony) }
@@ -185,12 +186,13 @@ pub fn World.time(self) -> F32 {
 
 // ## The player
 
-// A press on bare ground fetches the nearest heap, so that sugar can be moved with one tap.
+// A press on bare ground fetches the nearest heap, so that sugar can be moved with one tap. One
+// on a door waits for `release_door`.
 pub fn World.press(edit self, point: Vec2) {
   @let_go()
   target = target_at(point, @colony) else return
   match target {
-    :door(door) => @choose_door(door)
+    :door(door) => @door_press = DoorPress { door, landed_at: point }
     :heap(heap) | :ground(heap) => {
       @lift(heap)
       @drag(point)
@@ -202,9 +204,11 @@ fn World.lift(edit self, heap: HeapId) {
   if @is_dawn() { return }
   room = @colony.sugar.heaps[heap].room
   @hand = Hand { heap, at: layout.center(room), room }
+  @door_press = none
 }
 
 pub fn World.drag(edit self, point: Vec2) {
+  if @door_press is some(pressed) and pressed.has_slid_off(point, @colony) { @door_press = none }
   if edit @hand is some(held) { held.move_to(point, @colony) }
   @carry()
 }
@@ -215,11 +219,12 @@ fn World.carry(edit self) {
   if @night is none and @hand is some(held) { @colony.move_heap(held.heap, held.room) }
 }
 
-// In a night, this calls the move off.
+// This calls off a press on a door, and in a night the move of a heap.
 pub fn World.let_go(edit self) {
-  claim @hand is none and identical(@colony, old @colony)
+  claim @hand is none and @door_press is none and identical(@colony, old @colony)
 
   @hand = none
+  @door_press = none
 }
 
 // In a night, this pays for the move and makes it, or says why it can't.
@@ -268,6 +273,19 @@ spec fn costs_nothing(before: World, after: World) -> Bool {
 
 fn World.choose_door(edit self, door: DoorId) {
   if not @is_dawn() { @colony.choose_door(door) }
+}
+
+// Ends a short press, which picks its door.
+pub fn World.release_door(edit self) {
+  claim @door_press is none and costs_nothing(old self, self)
+  claim if not old @is_dawn() and old @door_press is some(pressed) {
+    @colony.next_door() == pressed.door
+      and @colony.pinned == (old @colony.pinned).filter(other => other != pressed.door)
+  } else {
+    identical(@colony, old @colony)
+  }
+
+  if @door_press.take() is some(pressed) { @choose_door(pressed.door) }
 }
 
 // Picks the first door after the lit one, by number, that isn't pinned.

@@ -2,14 +2,43 @@ import shading { vec2 }
 import ./rules/hex { Room, nest }
 import ./scene/paint { to_segment }
 
-test "pressing either arm's place chooses that door, and leaves the sugar alone" {
+test "a press on either arm's place chooses that door as it's released, and leaves the sugar alone" {
   var world = World(2)
   before = copy world.colony.sugar
   for k, door in copy world.colony.maze.doors {
     world.press(layout.along(if k % 2 == 0 { door.shut } else { door.open }, 0.5))
+    expect world.colony.next_door() == max(k - 1, 0)
+    world.release_door()
     world.drag(vec2(3, 0))
     expect world.colony.next_door() == k and world.colony.sugar == before
   }
+}
+
+test "a press that slides off its door does nothing, even if it comes back or reaches another" {
+  var world = World(2)
+  before = copy world.colony.sugar
+  world.press(world.barriers[3].hinge)
+  world.drag(vec2(3, 0))
+  world.drag(world.barriers[each(3, 4)].hinge)
+  world.release_door()
+  expect world.colony.next_door() == 0 and world.colony.sugar == before
+}
+
+test "a press can slide along its door, or slip a little way over the edge of it" {
+  var world = World(2)
+  door = copy world.colony.maze.doors[3]
+  var edge = copy world.barriers[3].hinge
+  while target_at(edge + vec2(0.01, 0), world.colony) == :door(3) { edge += vec2(0.01, 0) }
+  (to, lit) = each(
+    (layout.along(door.shut, 0.5), 3),
+    (layout.along(door.open, 0.5), 3),
+    (edge + vec2(0.1, 0), 3),
+    (edge + vec2(0.3, 0), 0),
+  )
+  world.press(edge)
+  world.drag(to)
+  world.release_door()
+  expect world.colony.next_door() == lit
 }
 
 test "a heap follows the pointer until it's let go" {
