@@ -4,6 +4,8 @@
 html, body { margin: 0; height: 100%; overflow: hidden; background: #07110f; }
 main { color: #eef0e6; }
 canvas { position: fixed; inset: 0; width: 100%; height: 100%; touch-action: none; }
+/* A long press pins a door, so a phone mustn't take it for a selection. */
+canvas { -webkit-user-select: none; user-select: none; -webkit-touch-callout: none; }
 .no-gpu { position: fixed; inset: 45% 1rem auto; text-align: center; }
 
 :root { --gold: #ffcf5c; --warned: #3b1a78e6; --shut-off: #8c2219e6; }

@@ -44,6 +44,7 @@ view Page() {
       on.pointermove={game.move_pointer(event)}
       on.pointerup={game.release(event)}
       on.pointercancel={game.cancel(event)}
+      on.contextmenu={game.refuse_menu(event)}
       on.pointerleave={game.lose_pointer()}
     ></canvas>
     if @has_gpu == false {

@@ -4,8 +4,8 @@ import ./player { best_door, best_move, hold, pick, run_to }
 import ./rules/hex { Room }
 import ./scene/layout { center }
 import ./viewing {
-  click_at, drag, figures, listed, look, open_night, open_world, redraw, saved_bests, ticks_of,
-  wait_for_tick,
+  click_at, drag, figures, listed, look, marked, open_night, open_world, point_at, redraw,
+  saved_bests, ticks_of, wait_for_tick,
 }
 import ./world { World }
 
@@ -67,6 +67,26 @@ test "left alone, night 1 is lost with 576 as the light warms, whatever else is 
   tab.press("escape")
   tab.click("Play again")
   expect card(tab) == [] and figures(tab) == ["1", "3:00", "0 of 700", "10 of 20"]
+}
+
+test "a pin wins night 1, dawn calls off a press and stops the keys, and the next try has no pin" {
+  set_time_limit(40m)
+  tab = open_night(1)
+  tab.press("h")
+  wait_for_tick(tab, dawn - 12)
+  point_at(tab, World(1).barriers[4].hinge)
+  tab.pointer_down()
+  expect card(tab) == []
+  wait(1s)
+  tab.pointer_up()
+  for key in ["h", "u"] {
+    tab.press(key)
+    expect marked(tab) == [1]
+  }
+
+  expect card(tab)[..2] == ["Night 1 is won", "799 of 700 grains delivered"]
+  tab.click("Play again")
+  expect marked(tab) == []
 }
 
 test "700 wins night 1, and neither a worse try nor a reload takes that away" {

@@ -17,6 +17,8 @@ const longest_frame_seconds = 0.1
 
 const hurried_speed = 3
 
+const long_press = 500ms
+
 pub var world = World.opening()
 pub var viewport = Viewport { size: vec2(1280, 720) }
 pub var is_paused = false
@@ -38,6 +40,10 @@ var pointer: Vec2? = none
 
 // Of several fingers, only the last to land can drag.
 var dragger: Int? = none
+
+// A browser may offer its menu after a long press has pinned a door, or as the finger lifts, so this
+// lasts until the next press.
+var was_door_pressed = false
 
 pub live hovered = if @pointer is some(point) {
   target_at(@viewport.to_world(point), @world.colony)
@@ -96,9 +102,24 @@ fn point_of(event: PointerEvent) -> Vec2 { vec2(F32(event.x), F32(event.y)) }
 fn place_of(event: PointerEvent) -> Vec2 { @viewport.to_world(point_of(event)) }
 
 pub fn press(event: PointerEvent) {
+  @was_door_pressed = false
   if event.button != 0 { return }
   @dragger = event.id
   @world.press(place_of(event))
+  @was_door_pressed = @world.door_press is not none
+  if @was_door_pressed { time_press() }
+}
+
+// This goes by real time, whatever the colony's speed. If the press has ended, it does nothing.
+action time_press() {
+  restart if running
+
+  await sleep(long_press)
+  @world.hold_door()
+}
+
+pub fn refuse_menu(event: PointerEvent) {
+  if @was_door_pressed { event.prevent_default() }
 }
 
 pub fn move_pointer(event: PointerEvent) {

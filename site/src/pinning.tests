@@ -6,8 +6,8 @@ import ./player { rooms_of, run_to }
 import ./rules/outlook
 import ./scene/layout { Viewport }
 import ./viewing {
-  figures, look_at_hour, marked, open_night, open_world, redraw, tall, ticks_of, wait_for_tick,
-  wide,
+  figures, look_at_hour, marked, open_night, open_world, point_at, redraw, tall, ticks_of,
+  wait_for_tick, wide,
 }
 import ./world { World }
 
@@ -47,6 +47,109 @@ test "H marks the lit door and lights the next, for no sparks, and the forecast 
   tab.key_up("h")
   expect marked(tab) == [3] and lit(tab) == [4] and figures(tab) == before
   expect tab.texts(css("#forecast")) == ["In 6 s, the lit door will {effects[1]}."]
+}
+
+fn put_finger(tab: BrowserTab, door: Int, finger: Int = 1) {
+  point = tall.to_window(posts[door - 1]).to_f64()
+  tab.finger_down(css("canvas"), point.x, point.y, finger: finger)
+}
+
+// Door 1 is lit, and has ten seconds to wait.
+fn open_on_a_phone() -> BrowserTab {
+  tab = open_night(1, viewport: tall)
+  wait_for_tick(tab, 5 * 60)
+  tab
+}
+
+test "in fast forward, a finger pins a door after half a second, and a shorter touch picks it" {
+  set_time_limit(5m)
+  tab = open_on_a_phone()
+  tab.press("f")
+  put_finger(tab, 4)
+  wait(200ms)
+  point = tall.to_window(posts[3]).to_f64()
+  tab.finger_move(css("canvas"), point.x + 3.0, point.y)
+  wait(280ms)
+  expect marked(tab) == []
+  wait(40ms)
+  expect marked(tab) == [4]
+  wait(80ms)
+  tab.finger_up()
+  expect marked(tab) == [4] and lit(tab, viewport: tall) == [1]
+
+  put_finger(tab, 6)
+  wait(300ms)
+  tab.finger_up()
+  expect lit(tab, viewport: tall) == [6] and marked(tab) == [4]
+
+  put_finger(tab, 7)
+  wait(300ms)
+  tab.cancel_touch()
+  expect lit(tab, viewport: tall) == [6] and marked(tab) == [4]
+}
+
+test "each touch is timed from its own start, and of two fingers only the last to land counts" {
+  set_time_limit(5m)
+  tab = open_on_a_phone()
+  tab.press("p")
+  put_finger(tab, 4)
+  wait(300ms)
+  put_finger(tab, 6, finger: 2)
+  wait(100ms)
+  tab.finger_up(finger: 1)
+  wait(380ms)
+  expect marked(tab) == []
+  wait(40ms)
+  tab.finger_up(finger: 2)
+  expect marked(tab) == [6] and lit(tab, viewport: tall) == [1]
+}
+
+fn press_for(tab: BrowserTab, door: Int, time: Duration) {
+  point_at(tab, posts[door - 1])
+  tab.pointer_down()
+  wait(time)
+  tab.pointer_up()
+}
+
+test "while paused, a long press pins or frees a door just once, and a short one frees and lights it" {
+  set_time_limit(5m)
+  tab = open_night(1)
+  wait_for_tick(tab, 5 * 60)
+  tab.press("p")
+  press_for(tab, 3, 1200ms)
+  expect marked(tab) == [3] and lit(tab) == [1]
+  tab.press("h")
+  press_for(tab, 1, 600ms)
+  expect marked(tab) == [3] and lit(tab) == [2]
+  press_for(tab, 3, 400ms)
+  expect marked(tab) == [] and lit(tab) == [3] and figures(tab)[3] == "10 of 20"
+}
+
+test "a press on a door is called off by sliding away, Escape, a heap, a dialog or a new maze" {
+  set_time_limit(10m)
+  tab = if each("night", "free play") == "night" { open_night(1) } else { open_world() }
+  wait_for_tick(tab, ticks_of(tab) + 5 * 60)
+  tab.press("p")
+  before = lit(tab)
+  for keys in ["", "escape", "s escape", "s", "l escape", "? escape"] {
+    for time in [100ms, 600ms] {
+      point_at(tab, posts[2])
+      tab.pointer_down()
+      for key in keys.words() { tab.press(key) }
+      if keys == "" { point_at(tab, posts[3]) }
+      wait(time)
+      tab.pointer_up()
+      expect marked(tab) == []
+    }
+  }
+
+  expect before.size == 1 and before != [3] and lit(tab) == before
+  if tab.is_disabled("New maze") { return }
+  point_at(tab, posts[2])
+  tab.pointer_down()
+  tab.press("n")
+  wait(600ms)
+  expect marked(tab) == []
 }
 
 test "D passes over pinned doors, and a new maze, a night and free play each start with none" {

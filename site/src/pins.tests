@@ -1,5 +1,6 @@
 // Pins, in a world with no page. Doors are numbered from 1 here, as they are for the player.
-import ./player { lit_door, pick, sparks_of }
+import ./player { lit_door, long_press, pick, sparks_of }
+import ./rules/colony { DoorId }
 import ./world { World }
 
 // Plays until a second of the colony's time, and lists the doors that turned.
@@ -43,6 +44,18 @@ test "with door 3 pinned at 39 seconds, door 4 takes its turn, and night 1 deliv
   expect world.colony.sugar.delivered == 625
 }
 
+test "doors 3 and 1 are freed together in that order, and night 1 delivers 726" {
+  var world = World.for_night(1)
+  long_press(edit world, 2)
+  expect pins(world) == [3] and lit(world) == 1
+  world.pin_lit_door()
+  expect turns_until(edit world, 50) == [2, 4, 5]
+  world.free_doors()
+  expect pins(world) == []
+  expect turns_until(edit world, 180) == [6, 7, 8, 2, 4, 5, 3, 1, 6]
+  expect world.colony.sugar.delivered == 726
+}
+
 test "a short press frees door 1 and lights it, and night 1 delivers 670" {
   var world = World.for_night(1)
   world.pin_lit_door()
@@ -51,6 +64,33 @@ test "a short press frees door 1 and lights it, and night 1 delivers 670" {
   expect pins(world) == [] and lit(world) == 1
   expect turns_until(edit world, 180) == [1, 3, 4, 5, 6, 7, 8, 2, 1, 3, 4]
   expect world.colony.sugar.delivered == 670
+}
+
+test "a long press frees door 1 to the back of the queue, and night 1 delivers 772" {
+  var world = World.for_night(1)
+  world.pin_lit_door()
+  expect turns_until(edit world, 20) == [2]
+  long_press(edit world, 0)
+  expect pins(world) == [] and lit(world) == 3
+  expect turns_until(edit world, 180) == [3, 4, 5, 6, 7, 8, 2, 1, 3, 4, 5]
+  expect world.colony.sugar.delivered == 772
+}
+
+test "dawn calls off a press on a door, and then no pin can be set or freed" {
+  var world = World.for_night(1)
+  world.pin_lit_door()
+  _ = turns_until(edit world, 179)
+  world.press(world.barriers[4].hinge)
+  expect turns_until(edit world, 180) == [6] and world.door_press is none
+  match each(0..5) {
+    0 => world.hold_door()
+    1 => world.pin_lit_door()
+    2 => world.free_doors()
+    3 => pick(edit world, 0)
+    else => long_press(edit world, 4)
+  }
+
+  expect pins(world) == [1] and lit(world) == 7
 }
 
 test "the key for another door passes over pins, even when that leaves one door or none" {
@@ -74,4 +114,61 @@ test "the key for another door passes over pins, even when that leaves one door 
   for _ in 0..2 { world.pin_lit_door() }
   world.choose_another_door()
   expect pins(world).size == 8 and turns_until(edit world, 31) == []
+}
+
+type Deed = short(DoorId) | long(DoorId) | key_h | key_u | key_d | wait_for_turn
+
+// A model from README.md's words. Each door has a number that says when it joined the queue or was
+// pinned, and the lit door is the unpinned one with the lowest.
+data Standing { is_pinned: Bool, since: Int }
+
+fn in_order(doors: [Standing], is_pinned: Bool) -> List<DoorId> {
+  List.filled_by<DoorId>(8, door => door)
+    .filter(door => doors[door].is_pinned == is_pinned)
+    .sorted_by(door => doors[door].since)
+}
+
+test "whatever the player does, the doors are pinned, lit and turned as a plain model says" (
+  deeds: [Deed; 24],
+) {
+  set_time_limit(5m)
+  var world = World(1), doors = List.filled_by(8, k => Standing { is_pinned: false, since: k })
+  for k, deed in deeds {
+    (now, next) = (10 * (k + 1), in_order(doors, false).first())
+    match deed {
+      :short(door) => {
+        pick(edit world, door)
+        doors[door] = Standing { is_pinned: false, since: -now }
+      }
+      :long(door) => {
+        long_press(edit world, door)
+        doors[door] = Standing { is_pinned: not doors[door].is_pinned, since: now }
+      }
+      :key_h => {
+        world.pin_lit_door()
+        if next is some(door) { doors[door] = Standing { is_pinned: true, since: now } }
+      }
+      :key_u => {
+        world.free_doors()
+        for place, door in in_order(doors, true) {
+          doors[door] = Standing { is_pinned: false, since: now + place }
+        }
+      }
+      :key_d => {
+        world.choose_another_door()
+        free = in_order(doors, false).sorted()
+        if next is some(door) {
+          doors[free.first_where(other => other > door) else free[0]].since = -now
+        }
+      }
+      :wait_for_turn => {
+        turns = turns_until(edit world, world.colony.ticks / 60 + 15)
+        expect turns == (if next is some(door) { [door + 1] } else { List<Int>() })
+        if next is some(door) { doors[door].since = now }
+      }
+    }
+
+    expect world.colony.pinned == in_order(doors, true)
+    expect world.colony.next_door() == in_order(doors, false).first()
+  }
 }

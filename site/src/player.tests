@@ -26,6 +26,12 @@ pub fn pick(edit world: World, door: DoorId) {
   world.release_door()
 }
 
+pub fn long_press(edit world: World, door: DoorId) {
+  world.press(world.barriers[door].hinge)
+  world.hold_door()
+  world.release_door()
+}
+
 pub fn run_to(edit world: World, tick: Int) {
   for _ in world.colony.ticks..tick { world.step() }
 }

@@ -3,7 +3,7 @@
 import shading { Vec2 }
 import ./hand { DoorPress, Hand, target_at }
 import ./rules/colony {
-  Colony, DoorId, ant_count, is_only_rearranged, only_doors_are_reordered, ticks_between_turns,
+  Colony, DoorId, ant_count, is_only_rearranged, is_pin_toggled, only_doors_are_reordered, ticks_between_turns,
 }
 import ./rules/digging { door_count }
 import ./rules/flow { Flow }
@@ -187,7 +187,7 @@ pub fn World.time(self) -> F32 {
 // ## The player
 
 // A press on bare ground fetches the nearest heap, so that sugar can be moved with one tap. One
-// on a door waits for `release_door`.
+// on a door waits for `release_door` or `hold_door`.
 pub fn World.press(edit self, point: Vec2) {
   @let_go()
   target = target_at(point, @colony) else return
@@ -288,6 +288,19 @@ pub fn World.release_door(edit self) {
   if @door_press.take() is some(pressed) { @choose_door(pressed.door) }
 }
 
+// Ends a long press, which pins its door or frees it, and doesn't pick it.
+pub fn World.hold_door(edit self) {
+  claim @door_press is none and costs_nothing(old self, self)
+  claim if not old @is_dawn() and old @door_press is some(pressed) {
+    is_pin_toggled(old @colony, @colony, pressed.door)
+  } else {
+    identical(@colony, old @colony)
+  }
+
+  pressed = @door_press.take() else return
+  if not @is_dawn() { @colony.toggle_pin(pressed.door) }
+}
+
 // Picks the first door after the lit one, by number, that isn't pinned.
 pub fn World.choose_another_door(edit self) {
   claim @colony.pinned == old @colony.pinned and costs_nothing(old self, self)
@@ -302,7 +315,7 @@ pub fn World.choose_another_door(edit self) {
 pub fn World.pin_lit_door(edit self) {
   claim costs_nothing(old self, self)
   claim if not old @is_dawn() and old @colony.next_door() is some(lit) {
-    @colony.pinned == old @colony.pinned + [lit]
+    @colony.pinned.has(lit) and is_pin_toggled(old @colony, @colony, lit)
   } else {
     identical(@colony, old @colony)
   }

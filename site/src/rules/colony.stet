@@ -214,14 +214,19 @@ pub fn Colony.choose_door(edit self, door: DoorId) {
   @queue.insert(0, door)
 }
 
-// A waiting door leaves the queue, and a pinned one joins the back of it.
-pub fn Colony.toggle_pin(edit self, door: DoorId) {
-  claim if (old @pinned).has(door) {
-    @pinned == (old @pinned).filter(other => other != door) and @queue == old @queue + [door]
+// A waiting door has left the queue, or a pinned one has joined the back of it.
+pub spec fn is_pin_toggled(before: Colony, after: Colony, door: DoorId) -> Bool {
+  if before.pinned.has(door) {
+    after.pinned == before.pinned.filter(other => other != door)
+      and after.queue == before.queue + [door]
   } else {
-    @queue == (old @queue).filter(other => other != door) and @pinned == old @pinned + [door]
+    after.queue == before.queue.filter(other => other != door)
+      and after.pinned == before.pinned + [door]
   }
+}
 
+pub fn Colony.toggle_pin(edit self, door: DoorId) {
+  claim is_pin_toggled(old self, self, door)
   claim only_doors_are_reordered(old self, self)
 
   if @pinned.has(door) {
