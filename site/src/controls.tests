@@ -66,6 +66,10 @@ test "the help opens and closes, and the bars fit a phone" {
   expect tab.is_visible("Yesterday's dead end is today's road")
   expect tab.has_text(role(:dialog), "Each of the seven lasts three minutes.")
   expect tab.has_text(role(:dialog), "Moving a heap costs 2 for each room of distance")
+  expect tab.has_text(role(:dialog), "Hold a press on a door for half a second")
+  tab.click(css("summary"))
+  expect tab.texts(css(".shortcuts dt"))[1..3] == ["Pin the lit door", "Free all pinned doors"]
+  expect tab.texts(css(".shortcuts dd"))[1..3] == ["H", "U"]
   tab.click("Back to the ants")
   expect not tab.is_visible("Yesterday's dead end is today's road")
 }

@@ -31,6 +31,10 @@ pub view Help(on.close, children: view()) {
         "Drag a heap to move it, or press a lane to fetch the nearest one. Press a door to have it swing next. The longer deliveries flow, the more of the garden flowers."
       </p>
       <p>
+        <b>"Pins. "</b>
+        "Hold a press on a door for half a second, and a blue pin keeps it as it stands, at no cost. Hold it again to send it to the back of the queue, or press it briefly to have it swing next. H pins the lit door, and U frees them all."
+      </p>
+      <p>
         <b>"Nights. "</b>
         "Each of the seven lasts three minutes. Have its quota of grains in the nest at dawn, and the next one opens."
       </p>
