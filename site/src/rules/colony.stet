@@ -193,6 +193,7 @@ pub fn Colony.next_door(self) -> DoorId? {
   claim (result is none) == (every door: DoorId { @pinned.has(door) })
   claim if result is some(door) { not @pinned.has(door) }
 
+  prove @queue.is_empty() or @queue.count_of(@queue[0]) > 0
   @queue.first()
 }
 
