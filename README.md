@@ -2,7 +2,7 @@
 
 Ants forage in a moonlit maze, drawn in the browser by WebGPU. One that finds sugar lays a golden trail on its way home, and one that comes back empty leaves a violet "no entry" sign at the fork. Every 15 seconds a door swings, shutting one passage and opening another, and old signs can become wrong. Workers obey them anyway. Eight cyan scouts go where they're told not to, and when one comes back with sugar, the signs on its way burst.
 
-**Drag a heap of sugar** to move it, or press a lane to fetch the nearest one. **Press a door** to have it swing next, and the bottom line says what that will do. Keep 240 grains a minute coming, and the garden flowers outward from the nest. When a heap runs out, a fresh one falls somewhere awkward. If a crowd can't get home, the top bar says why. There are buttons to pause, to fast forward and to dig a new maze, and `?` opens the help, which lists the keys.
+**Drag a heap of sugar** to move it, or press a lane to fetch the nearest one. **Press a door** to have it swing next, and the bottom line says what that will do. **Hold a press on a door** to pin it as it stands. Keep 240 grains a minute coming, and the garden flowers outward from the nest. When a heap runs out, a fresh one falls somewhere awkward. If a crowd can't get home, the top bar says why. There are buttons to pause, to fast forward and to dig a new maze, and `?` opens the help, which lists the keys.
 
 That's free play. **Nights**, or `L`, opens a game of seven nights, each with a quota to meet by dawn, in which moving sugar costs sparks that the scouts earn.
 
@@ -40,7 +40,7 @@ That's free play. **Nights**, or `L`, opens a game of seven nights, each with a 
 - **Keys.** `H` pins the lit door, and `U` frees all pinned doors. `D` passes over pinned doors.
 - **A pinned door never turns.** It leaves the queue, and the others keep their order. So pinning the lit door lights the one after it, and the forecast follows.
 - A door that's freed by a long press or by `U` joins the back of the queue. Several join in the order in which they were pinned.
-- A pinned door is plainly marked, on a phone too.
+- A pinned door is plainly marked, on a phone too, by a blue pin on its post.
 - **Pins cost nothing,** and pinning or freeing a door changes no ant, sign, heap or spark. They work in free play and in a night, paused or not, until dawn. Each new maze, night or free play starts with none.
 
 ## The rules that it keeps
@@ -56,7 +56,8 @@ The colony moves in ticks, 60 to the second. These are proved of the whole tick,
 - **Grains go from a heap to the nest.** An ant only gets one as it enters a heap's room, and keeps it until it enters the nest, where it counts once. A heap loses one grain for each empty ant that comes, and no others.
 - **Every ant takes one step in each tick.** It never jumps or gets into a wall. It pauses for at most a second on entering a room, and then leaves by an open branch if there is one.
 - **A shut door stops an ant** that hasn't yet reached it, which its feelers do about a third of the way along the passage. A door shuts just one passage, from both ends.
-- **Doors turn on the beat.** The one that's next turns every 15 seconds of the colony's time and goes to the back of the queue, and no other turns.
+- **Doors turn on the beat.** The one that's next turns every 15 seconds of the colony's time and goes to the back of the queue, and no other turns. A beat only passes with no turn if every door is pinned.
+- **A door never turns while it's pinned,** and a tick neither pins a door nor frees one.
 
 These are proved of each ant's own move, `Ant.step`, by the doors and signs as they stand at that moment:
 
@@ -66,10 +67,12 @@ These are proved of each ant's own move, `Ant.step`, by the doors and signs as t
 
 And these are proved of what happens around the ticks:
 
-- A new colony has every ant in the nest, and nothing tried, marked or fetched.
+- A new colony has every ant in the nest, no door pinned, and nothing tried, marked or fetched.
 - Each step of the world, `World.step`, changes the colony by exactly one tick, unless a night has reached its dawn. So all of the rules above hold in a night too.
 - The counts of ants that are shut in and held up by a sign are exact.
-- The player can only reorder the doors and move heaps, which changes no ant, scent, delivery or heap's size. A chosen door goes to the front, and the others keep their order. A heap can go in any room but the nest, its neighbors and another heap's room, and is never anywhere else.
+- The player can only reorder, pin and free the doors and move heaps, which turns no door and changes no ant, scent, delivery or heap's size. A chosen door is freed and goes to the front, and the others keep their order. A heap can go in any room but the nest, its neighbors and another heap's room, and is never anywhere else.
+- Each door is either pinned or in the queue, just once. Pinning one leaves the others in order, and doors that are freed without being picked join the back, in the order of their pins.
+- **Pinning or freeing a door changes no ant, sign, heap or spark.** Until dawn, the world's answer to a long press pins or frees just that door, to a short press picks it, to `H` pins the lit door, and to `U` frees them all. Its answer to `D` changes no pin.
 
 And these are proved of a world that's playing a night, and of the results:
 
@@ -97,10 +100,14 @@ And these are proved of a world that's playing a night, and of the results:
 - That each night can be won, and is lost if it's left alone.
 - Where the marker goes and what it says, what calls a move off, and that a night stands still under the list or the help.
 - The list, the card, a night's figures in the top bar, the spark that's seen to be won, and the morning light.
+- Telling a long press from a short one, what calls a press off, which door `D` picks, the pin's mark, and that a new maze or free play starts with no pins.
+- That a colony with no pins runs as it did before there were any. Each night, left alone, still delivers just what it did.
 - The score, the forecasts, the controls and the page's speed.
 - That the page shows a count just when it's 10 or more, and where it shows it.
 - That a sign which is noted as wiped is then seen to burst, and that dials and rings are upright.
 - The picture. Tests open the page on a software GPU, and look for the lanes, pebbles, nest, workers, scouts, grains, trails, signs, sparks, doors, heaps, flowers and fireflies. It hasn't been tried on a real GPU.
+
+No test can see a browser's menu. That the page refuses it after a press on a door was checked by hand in Chromium, and not on a real phone.
 
 ## Where the brief was silent
 
@@ -116,6 +123,10 @@ And these are proved of a world that's playing a night, and of the results:
 - A night's first result is a new best, even if it's lost, and a tie isn't.
 - The card stays until one of its offers is taken. Escape opens the list, and closing that goes back to the card.
 - If the browser won't save, the card says so, and the results last until the page is left. Tabs share their results, and keep the better of each.
+- All eight doors can be pinned. Then none is lit, `H` and `D` do nothing, and the forecast says that none will turn. The beat goes on, so a door that's freed turns at the next one.
+- Holding `H` down pins just one door. Like `D`, neither `H` nor `U` calls off a held move.
+- A press on a door is called off by Escape, a second press, lifting a heap, opening the list or the help, or dawn, and sliding back doesn't revive it. A slip of up to a fifth of a room never counts as sliding off.
+- A right click still opens the browser's menu.
 
 ## The code
 
