@@ -1,10 +1,10 @@
 h2 { outline: none; }
 p { margin: 8px 0; }
 b { margin-left: 4px; font-weight: 500; color: var(--gold); }
-footer { margin-top: 14px; }
+footer { margin-top: 16px; }
 
 /* The table scrolls sideways in a window that's too narrow, and a row's highlight overhangs it. */
-.scroller { margin: 0 -10px; padding: 0 10px 2px; overflow-x: auto; }
+.scroller { margin: 0 -10px; padding: 0 10px; overflow-x: auto; }
 table { width: 100%; min-width: 244px; table-layout: fixed; border-collapse: separate; border-spacing: 0; }
 th, td { height: auto; padding: 4px; text-align: right; white-space: nowrap; }
 :is(th, td):first-child { text-align: left; }
