@@ -41,8 +41,8 @@ var pointer: Vec2? = none
 // Of several fingers, only the last to land can drag.
 var dragger: Int? = none
 
-// A browser may offer its menu after a long press has pinned a door, or as the finger lifts, so this
-// lasts until the next press.
+// A browser may offer its menu after a long press has pinned a door, or as the finger lifts, so
+// this lasts until the next press.
 var was_door_pressed = false
 
 pub live hovered = if @pointer is some(point) {

@@ -43,7 +43,9 @@ pub fn listed(tab: BrowserTab) -> List<Text> { tab.texts(css("#nights tbody tr")
 
 // The doors that are marked as pinned, which are numbered from 1 here, as they are for the player.
 pub fn marked(tab: BrowserTab) -> List<Int> {
-  List.filled_by(8, k => k + 1).filter(number => tab.count(role(:img, "Door {number} is pinned")) > 0)
+  List
+    .filled_by(8, k => k + 1)
+    .filter(number => tab.count(role(:img, "Door {number} is pinned")) > 0)
 }
 
 // Presses a place and drags to another, without releasing.

@@ -3,7 +3,8 @@
 import shading { Vec2 }
 import ./hand { DoorPress, Hand, target_at }
 import ./rules/colony {
-  Colony, DoorId, ant_count, is_only_rearranged, is_pin_toggled, only_doors_are_reordered, ticks_between_turns,
+  Colony, DoorId, ant_count, is_only_rearranged, is_pin_toggled, only_doors_are_reordered,
+  ticks_between_turns,
 }
 import ./rules/digging { door_count }
 import ./rules/flow { Flow }
