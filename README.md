@@ -51,43 +51,47 @@ The colony moves in ticks, 60 to the second. These are proved of the whole tick,
 - **Workers avoid a warned branch whenever an unwarned one is open.** That holds each time a worker leaves a room, even on its way home.
 - **Turning a door never destroys an ant or a grain.** It changes neither at all. There are always 120 ants, eight of them scouts, and every grain that has been spilled is in a heap, in an ant's jaws or in the nest.
 - **Warnings fade slowly.** A new one has 100 seconds left, and each tick takes off just one tick. Nothing cuts one short but a scout that has just carried a grain through that very passage, on its way home.
-- **A sign only counts as burst** in a tick in which such a scout has come through its passage.
-- **Only an ant with a grain lays gold,** on each passage of its way home that it has just come through, and not on one where a door turned it back. Otherwise gold only fades, unless a new warning covers it.
+- **A sign only bursts** as a scout comes through its passage with a grain, on its way home.
+- **Only an ant with a grain lays gold.** It does so on each passage of its way home, as it comes out of the far end, and not if a door turns it back. Otherwise gold only fades, unless a new warning covers it.
 - **Grains go from a heap to the nest.** An ant only gets one as it enters a heap's room, and keeps it until it enters the nest, where it counts once. A heap loses one grain for each empty ant that comes, and no others.
 - **Every ant takes one step in each tick.** It never jumps or gets into a wall. It pauses for at most a second on entering a room, and then leaves by an open branch if there is one.
-- **A shut door stops an ant** that hasn't yet reached it, which its feelers do about a third of the way along the passage. A door shuts just one passage, from both ends.
+- **A shut door stops an ant** that hasn't yet reached it. An ant reaches a door about a third of the way along the passage. A door shuts just one passage, from both ends.
 - **Doors turn on the beat.** The one that's next turns every 15 seconds of the colony's time and goes to the back of the queue, and no other turns. A beat only passes with no turn if every door is pinned.
 - **A door never turns while it's pinned,** and a tick neither pins a door nor frees one.
 
 These are proved of each ant's own move, `Ant.step`, by the doors and signs as they stand at that moment:
 
 - **An ant with a grain that has a way home always takes it.** It leaves each room by the first step of a shortest way to the nest. Only shut doors, and for a worker the signs that face it, rule a way out.
-- It counts as on its way home, for laying gold and wiping signs, just when it left its last room like that. So an ant with no way home marks nothing.
-- Each standing sign that it wipes is noted for a burst, just once, and no other.
+- Only an ant that left its last room by that step counts as on its way home. So one with no way home lays no gold and wipes no sign.
+- Each sign that a scout wipes counts as exactly one burst, and no other sign does.
 
 And these are proved of what happens around the ticks:
 
 - A new colony has every ant in the nest, no door pinned, and nothing tried, marked or fetched.
 - Each step of the world, `World.step`, changes the colony by exactly one tick, unless a night has reached its dawn. So all of the rules above hold in a night too.
 - The counts of ants that are shut in and held up by a sign are exact.
-- The player can only reorder, pin and free the doors and move heaps, which turns no door and changes no ant, scent, delivery or heap's size. A chosen door is freed and goes to the front, and the others keep their order. A heap can go in any room but the nest, its neighbors and another heap's room, and is never anywhere else.
-- Each door is either pinned or in the queue, just once. Pinning one leaves the others in order, and doors that are freed without being picked join the back, in the order of their pins.
-- **Pinning or freeing a door changes no ant, sign, heap or spark.** Until dawn, the world's answer to a long press pins or frees just that door, to a short press picks it, to `H` pins the lit door, and to `U` frees them all. Its answer to `D` changes no pin.
+- The player can only pick, pin and free doors, and move heaps. None of that turns a door, or changes an ant, a scent, a delivery or a heap's size.
+- A heap can go in any room but the nest, its neighbors and another heap's room, and is never anywhere else.
+- Each door is either pinned or has one place in the queue. A door that's picked is freed and goes to the front, one that's pinned leaves the queue, and the others keep their order. Doors that are freed without being picked join the back, in the order of their pins.
+- **Pinning or freeing a door changes no ant, sign, heap or spark.**
+- Until dawn, a press that the page takes as long pins or frees just its door, and one that it takes as short picks it. `H` pins the lit door, `U` frees them all, and `D` changes no pin.
 
 And these are proved of a world that's playing a night, and of the results:
 
 - Night N starts with maze N's new colony and 10 sparks. It ends after exactly 180 seconds of ticks, and then nothing changes its colony or its sparks.
-- **No heap is moved without paying its whole price.** Whatever the player does, the sparks go down by 2 for each room of distance that a heap has moved, and by nothing else. A release moves the held heap to its marker just when the room is free and there are enough sparks, and otherwise changes nothing.
+- **No heap is moved without paying its whole price.** Whatever the player does, the sparks go down by 2 for each room of distance that a heap has moved, and by nothing else. A release moves the held heap to its marker if the room is free and there are enough sparks. Otherwise nothing moves and nothing is paid.
 - **Sparks stay between 0 and 20, and only come from bursts.** Each tick adds one for each sign that burst in it, up to 20.
 - Only a night at dawn has a result. That's the grains delivered, and it's a win just when they reach the quota.
-- **A best result never falls,** whether a result is recorded or another tab's are merged in. Recording a win opens the next night, and no other result opens any.
+- **A best result never falls while the page is open,** whether it records a result or takes in another tab's. A win opens the next night, and no other result opens any.
 
 ### Where the proofs stop
 
-- The ants move one after another within a tick. That a worker heeds the signs as they stand at its own move is proved of `Ant.step`. The tick's claim compares its start with its end, so it leaves out a sign that's laid or wiped in that same tick, and takes each ant's word for whether it's on its way home.
+- **The proofs begin once the page has read a press or a key.** Which door or heap a press lands on, whether it's long or short, and which key does what are only tested.
+- The queue's order is proved inside `Colony`. That the waiting doors are still in that order after a short press, `D` or `U` is only tested. Nor is it proved that moving sugar leaves the pins and the queue alone.
+- The ants move one after another, and three rules are proved of each ant's move but not of the whole tick: that an ant takes its way home, that a worker heeds a sign which was laid or wiped earlier in the same tick, and that each wiped sign counts as one burst. So it's only tested that each one earns exactly one spark.
 - The page's loop in game.stet, `World.run` and `World.opening` have no claims. So how many ticks they run, and that only "New maze", the list and the card replace the world, isn't proved. Nor is it proved that the page refuses to start a locked night, or that it saves and loads the results. Those are tested.
 - The claims about prices use the code's own `Room.distance_to`. That it's the fewest hops is only tested, against a search of each of the seven mazes.
-- The browser has no lock on what it saves, so if two tabs reach dawn within a few milliseconds, one may overwrite the other's result until that one next saves.
+- A saved best can fall. The browser has no lock on what it saves, so if two tabs reach dawn within a few milliseconds, one may overwrite the other's result. That result is lost unless its tab reaches another dawn.
 - That a heap which runs out is replaced in the same tick is checked on every call: the code panics if it finds no room. That it always finds one is only tested.
 - A proof says nothing of a call that panics or never ends. Some indexes and sums are only checked at run time, and it isn't proved that digging a maze or searching it ends.
 
@@ -100,7 +104,7 @@ And these are proved of a world that's playing a night, and of the results:
 - That each night can be won, and is lost if it's left alone.
 - Where the marker goes and what it says, what calls a move off, and that a night stands still under the list or the help.
 - The list, the card, a night's figures in the top bar, the spark that's seen to be won, and the morning light.
-- Telling a long press from a short one, what calls a press off, which door `D` picks, the pin's mark, and that a new maze or free play starts with no pins.
+- What calls a press off, which door `D` picks, the pin's mark, and that a new maze or free play starts with no pins.
 - That a colony with no pins runs as it did before there were any. Each night, left alone, still delivers just what it did.
 - The score, the forecasts, the controls and the page's speed.
 - That the page shows a count just when it's 10 or more, and where it shows it.
