@@ -51,3 +51,41 @@ The GPU's draw calls were skipped, so that the software GPU didn't set the pace.
 - Seventy nights of random presses, drags, keys and pins. Each tick was checked for lost ants or grains, a pinned door turning, a worker passing a sign, and wrong prices or sparks.
 - An hour left alone in each of 14 mazes, where deliveries never stopped for a minute. A quarter of an hour with all doors pinned, in 168 settings, where the longest wait for a delivery was 113 seconds while sugar and workers were in reach. In 364 settings of pinned doors, no sign went up on a road to sugar or a way home.
 - Mazes 1 to 3,000 were all dug, with 127 rooms and a place for each heap.
+
+## 2027-01-08, a second look (07a58c9)
+
+The code hasn't changed since the review above, so its two bugs stand. This one looked elsewhere, mostly with `stet build`'s site in Chromium, and with the GPU's draw calls skipped. Touch was emulated.
+
+### 1. A double click on "Play" spends the night's sparks on a move that nobody asked for
+
+- **Input.** In a window of 1280 by 800, with nothing saved, press "Nights", and double-click "Play" for night 1, at (755, 344). The clicks were 0.15 seconds apart. As a page test:
+
+      tab = open_world(viewport: tall)
+      tab.click("Nights")
+      box = tab.bounding_box(css("#nights tbody button"))
+      tab.click("Play night 1")
+      wait(150ms)
+      tab.point_at(css("canvas"), box.x + box.width / 2.0, box.y + box.height / 2.0)
+      tab.pointer_down()
+      tab.pointer_up()
+      expect figures(tab)[3] == "10 of 20"
+
+- **Right answer.** The night starts with 10 sparks and its heaps where they fell, as it does after one click. The player pressed a button twice, and chose no heap or room. README.md has a marker show the price before a move is paid for, and here it shows only for the length of a click.
+- **What it did.** A heap jumped five rooms to where the button had been, and the night stood at 3:00 with 0 sparks of 20. Nothing said why. Of the seven "Play" buttons, in windows of 1280 by 800 and 1920 by 1080 and by a double tap at 390 by 800, 17 of 21 cost from 4 to 10 sparks.
+- "Play again" on the card cost 8. So it isn't only the list.
+- **It also happens in a night that's under way,** where only starting over gets the sparks back. At 1280 by 800 in night 1, a double click on the help's "Back to the ants" cost all 10, and one on the list's "Back" cost 8.
+
+### For the owner to decide
+
+- **Escape doesn't call off a move while a tooltip shows.** In a night, press `S` and Left, rest the mouse on "Fast forward" or Tab to a button, and press Escape. The tooltip goes, but the marker stays until a second Escape. README.md says that Escape calls a move off, though it's usual for a tooltip to take it first.
+- **Holding `P` down pauses and resumes at each repeat of the key,** so a night may be running when it's let go. `H` ignores repeats.
+
+### What else was tried, and held
+
+- All seven nights left alone in Chromium, which gave the exact totals of the nights' ticket.
+- 1,260 random steps in paused nights, with three fingers, keys, canceled touches and turns of the phone. Each of the 37 moves came on a lift or Enter, and cost just what its marker said.
+- Starting a night and moving a marker by the keys alone. The arrows reach every free room, for each heap of each night.
+- One click or tap outside the list, which closes it and presses nothing under it. A right click during a drag, and a drag onto the buttons.
+- Losing the GPU during a drag, and a crash of the browser's GPU process. The night went on with its pin and its sparks.
+- Leaving the page and coming back by the Back button, which took in a result that had been saved meanwhile.
+- Half an hour of the colony's time, 100 new mazes, 100 resizes, and windows from 1 by 1 to 9,000 by 300. Nothing panicked, the script's memory stayed under 6 MB, and old textures were freed.
