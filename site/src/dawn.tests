@@ -4,7 +4,7 @@ import ./player { best_door, best_move, hold, pick, run_to }
 import ./rules/hex { Room }
 import ./scene/layout { center }
 import ./viewing {
-  click_at, drag, figures, listed, look, marked, open_night, open_world, point_at, redraw,
+  Pointer, click_at, drag, figures, listed, look, marked, open_night, open_world, point_at, redraw,
   saved_bests, ticks_of, wait_for_tick,
 }
 import ./world { World }
@@ -65,7 +65,7 @@ test "left alone, night 1 is lost with 576 as the light warms, whatever else is 
   tab.click("All nights")
   expect listed(tab)[..2] == ["1 700 576 Play", "2 850 – Locked"]
   tab.press("escape")
-  tab.click("Play again")
+  Pointer.mouse.double_click(tab, "Play again")
   expect card(tab) == [] and figures(tab) == ["1", "3:00", "0 of 700", "10 of 20"]
 }
 

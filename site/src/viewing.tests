@@ -2,21 +2,25 @@
 import math { tau }
 import shading { Vec2, vec2 }
 import test_tabs { BrowserTab, css, open_blank_tab, role, wait }
-import ./scene/layout { Viewport }
+import ./rules/hex { Room }
+import ./scene/layout { Viewport, center }
 import ./world { World }
 
 pub const wide = Viewport { size: vec2(900, 600) }
+pub const desk = Viewport { size: vec2(1280, 800) }
 pub const tall = Viewport { size: vec2(390, 800) }
 
 // The test's GPU is slow, so nothing is drawn but the first frames and those that `redraw` asks
-// for.
-pub fn open_world(viewport: Viewport = wide, saved: Str? = none) -> BrowserTab {
+// for. A test that never looks at the picture can do without those too.
+pub fn open_world(viewport: Viewport = wide, saved: Str? = none, is_drawn: Bool = true) -> BrowserTab {
   tab = open_blank_tab()
   if saved is not none { tab.store(:local, "nights", saved) }
   tab.add_gpu()
   tab.resize(viewport.size.x.to_int_clamped(1, 4000), viewport.size.y.to_int_clamped(1, 4000))
+  tab.set_gpu_drawing(is_drawn)
   tab.visit("/")
-  redraw(tab)
+  wait(50ms)
+  tab.set_gpu_drawing(false)
   tab
 }
 
@@ -27,9 +31,9 @@ pub fn saved_bests(bests: [Int]) -> Text {
 }
 
 // Each night before this one has been won.
-pub fn open_night(number: Int, viewport: Viewport = wide) -> BrowserTab {
+pub fn open_night(number: Int, viewport: Viewport = wide, is_drawn: Bool = true) -> BrowserTab {
   won = saved_bests(List.filled(number - 1, 2000))
-  tab = open_world(viewport: viewport, saved: if number > 1 { won } else { none })
+  tab = open_world(viewport: viewport, saved: if number > 1 { won } else { none }, is_drawn: is_drawn)
   tab.click("Nights")
   tab.click("Play night {number}")
   tab
@@ -59,6 +63,46 @@ pub fn click_at(tab: BrowserTab, place: Vec2) {
   point_at(tab, place)
   tab.pointer_down()
   tab.pointer_up()
+}
+
+pub type Pointer = mouse | finger
+
+// `point` is in the window, and has to be on the maze.
+pub fn Pointer.land(self, tab: BrowserTab, point: Vec2) {
+  if self == :finger { return tab.finger_down(css("canvas"), F64(point.x), F64(point.y)) }
+  tab.point_at(css("canvas"), F64(point.x), F64(point.y))
+  tab.pointer_down()
+}
+
+pub fn Pointer.lift(self, tab: BrowserTab) {
+  if self == :finger { tab.finger_up() } else { tab.pointer_up() }
+}
+
+pub fn Pointer.click(self, tab: BrowserTab, target: Str) {
+  if self == :finger { tab.tap(target) } else { tab.click(target) }
+}
+
+// The first click has to close a dialog, so that the second lands on the maze.
+pub fn Pointer.double_click(self, tab: BrowserTab, button: Str) {
+  point = middle_of(tab, button)
+  @click(tab, button)
+  wait(150ms)
+  @land(tab, point)
+  @lift(tab)
+}
+
+pub fn middle_of(tab: BrowserTab, target: Str) -> Vec2 {
+  box = tab.bounding_box(target)
+  vec2(F32(box.x + box.width / 2.0), F32(box.y + box.height / 2.0))
+}
+
+// The room that each heap is in, going by the label under it.
+pub fn heap_rooms(tab: BrowserTab, viewport: Viewport = wide) -> List<Room?> {
+  rooms = World(1).colony.maze.rooms()
+  tab.bounding_boxes(css("li[data-access]")).map(box => {
+    above = vec2(F32(box.x + box.width / 2.0), F32(box.y) - viewport.scale() * 0.36)
+    rooms.min_by(room => (viewport.to_window(center(room)) - above).length())
+  })
 }
 
 pub fn redraw(tab: BrowserTab) {
