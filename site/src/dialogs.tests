@@ -1,7 +1,10 @@
 // Presses that come just as a dialog opens or closes.
 import shading { vec2 }
 import test_tabs { BrowserTab, css, role, wait }
-import ./viewing { Pointer, desk, figures, heap_rooms, open_night, open_world, tall }
+import ./rules/hex { Room }
+import ./scene/layout { center }
+import ./viewing { Pointer, desk, figures, heap_rooms, marked, open_night, open_world, tall, wide }
+import ./world { World }
 
 with test_tabs
 
@@ -34,4 +37,128 @@ test "a double click or a double tap on the way back to a night costs nothing" {
     expect figures(tab)[3] == "10 of 20" and heap_rooms(tab, viewport: viewport) == before
     expect tab.texts(css("#price p")) == []
   }
+}
+
+// A way to leave a dialog, which `key` opens. With no button, it's a click outside the dialog.
+table Exit     | key: Str | button: Str? {
+  help_button  | "?"      | "Back to the ants"
+  outside_help | "?"      | none
+  list_button  | "l"      | "Back"
+  outside_list | "l"      | none
+  free_play    | "l"      | "Free play"
+  play         | "l"      | "Play night 1"
+}
+
+fn Exit.take_with(self, tab: BrowserTab, pointer: Pointer) {
+  tab.press(@key)
+  if @button is some(button) { return pointer.click(tab, button) }
+  if pointer == :finger {
+    tab.finger_down(role(:dialog), -40.0, 40.0)
+  } else {
+    tab.point_at(role(:dialog), -40.0, 40.0)
+    tab.pointer_down()
+  }
+
+  pointer.lift(tab)
+}
+
+type Gesture = drag_heap | press_lane | pick_door | pin_door
+
+// These are in maze 1.
+const first_heap = center(Room { column: 4, row: 2 })
+const free_room = Room { column: 2, row: 2 }
+const fourth_door = World(1).barriers[3].hinge
+
+fn Gesture.make(self, tab: BrowserTab, pointer: Pointer) {
+  (lane, door) = (wide.to_window(center(free_room)), wide.to_window(fourth_door))
+  match self {
+    :drag_heap => {
+      pointer.land(tab, wide.to_window(first_heap))
+      wait(1s)
+      pointer.slide(tab, lane)
+    }
+    :press_lane => pointer.land(tab, lane)
+    :pick_door => pointer.land(tab, door)
+    :pin_door => {
+      pointer.land(tab, door)
+      wait(1s)
+    }
+  }
+
+  pointer.lift(tab)
+}
+
+// Says which gestures have had their effect on a new maze 1. To find the lit door, it pins it.
+fn effects(tab: BrowserTab) -> List<Text> {
+  var seen = List<Text>()
+  if heap_rooms(tab).has(free_room) { seen.push("moved") }
+  if marked(tab) != [] { seen.push("pinned") }
+  tab.press("h")
+  if not marked(tab).has(1) { seen.push("picked") }
+  seen
+}
+
+table effect_of(gesture: Gesture) -> Text {
+  :drag_heap or :press_lane => "moved"
+  :pick_door                => "picked"
+  :pin_door                 => "pinned"
+}
+
+fn start_by_keys(tab: BrowserTab, button: Str) {
+  wait(500ms)
+  tab.press("l")
+  tab.press_in(button, "enter")
+}
+
+test "however a click closes a dialog, any press on the maze does nothing for just half a second" {
+  set_time_limit(20m)
+  (pointer, game) = each((Pointer.mouse, "Play night 1"), (Pointer.finger, "Free play"))
+  tab = open_world(is_drawn: false)
+  tab.set_frame_rate(4)
+  for exit in Exit.all {
+    for gesture in Gesture.all {
+      for gap in [499ms, 500ms] {
+        start_by_keys(tab, game)
+        exit.take_with(tab, pointer)
+        wait(gap)
+        gesture.make(tab, pointer)
+        expected = if gap < 500ms { List<Text>() } else { [effect_of(gesture)] }
+        expect (exit, gesture, effects(tab)) == (exit, gesture, expected)
+      }
+    }
+  }
+}
+
+test "a press works at once after a key closes a dialog, or a click that closes none" {
+  set_time_limit(10m)
+  tab = open_world(is_drawn: false)
+  tab.set_frame_rate(4)
+  for way in ["escape", "enter", "keys, then escape", "pause"] {
+    start_by_keys(tab, "Play night 1")
+    if way == "pause" { tab.click("Pause") } else { tab.press("?") }
+    if way == "keys, then escape" { tab.click(css("summary")) }
+    if way != "pause" {
+      tab.press(if way == "enter" { "enter" } else { "escape" })
+    }
+
+    Gesture.press_lane.make(tab, :mouse)
+    expect (way, effects(tab)) == (way, ["moved"])
+  }
+
+  start_by_keys(tab, "Free play")
+  tab.click("New maze")
+  Pointer.mouse.land(tab, wide.to_window(World(2).barriers[3].hinge))
+  wait(1s)
+  expect marked(tab) == [4]
+}
+
+test "keys work at once after a click closes a dialog, and a second click leaves their move alone" {
+  set_time_limit(10m)
+  tab = open_world(is_drawn: false)
+  Exit.play.take_with(tab, :mouse)
+  for key in "h s left left".words() { tab.press(key) }
+  Gesture.pick_door.make(tab, :mouse)
+  expect tab.texts(css("#price p")) == ["Pay 4 sparks"] and figures(tab)[3] == "10 of 20"
+  tab.press("enter")
+  expect marked(tab) == [1] and figures(tab)[3] == "6 of 20"
 }

@@ -74,6 +74,11 @@ pub fn Pointer.land(self, tab: BrowserTab, point: Vec2) {
   tab.pointer_down()
 }
 
+pub fn Pointer.slide(self, tab: BrowserTab, point: Vec2) {
+  (x, y) = (F64(point.x), F64(point.y))
+  if self == :finger { tab.finger_move(css("canvas"), x, y) } else { tab.point_at(css("canvas"), x, y) }
+}
+
 pub fn Pointer.lift(self, tab: BrowserTab) {
   if self == :finger { tab.finger_up() } else { tab.pointer_up() }
 }
