@@ -22,6 +22,12 @@ That's free play. **Nights**, or `L`, opens a game of seven nights, each with a 
 - "New maze" and a reload start the score afresh.
 - The label "behind a warning" looks at the shortest way only, and the forecast adds up its steps over the heaps.
 
+### Presses
+
+Times are real, and go by when a finger or a button went down or up, however busy the page is.
+
+- **A double click that closes a dialog never acts on the maze.** After a click or a tap closes the help, the list or the card, a press that begins on the maze within half a second does nothing, however long it lasts. That holds for heaps, lanes and doors, in free play too. Keys work at once.
+
 ### Seven nights
 
 - **Choosing.** The page opens in free play. "Nights" lists the seven nights with their quotas and best results, and offers free play, which starts afresh in the maze on show. Each night after the first is locked until the one before is won.
@@ -118,6 +124,7 @@ No test can see a browser's menu. That the page refuses it after a press on a do
 - The way that a worker came counts as an open branch, so it turns back if everything ahead is warned. If that's warned too, or every way out of the nest is, it goes on past a sign.
 - An ant only warns of a branch if it knows of nothing unwarned down there. Being turned back by a door counts as trying.
 - Left alone, the doors take turns. Sugar can't be put in the nest or next to it.
+- Only a click or a tap starts the half second in which the maze can't be pressed, and one outside the help or the list counts. After Escape or Enter there's no wait. A second click that comes later than that is a press like any other.
 - The notice of a crowd takes the place of the line under the title, or on a phone of the title, so the maze keeps its size.
 - An arrow key carries a lifted heap to the first free room in that direction, over the nest or another heap. In a night it carries the marker in the same way.
 - The marker goes to the free room that's nearest the pointer, as a heap does in free play. So its room is only ever taken because fresh sugar has fallen there since.

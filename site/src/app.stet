@@ -1,6 +1,7 @@
 // The page: a canvas that fills the window, and the controls that lie over it.
 import browser
 import gpu
+import ./clicks
 import ./game
 import ./panels/controls { Controls, press_key }
 import ./panels/forecast { DoorForecast }
@@ -55,7 +56,11 @@ view Page() {
       <Pins/>
       <Prizes/>
       <PriceTag/>
-      <footer><DoorForecast/><Legend/><Controls/></footer>
+      <footer on.mount={clicks.listen_to(element)} on.pointerup={clicks.note_lift(event.time_stamp)}>
+        <DoorForecast/>
+        <Legend/>
+        <Controls/>
+      </footer>
     }
   </main>
 }

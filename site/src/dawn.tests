@@ -93,7 +93,7 @@ test "700 wins night 1, and neither a worse try nor a reload takes that away" {
   set_time_limit(40m)
   tab = open_world(saved: saved_bests([699]))
   tab.press("l")
-  tab.click("Play night 1")
+  tab.press_in("Play night 1", "enter")
   open_for_700(tab)
   hurry_to_dawn(tab)
   expect card(tab)[..4]

@@ -67,10 +67,10 @@ type Gesture = drag_heap | press_lane | pick_door | pin_door
 // These are in maze 1.
 const first_heap = center(Room { column: 4, row: 2 })
 const free_room = Room { column: 2, row: 2 }
-const fourth_door = World(1).barriers[3].hinge
+const last_door = World(1).barriers[7].hinge
 
 fn Gesture.make(self, tab: BrowserTab, pointer: Pointer) {
-  (lane, door) = (wide.to_window(center(free_room)), wide.to_window(fourth_door))
+  (lane, door) = (wide.to_window(center(free_room)), wide.to_window(last_door))
   match self {
     :drag_heap => {
       pointer.land(tab, wide.to_window(first_heap))
@@ -88,13 +88,15 @@ fn Gesture.make(self, tab: BrowserTab, pointer: Pointer) {
   pointer.lift(tab)
 }
 
-// Says which gestures have had their effect on a new maze 1. To find the lit door, it pins it.
+// Says which gestures have had their effect on maze 1. To find the lit door, it pins it for a
+// moment.
 fn effects(tab: BrowserTab) -> List<Text> {
   var seen = List<Text>()
   if heap_rooms(tab).has(free_room) { seen.push("moved") }
-  if marked(tab) != [] { seen.push("pinned") }
+  if tab.count(css(".pin")) > 0 { seen.push("pinned") }
   tab.press("h")
-  if not marked(tab).has(1) { seen.push("picked") }
+  if tab.count(role(:img, "Door 8 is pinned")) > 0 and seen == [] { seen.push("picked") }
+  tab.press("u")
   seen
 }
 
@@ -115,17 +117,20 @@ test "however a click closes a dialog, any press on the maze does nothing for ju
   (pointer, game) = each((Pointer.mouse, "Play night 1"), (Pointer.finger, "Free play"))
   tab = open_world(is_drawn: false)
   tab.set_frame_rate(4)
-  for exit in Exit.all {
+  for k, exit in Exit.all {
+    start_by_keys(tab, game)
     for gesture in Gesture.all {
-      for gap in [499ms, 500ms] {
-        start_by_keys(tab, game)
-        exit.take_with(tab, pointer)
-        wait(gap)
-        gesture.make(tab, pointer)
-        expected = if gap < 500ms { List<Text>() } else { [effect_of(gesture)] }
-        expect (exit, gesture, effects(tab)) == (exit, gesture, expected)
-      }
+      exit.take_with(tab, pointer)
+      wait(499ms)
+      gesture.make(tab, pointer)
+      expect (exit, gesture, effects(tab)) == (exit, gesture, List<Text>())
     }
+
+    gesture = Gesture.all[k % 4]
+    exit.take_with(tab, pointer)
+    wait(500ms)
+    gesture.make(tab, pointer)
+    expect (exit, effects(tab)) == (exit, [effect_of(gesture)])
   }
 }
 

@@ -2,6 +2,7 @@
 import browser
 import graphics
 import shading { Vec2, vec2 }
+import ./clicks { time_of }
 import ./hand { target_at }
 import ./progress
 import ./rules/hex { Room }
@@ -41,9 +42,9 @@ var pointer: Vec2? = none
 // Of several fingers, only the last to land can drag.
 var dragger: Int? = none
 
-// A browser may offer its menu after a long press has pinned a door, or as the finger lifts, so
-// this lasts until the next press.
-var was_door_pressed = false
+// A browser may offer its menu after a long press has pinned a door or been ignored, or as the finger
+// lifts, so this lasts until the next press.
+var is_menu_refused = false
 
 pub live hovered = if @pointer is some(point) {
   target_at(@viewport.to_world(point), @world.colony)
@@ -102,12 +103,17 @@ fn point_of(event: PointerEvent) -> Vec2 { vec2(F32(event.x), F32(event.y)) }
 fn place_of(event: PointerEvent) -> Vec2 { @viewport.to_world(point_of(event)) }
 
 pub fn press(event: PointerEvent) {
-  @was_door_pressed = false
+  @is_menu_refused = false
   if event.button != 0 { return }
+  if clicks.is_too_soon(time_of(event.time_stamp)) {
+    @is_menu_refused = true
+    return
+  }
+
   @dragger = event.id
   @world.press(place_of(event))
-  @was_door_pressed = @world.door_press is not none
-  if @was_door_pressed { time_press() }
+  @is_menu_refused = @world.door_press is not none
+  if @world.door_press is not none { time_press() }
 }
 
 // This goes by real time, whatever the colony's speed. If the press has ended, it does nothing.
@@ -119,7 +125,7 @@ action time_press() {
 }
 
 pub fn refuse_menu(event: PointerEvent) {
-  if @was_door_pressed { event.prevent_default() }
+  if @is_menu_refused { event.prevent_default() }
 }
 
 pub fn move_pointer(event: PointerEvent) {
@@ -173,14 +179,17 @@ pub fn show_dialog(wanted: Dialog) {
   if @is_night or @world.door_press is not none { let_go() }
 }
 
-pub fn close_dialog() { @open_dialog = none }
+pub fn close_dialog() {
+  if @open_dialog is not none or @outcome is not none { clicks.note_dialog_closed() }
+  @open_dialog = none
+}
 
 fn start(take fresh: World) {
+  close_dialog()
   @world = fresh
   @is_paused = false
   @refused = none
   @outcome = none
-  close_dialog()
 }
 
 pub fn start_next_maze() {

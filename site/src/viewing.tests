@@ -30,12 +30,12 @@ pub fn saved_bests(bests: [Int]) -> Text {
   "\{\"bests\":[{each_night.join(",")}]}"
 }
 
-// Each night before this one has been won.
+// Each night before this one has been won. It's started by a key, so the maze can be pressed at once.
 pub fn open_night(number: Int, viewport: Viewport = wide, is_drawn: Bool = true) -> BrowserTab {
   won = saved_bests(List.filled(number - 1, 2000))
   tab = open_world(viewport: viewport, saved: if number > 1 { won } else { none }, is_drawn: is_drawn)
   tab.click("Nights")
-  tab.click("Play night {number}")
+  tab.press_in("Play night {number}", "enter")
   tab
 }
 
