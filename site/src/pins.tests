@@ -76,6 +76,17 @@ test "a long press frees door 1 to the back of the queue, and night 1 delivers 7
   expect world.colony.sugar.delivered == 772
 }
 
+test "after H eight times, door 8 is still lit and takes every turn, and the night is lost" {
+  (night, delivered) = each((1, 530), (2, 723))
+  var world = World.for_night(night)
+  for _ in 0..8 { world.pin_lit_door() }
+  expect pins(world) == [1, 2, 3, 4, 5, 6, 7] and lit(world) == 8
+  long_press(edit world, 7)
+  expect pins(world) == [1, 2, 3, 4, 5, 6, 7] and lit(world) == 8
+  expect turns_until(edit world, 180) == List.filled(12, 8)
+  expect world.colony.sugar.delivered == delivered
+}
+
 test "dawn calls off a press on a door, and then no pin can be set or freed" {
   var world = World.for_night(1)
   world.pin_lit_door()
