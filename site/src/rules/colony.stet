@@ -32,6 +32,8 @@ pub type Colony {
   claim @maze.doors.size == door_count
   // Each door is either pinned or waiting, and has just one place.
   claim every door: DoorId { @queue.count_of(door) + @pinned.count_of(door) == 1 }
+  // Whatever the player does, some door is left to turn.
+  claim not @queue.is_empty()
   // A door never turns while it's pinned.
   claim every method {
     every door in old @pinned { @maze.doors[door] == (old @maze).doors[door] }
@@ -113,8 +115,8 @@ pub fn Colony.step(edit self) {
   claim @ticks == old @ticks + 1
   claim identical(@maze.dug, old @maze.dug)
 
-  // On the beat, the next door turns and goes to the back of the queue, unless they're all pinned.
-  claim @pinned == old @pinned
+  // On every beat, the next door turns and goes to the back of the queue.
+  claim @pinned == old @pinned and old @next_door() is not none
   claim if is_on_beat and old @next_door() is some(due) {
     @queue == (old @queue)[1..] + [due]
   } else {
