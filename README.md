@@ -45,6 +45,7 @@ Times are real, and go by when a finger or a button went down or up, however bus
 - **A short press** picks the door as it's released, and frees it if it's pinned. A press that's canceled or slides off the door first does nothing.
 - **Keys.** `H` pins the lit door, and `U` frees all pinned doors. `D` passes over pinned doors.
 - **A pinned door never turns.** It leaves the queue, and the others keep their order. So pinning the lit door lights the one after it, and the forecast follows.
+- **The last free door can't be pinned,** by `H` or by a long press, so one door turns every 15 seconds whatever the player does. The attempt changes nothing, and the page says why, without hiding the forecast.
 - A door that's freed by a long press or by `U` joins the back of the queue. Several join in the order in which they were pinned.
 - A pinned door is plainly marked, on a phone too, by a blue pin on its post.
 - **Pins cost nothing,** and pinning or freeing a door changes no ant, sign, heap or spark. They work in free play and in a night, paused or not, until dawn. Each new maze, night or free play starts with none.
@@ -62,7 +63,7 @@ The colony moves in ticks, 60 to the second. These are proved of the whole tick,
 - **Grains go from a heap to the nest.** An ant only gets one as it enters a heap's room, and keeps it until it enters the nest, where it counts once. A heap loses one grain for each empty ant that comes, and no others.
 - **Every ant takes one step in each tick.** It never jumps or gets into a wall. It pauses for at most a second on entering a room, and then leaves by an open branch if there is one.
 - **A shut door stops an ant** that hasn't yet reached it. An ant reaches a door about a third of the way along the passage. A door shuts just one passage, from both ends.
-- **Doors turn on the beat.** The one that's next turns every 15 seconds of the colony's time and goes to the back of the queue, and no other turns. A beat only passes with no turn if every door is pinned.
+- **Doors turn on the beat.** The one that's next turns every 15 seconds of the colony's time and goes to the back of the queue, and no other turns. There's always a next door, whatever the player does, and it's never a pinned one.
 - **A door never turns while it's pinned,** and a tick neither pins a door nor frees one.
 
 These are proved of each ant's own move, `Ant.step`, by the doors and signs as they stand at that moment:
@@ -78,9 +79,9 @@ And these are proved of what happens around the ticks:
 - The counts of ants that are shut in and held up by a sign are exact.
 - The player can only pick, pin and free doors, and move heaps. None of that turns a door, or changes an ant, a scent, a delivery or a heap's size.
 - A heap can go in any room but the nest, its neighbors and another heap's room, and is never anywhere else.
-- Each door is either pinned or has one place in the queue. A door that's picked is freed and goes to the front, one that's pinned leaves the queue, and the others keep their order. Doors that are freed without being picked join the back, in the order of their pins.
+- Each door is either pinned or has one place in the queue. A door that's picked is freed and goes to the front, one that's pinned leaves the queue, and the others keep their order. Doors that are freed without being picked join the back, in the order of their pins. A pin is refused just when every other door is pinned, and then the colony doesn't change.
 - **Pinning or freeing a door changes no ant, sign, heap or spark.**
-- Until dawn, a press that the page takes as long pins or frees just its door, and one that it takes as short picks it. `H` pins the lit door, `U` frees them all, and `D` changes no pin.
+- Until dawn, a press that the page takes as long pins or frees just its door, and one that it takes as short picks it. `H` pins the lit door, `U` frees them all, and `D` changes no pin. Neither a press nor `H` pins the last free door.
 
 And these are proved of a world that's playing a night, and of the results:
 
@@ -110,7 +111,7 @@ And these are proved of a world that's playing a night, and of the results:
 - That each night can be won, and is lost if it's left alone.
 - Where the marker goes and what it says, what calls a move off, and that a night stands still under the list or the help.
 - The list, the card, a night's figures in the top bar, the spark that's seen to be won, and the morning light.
-- What calls a press off, which door `D` picks, the pin's mark, and that a new maze or free play starts with no pins.
+- What calls a press off, which door `D` picks, the pin's mark, what the page says of a pin that it refuses, and that a new maze or free play starts with no pins.
 - That a colony with no pins runs as it did before there were any. Each night, left alone, still delivers just what it did.
 - The score, the forecasts, the controls and the page's speed.
 - That the page shows a count just when it's 10 or more, and where it shows it.
@@ -134,7 +135,7 @@ No test can see a browser's menu. That the page refuses it after a press on a do
 - A night's first result is a new best, even if it's lost, and a tie isn't.
 - The card stays until one of its offers is taken. Escape opens the list, and closing that goes back to the card.
 - If the browser won't save, the card says so, and the results last until the page is left. Tabs share their results, and keep the better of each.
-- All eight doors can be pinned. Then none is lit, `H` and `D` do nothing, and the forecast says that none will turn. The beat goes on, so a door that's freed turns at the next one.
+- The reason for a refused pin stays above the door for four seconds, or until a door is freed or picked. With seven doors pinned, `D` does nothing.
 - Holding `H` down pins just one door. Like `D`, neither `H` nor `U` calls off a held move.
 - A press on a door is called off by Escape, a second press, lifting a heap, opening the list or the help, or dawn, and sliding back doesn't revive it. A slip of up to a fifth of a room never counts as sliding off.
 - A right click still opens the browser's menu.

@@ -7,7 +7,7 @@ import ./panels/controls { Controls, press_key }
 import ./panels/forecast { DoorForecast }
 import ./panels/help { Legend }
 import ./panels/labels { HeapLabels }
-import ./panels/pins { Pins }
+import ./panels/pins { PinRefusal, Pins }
 import ./panels/prices { PriceTag, Prizes }
 import ./panels/score { Score }
 
@@ -55,8 +55,12 @@ view Page() {
       <HeapLabels/>
       <Pins/>
       <Prizes/>
+      <PinRefusal/>
       <PriceTag/>
-      <footer on.mount={clicks.listen_to(element)} on.pointerup={clicks.note_lift(event.time_stamp)}>
+      <footer
+        on.mount={clicks.listen_to(element)}
+        on.pointerup={clicks.note_lift(event.time_stamp)}
+      >
         <DoorForecast/>
         <Legend/>
         <Controls/>

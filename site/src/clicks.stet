@@ -15,8 +15,8 @@ pub fn time_of(stamp: F64) -> Duration {
   Duration.from_float_seconds(stamp / 1000.0) else panic("a time stamp is a small number")
 }
 
-// `controls` holds every button and dialog. A dialog keeps its keys to itself, so this hears them on
-// their way in.
+// `controls` holds every button and dialog. A dialog keeps its keys to itself, so this hears them
+// on their way in.
 pub fn listen_to(controls: HTMLElement) {
   controls.on_keydown(_ => @clicked_at = none, capture: true)
 }

@@ -67,6 +67,7 @@ test "the help opens and closes, and the bars fit a phone" {
   expect tab.has_text(role(:dialog), "Each of the seven lasts three minutes.")
   expect tab.has_text(role(:dialog), "Moving a heap costs 2 for each room of distance")
   expect tab.has_text(role(:dialog), "Hold a press on a door for half a second")
+  expect tab.has_text(role(:dialog), "the last free door can't be pinned")
   tab.click(css("summary"))
   expect tab.texts(css(".shortcuts dt"))[1..3] == ["Pin the lit door", "Free all pinned doors"]
   expect tab.texts(css(".shortcuts dd"))[1..3] == ["H", "U"]

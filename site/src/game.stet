@@ -20,6 +20,9 @@ const hurried_speed = 3
 
 const long_press = 500ms
 
+// How long the page says why it refused a move or a pin.
+const refusal_time = 4s
+
 pub var world = World.opening()
 pub var viewport = Viewport { size: vec2(1280, 720) }
 pub var is_paused = false
@@ -42,8 +45,8 @@ var pointer: Vec2? = none
 // Of several fingers, only the last to land can drag.
 var dragger: Int? = none
 
-// A browser may offer its menu after a long press has pinned a door or been ignored, or as the finger
-// lifts, so this lasts until the next press.
+// A browser may offer its menu after a long press has pinned a door or been ignored, or as the
+// finger lifts, so this lasts until the next press.
 var is_menu_refused = false
 
 pub live hovered = if @pointer is some(point) {
@@ -158,7 +161,7 @@ action show_refusal(room: Room, why: Refusal) {
   restart if running
 
   @refused = (room, why)
-  await sleep(4s)
+  await sleep(refusal_time)
   @refused = none
 }
 
@@ -205,6 +208,14 @@ pub fn start_night(number: NightNumber) {
 pub fn choose_another_door() { @world.choose_another_door() }
 
 pub fn pin_lit_door() { @world.pin_lit_door() }
+
+task forget_refused_pins {
+  run while @world.refused_pins > 0
+  restart on @world.refused_pins
+
+  await sleep(refusal_time)
+  @world.forget_refused_pins()
+}
 
 pub fn free_doors() { @world.free_doors() }
 

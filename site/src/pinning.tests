@@ -6,7 +6,7 @@ import ./player { rooms_of, run_to }
 import ./rules/outlook
 import ./scene/layout { Viewport }
 import ./viewing {
-  figures, look_at_hour, marked, open_night, open_world, point_at, redraw, tall, ticks_of,
+  Pointer, figures, look_at_hour, marked, open_night, open_world, point_at, redraw, tall, ticks_of,
   wait_for_tick, wide,
 }
 import ./world { World }
@@ -175,20 +175,55 @@ test "D passes over pinned doors, and a new maze, a night and free play each sta
   expect marked(tab) == []
 }
 
-test "with every door pinned, each has a pin on its post and none is lit, until U frees them" {
-  set_time_limit(5m)
+fn refusal(tab: BrowserTab) -> List<Text> { tab.texts(css("#pin-refusal p")) }
+
+const last_door_refused = "The last free door can't be pinned."
+
+test "seven doors can be pinned, and the page says why the eighth can't, clear of the forecast" {
+  set_time_limit(10m)
   viewport = each(wide, tall, Viewport { size: vec2(320, 640) })
   tab = open_night(1, viewport: viewport)
   wait_for_tick(tab, 5 * 60)
-  for key in "p h h h h h h h h h d".words() { tab.press(key) }
-  expect tab.texts(css("#forecast")) == ["Every door is pinned, so none will turn."]
+  for key in "p h h h h h h h".words() { tab.press(key) }
+  expect refusal(tab) == []
+  for key in "h d".words() { tab.press(key) }
+  effect = describe(outlook.forecast(World(1).colony.maze, 7, rooms_of(World(1))))
+  expect tab.texts(css("#forecast")) == ["In 10 s, the lit door will {effect}."]
+  expect refusal(tab) == [last_door_refused]
+  notice = tab.bounding_box(css("#pin-refusal p"))
+  expect notice.x >= 0.0 and notice.x + notice.width <= F64(viewport.size.x)
+  expect notice.y >= 0.0 and notice.y + notice.height <= tab.bounding_box(css("main > footer")).y
+
   boxes = tab.bounding_boxes(css(".pin"))
-  expect boxes.size == 8 and lit(tab, viewport: viewport) == []
+  expect boxes.size == 7 and lit(tab, viewport: viewport) == [8]
   for k, box in boxes {
     middle = vec2(F32(box.x + box.width / 2.0), F32(box.y + box.height / 2.0))
     expect (middle - viewport.to_window(posts[k])).length() < 1 and box.width >= 20.0
   }
 
+  // Each refusal is told of for four seconds.
+  Pointer.finger.land(tab, viewport.to_window(posts[7]))
+  wait(600ms)
+  tab.finger_up()
+  wait(3800ms)
+  expect refusal(tab) == [last_door_refused] and marked(tab) == [1, 2, 3, 4, 5, 6, 7]
+  wait(200ms)
+  expect refusal(tab) == []
+}
+
+test "once another door is freed the last one can be pinned, and then that other can't" {
+  set_time_limit(5m)
+  tab = open_world()
+  tab.press("l")
+  tab.press_in("Free play", "enter")
+  wait_for_tick(tab, 5 * 60)
+  for key in "p h h h h h h h h".words() { tab.press(key) }
+  press_for(tab, 3, 600ms)
+  expect marked(tab) == [1, 2, 4, 5, 6, 7] and lit(tab) == [8] and refusal(tab) == []
+  tab.press("h")
+  expect marked(tab) == [1, 2, 4, 5, 6, 7, 8] and lit(tab) == [3] and refusal(tab) == []
+  tab.press("h")
+  expect marked(tab) == [1, 2, 4, 5, 6, 7, 8] and refusal(tab) == [last_door_refused]
   tab.press("u")
-  expect marked(tab) == [] and lit(tab, viewport: viewport) == [1]
+  expect refusal(tab) == [] and marked(tab) == [] and lit(tab) == [3]
 }

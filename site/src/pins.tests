@@ -104,7 +104,7 @@ test "dawn calls off a press on a door, and then no pin can be set or freed" {
   expect pins(world) == [1] and lit(world) == 7
 }
 
-test "the key for another door passes over pins, even when that leaves one door or none" {
+test "the key for another door passes over pins, even when that leaves one door" {
   var world = World(1), lights = List<Int>()
   for _ in 0..2 {
     world.choose_another_door()
@@ -124,7 +124,7 @@ test "the key for another door passes over pins, even when that leaves one door 
   expect lit(world) == last and pins(world).size == 7
   for _ in 0..2 { world.pin_lit_door() }
   world.choose_another_door()
-  expect pins(world).size == 8 and turns_until(edit world, 31) == []
+  expect pins(world).size == 7 and turns_until(edit world, 31) == [last, last]
 }
 
 type Deed = short(DoorId) | long(DoorId) | key_h | key_u | key_d | wait_for_turn
@@ -140,12 +140,14 @@ fn in_order(doors: [Standing], is_pinned: Bool) -> List<DoorId> {
 }
 
 test "whatever the player does, the doors are pinned, lit and turned as a plain model says" (
+  first_pins: DoorId,
   deeds: [Deed; 24],
 ) {
   set_time_limit(5m)
   var world = World(1), doors = List.filled_by(8, k => Standing { is_pinned: false, since: k })
-  for k, deed in deeds {
-    (now, next) = (10 * (k + 1), in_order(doors, false).first())
+  for k, deed in List.filled(first_pins, Deed.key_h) + deeds[..] {
+    (now, free) = (10 * (k + 1), in_order(doors, false))
+    next = free[0]
     match deed {
       :short(door) => {
         pick(edit world, door)
@@ -153,11 +155,13 @@ test "whatever the player does, the doors are pinned, lit and turned as a plain 
       }
       :long(door) => {
         long_press(edit world, door)
-        doors[door] = Standing { is_pinned: not doors[door].is_pinned, since: now }
+        if free != [door] {
+          doors[door] = Standing { is_pinned: not doors[door].is_pinned, since: now }
+        }
       }
       :key_h => {
         world.pin_lit_door()
-        if next is some(door) { doors[door] = Standing { is_pinned: true, since: now } }
+        if free.size > 1 { doors[next] = Standing { is_pinned: true, since: now } }
       }
       :key_u => {
         world.free_doors()
@@ -167,19 +171,16 @@ test "whatever the player does, the doors are pinned, lit and turned as a plain 
       }
       :key_d => {
         world.choose_another_door()
-        free = in_order(doors, false).sorted()
-        if next is some(door) {
-          doors[free.first_where(other => other > door) else free[0]].since = -now
-        }
+        by_number = free.sorted()
+        doors[by_number.first_where(other => other > next) else by_number[0]].since = -now
       }
       :wait_for_turn => {
-        turns = turns_until(edit world, world.colony.ticks / 60 + 15)
-        expect turns == (if next is some(door) { [door + 1] } else { List<Int>() })
-        if next is some(door) { doors[door].since = now }
+        expect turns_until(edit world, world.colony.ticks / 60 + 15) == [next + 1]
+        doors[next].since = now
       }
     }
 
     expect world.colony.pinned == in_order(doors, true)
-    expect world.colony.next_door() == in_order(doors, false).first()
+    expect world.colony.next_door() == in_order(doors, false)[0]
   }
 }

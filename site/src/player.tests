@@ -12,7 +12,7 @@ pub fn sparks_of(world: World) -> Int { world.night?.sparks else panic("it isn't
 
 pub fn rooms_of(world: World) -> List<Room> { world.colony.sugar.heaps.map(heap => heap.room) }
 
-pub fn lit_door(world: World) -> DoorId { world.colony.next_door() else panic("all are pinned") }
+pub fn lit_door(world: World) -> DoorId { world.colony.next_door() }
 
 // Presses a heap, and drags it to a room without releasing it.
 pub fn hold(edit world: World, heap: HeapId, room: Room) {

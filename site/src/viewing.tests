@@ -12,7 +12,11 @@ pub const tall = Viewport { size: vec2(390, 800) }
 
 // The test's GPU is slow, so nothing is drawn but the first frames and those that `redraw` asks
 // for. A test that never looks at the picture can do without those too.
-pub fn open_world(viewport: Viewport = wide, saved: Str? = none, is_drawn: Bool = true) -> BrowserTab {
+pub fn open_world(
+  viewport: Viewport = wide,
+  saved: Str? = none,
+  is_drawn: Bool = true,
+) -> BrowserTab {
   tab = open_blank_tab()
   if saved is not none { tab.store(:local, "nights", saved) }
   tab.add_gpu()
@@ -30,10 +34,15 @@ pub fn saved_bests(bests: [Int]) -> Text {
   "\{\"bests\":[{each_night.join(",")}]}"
 }
 
-// Each night before this one has been won. It's started by a key, so the maze can be pressed at once.
+// Each night before this one has been won. It's started by a key, so the maze can be pressed at
+// once.
 pub fn open_night(number: Int, viewport: Viewport = wide, is_drawn: Bool = true) -> BrowserTab {
   won = saved_bests(List.filled(number - 1, 2000))
-  tab = open_world(viewport: viewport, saved: if number > 1 { won } else { none }, is_drawn: is_drawn)
+  tab = open_world(
+    viewport: viewport,
+    saved: if number > 1 { won } else { none },
+    is_drawn: is_drawn,
+  )
   tab.click("Nights")
   tab.press_in("Play night {number}", "enter")
   tab
@@ -69,14 +78,21 @@ pub type Pointer = mouse | finger
 
 // `point` is in the window, and has to be on the maze.
 pub fn Pointer.land(self, tab: BrowserTab, point: Vec2) {
-  if self == :finger { return tab.finger_down(css("canvas"), F64(point.x), F64(point.y)) }
+  if self == :finger {
+    return tab.finger_down(css("canvas"), F64(point.x), F64(point.y))
+  }
+
   tab.point_at(css("canvas"), F64(point.x), F64(point.y))
   tab.pointer_down()
 }
 
 pub fn Pointer.slide(self, tab: BrowserTab, point: Vec2) {
   (x, y) = (F64(point.x), F64(point.y))
-  if self == :finger { tab.finger_move(css("canvas"), x, y) } else { tab.point_at(css("canvas"), x, y) }
+  if self == :finger {
+    tab.finger_move(css("canvas"), x, y)
+  } else {
+    tab.point_at(css("canvas"), x, y)
+  }
 }
 
 pub fn Pointer.lift(self, tab: BrowserTab) {

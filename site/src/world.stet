@@ -39,6 +39,8 @@ pub type World {
   pub readonly prizes: List<Prize> = [],
   pub readonly hand: Hand? = none,
   pub readonly door_press: DoorPress? = none,
+  // How many times in a row the last free door has just been refused a pin.
+  pub readonly refused_pins: Size = 0,
 }
   // Nothing that the player does, and nothing that's only for show, can get around a tick's rules.
   claim every method except [step_colony, step, run] { is_only_rearranged(old @colony, @colony) }
@@ -273,8 +275,17 @@ spec fn costs_nothing(before: World, after: World) -> Bool {
 }
 
 fn World.choose_door(edit self, door: DoorId) {
+  @forget_refused_pins()
   if not @is_dawn() { @colony.choose_door(door) }
 }
+
+fn World.toggle_pin(edit self, door: DoorId) {
+  if @is_dawn() { return }
+  @refused_pins = if @colony.is_last_free(door) { @refused_pins + 1 } else { 0 }
+  @colony.toggle_pin(door)
+}
+
+pub fn World.forget_refused_pins(edit self) { @refused_pins = 0 }
 
 // Ends a short press, which picks its door.
 pub fn World.release_door(edit self) {
@@ -298,15 +309,14 @@ pub fn World.hold_door(edit self) {
     identical(@colony, old @colony)
   }
 
-  pressed = @door_press.take() else return
-  if not @is_dawn() { @colony.toggle_pin(pressed.door) }
+  if @door_press.take() is some(pressed) { @toggle_pin(pressed.door) }
 }
 
 // Picks the first door after the lit one, by number, that isn't pinned.
 pub fn World.choose_another_door(edit self) {
   claim @colony.pinned == old @colony.pinned and costs_nothing(old self, self)
 
-  lit = @colony.next_door() else return
+  lit = @colony.next_door()
   for ahead in 1..door_count {
     door = (lit + ahead) % door_count
     if not @colony.pinned.has(door) { return @choose_door(door) }
@@ -315,18 +325,20 @@ pub fn World.choose_another_door(edit self) {
 
 pub fn World.pin_lit_door(edit self) {
   claim costs_nothing(old self, self)
-  claim if not old @is_dawn() and old @colony.next_door() is some(lit) {
+  spec lit = old @colony.next_door()
+  claim if not old @is_dawn() and not old @colony.is_last_free(lit) {
     @colony.pinned.has(lit) and is_pin_toggled(old @colony, @colony, lit)
   } else {
     identical(@colony, old @colony)
   }
 
-  if not @is_dawn() and @colony.next_door() is some(lit) { @colony.toggle_pin(lit) }
+  @toggle_pin(@colony.next_door())
 }
 
 pub fn World.free_doors(edit self) {
   claim costs_nothing(old self, self)
   claim old @is_dawn() or @colony.pinned.is_empty()
 
+  @forget_refused_pins()
   if not @is_dawn() { @colony.free_doors() }
 }

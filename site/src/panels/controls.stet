@@ -36,7 +36,7 @@ pub fn press_key(event: KeyEvent) {
   offered = commands.filter(command => command.id != :put_down or is_paying)
   chosen = @listener.press(event, offered) else return
 
-  // If H repeated while it's held, it would pin every door.
+  // If H repeated while it's held, it would pin door after door.
   if chosen != :pin_door or not event.repeat { perform(chosen) }
 }
 

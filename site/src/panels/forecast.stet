@@ -18,24 +18,18 @@ expect describe(:shortens(4)) == "bring the sugar 4 steps nearer"
 
 pub view DoorForecast() {
   live next = game.world.colony.next_door()
-  live door = if game.hovered is some(:door(hovered)) { some(hovered) } else { @next }
+  live door = if game.hovered is some(:door(hovered)) { hovered } else { @next }
   live seconds = game.world.colony.ticks_to_turn().ceil_div(ticks_per_second)
 
   // These seldom change, so the forecast isn't worked out again on every frame.
   live maze = game.world.colony.maze
   live rooms = game.world.colony.sugar.heaps.map(heap => heap.room)
-  live effect = @door.map(one => forecast(@maze, one, @rooms))
+  live outcome = forecast(@maze, @door, @rooms)
 
   if game.world.is_dawn() {
     <p id="forecast">"It's dawn, and the colony has stopped."</p>
     return
   }
-
-  if @door is none {
-    <p id="forecast">"Every door is pinned, so none will turn."</p>
-  }
-
-  outcome = @effect else return
 
   <p id="forecast">
     if @door == @next {
@@ -44,10 +38,10 @@ pub view DoorForecast() {
       "If you pick this door, it will "
     }
     <b
-      class.bad={outcome is :shuts_off | :lengthens(_)}
-      class.good={outcome is :lets_in | :shortens(_)}
+      class.bad={@outcome is :shuts_off | :lengthens(_)}
+      class.good={@outcome is :lets_in | :shortens(_)}
     >
-      "{describe(outcome)}."
+      "{describe(@outcome)}."
     </b>
   </p>
 }

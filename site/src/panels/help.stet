@@ -32,7 +32,7 @@ pub view Help(on.close, children: view()) {
       </p>
       <p>
         <b>"Pins. "</b>
-        "Hold a press on a door for half a second, and a blue pin keeps it as it stands, at no cost. Hold it again to send it to the back of the queue, or press it briefly to have it swing next. H pins the lit door, and U frees them all."
+        "Hold a press on a door for half a second, and a blue pin keeps it as it stands, at no cost. Hold it again to send it to the back of the queue, or press it briefly to have it swing next. H pins the lit door, and U frees them all. Up to seven can have pins, but the last free door can't be pinned, since one has to turn."
       </p>
       <p>
         <b>"Nights. "</b>

@@ -1,6 +1,6 @@
 // The sparks, where they're won and spent: what a move would cost, and why one was refused.
+import shading { Vec2 }
 import ../game
-import ../rules/hex { Room }
 import ../rules/night { Refusal, price }
 import ../scene/layout { center }
 
@@ -27,11 +27,11 @@ pub view PriceTag() {
   <div id="price" role="status">
     if game.world.night is some(playing) and game.world.hand is some(held) {
       refusal = playing.refusal(game.world.colony, held.heap, held.room)
-      <Tag room={held.room} is_refused={refusal is not none}>
+      <Tag at={center(held.room)} is_refused={refusal is not none}>
         {tag(price(game.world.colony, held.heap, held.room), refusal)}
       </Tag>
     } else if game.refused is some((room, why)) {
-      <Tag room={room} is_refused={true}>{explain(why)}</Tag>
+      <Tag at={center(room)} is_refused={true}>{explain(why)}</Tag>
     }
   </div>
 }
@@ -50,9 +50,9 @@ pub view Prizes() {
   }
 }
 
-// It's above the room, where a finger won't hide it.
-view Tag(room: Room, is_refused: Bool, children: view()) {
-  point = game.viewport.to_window(center(room))
+// It's above its place in the maze, where a finger won't hide it.
+pub view Tag(at: Vec2, is_refused: Bool, children: view()) {
+  point = game.viewport.to_window(at)
 
   <p
     class.refused={is_refused}

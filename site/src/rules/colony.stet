@@ -116,13 +116,8 @@ pub fn Colony.step(edit self) {
   claim identical(@maze.dug, old @maze.dug)
 
   // On every beat, the next door turns and goes to the back of the queue.
-  claim @pinned == old @pinned and old @next_door() is not none
-  claim if is_on_beat and old @next_door() is some(due) {
-    @queue == (old @queue)[1..] + [due]
-  } else {
-    @queue == old @queue
-  }
-
+  claim @pinned == old @pinned
+  claim @queue == (if is_on_beat { (old @queue)[1..] + [old @next_door()] } else { old @queue })
   claim every k, door in (old @maze).doors {
     is_due = is_on_beat and k == old @next_door()
     @maze.doors[k] == (if is_due { Door { shut: door.open, open: door.shut } } else { door })
@@ -191,12 +186,17 @@ fn Colony.move_ants(edit self) {
 
 // ## Doors
 
-pub fn Colony.next_door(self) -> DoorId? {
-  claim (result is none) == (every door: DoorId { @pinned.has(door) })
-  claim if result is some(door) { not @pinned.has(door) }
+pub fn Colony.next_door(self) -> DoorId {
+  claim not @pinned.has(result)
 
-  prove @queue.is_empty() or @queue.count_of(@queue[0]) > 0
-  @queue.first()
+  prove @queue.count_of(@queue[0]) > 0
+  @queue[0]
+}
+
+pub fn Colony.is_last_free(self, door: DoorId) -> Bool {
+  claim result == (every other: DoorId { other == door or @pinned.has(other) })
+
+  @queue.all(other => other == door)
 }
 
 pub fn Colony.ticks_to_turn(self) -> Int {
@@ -217,11 +217,14 @@ pub fn Colony.choose_door(edit self, door: DoorId) {
   @queue.insert(0, door)
 }
 
-// A waiting door has left the queue, or a pinned one has joined the back of it.
+// A pinned door has joined the back of the queue, or a waiting one has left it. The last free door
+// can't be pinned, and trying changes nothing.
 pub spec fn is_pin_toggled(before: Colony, after: Colony, door: DoorId) -> Bool {
   if before.pinned.has(door) {
     after.pinned == before.pinned.filter(other => other != door)
       and after.queue == before.queue + [door]
+  } else if before.is_last_free(door) {
+    identical(after, before)
   } else {
     after.queue == before.queue.filter(other => other != door)
       and after.pinned == before.pinned + [door]
@@ -235,7 +238,7 @@ pub fn Colony.toggle_pin(edit self, door: DoorId) {
   if @pinned.has(door) {
     @pinned.retain(other => other != door)
     @queue.push(door)
-  } else {
+  } else if not @is_last_free(door) {
     @queue.retain(other => other != door)
     @pinned.push(door)
   }
@@ -257,7 +260,6 @@ pub spec fn only_doors_are_reordered(before: Colony, after: Colony) -> Bool {
 fn Colony.turn_door(edit self) {
   claim identical(@ants, old @ants) and identical(@sugar, old @sugar)
 
-  if @queue.is_empty() { return }
   door = @queue.remove(0)
   @queue.push(door)
   @maze.turn(door)

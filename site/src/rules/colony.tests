@@ -35,17 +35,18 @@ test "a pinned door misses its turns, and freed doors join the back in the order
   expect colony.queue == [4, 7, 1, 3, 5, 2, 6, 0] and colony.pinned == []
 }
 
-test "with every door pinned none turns, and one that's freed waits for the usual beat" {
+test "the last free door can't be pinned, and takes every turn until another is freed" {
   var colony = Colony(1)
   original = copy colony.maze
   for door in 0..door_count { colony.toggle_pin(door) }
-  run(edit colony, 40)
-  expect colony.next_door() is none and turned_doors(colony, original) == []
-  colony.toggle_pin(3)
-  run(edit colony, 4)
+  expect colony.queue == [7] and colony.pinned == [0, 1, 2, 3, 4, 5, 6]
+  run(edit colony, 15)
+  expect turned_doors(colony, original) == [7]
+  run(edit colony, 15)
   expect turned_doors(colony, original) == []
-  run(edit colony, 1)
-  expect turned_doors(colony, original) == [3] and colony.next_door() == 3
+  colony.toggle_pin(3)
+  run(edit colony, 30)
+  expect turned_doors(colony, original) == [3, 7] and colony.next_door() == 7
 }
 
 test "a warning that no scout can reach lasts for 100 seconds, through six turns of the doors" {
