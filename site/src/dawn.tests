@@ -1,11 +1,11 @@
 // Whole nights, played on the page.
-import test_tabs { BrowserTab, css, wait }
+import test_tabs { BoundingBox, BrowserTab, css, wait }
 import ./player { best_door, best_move, hold, pick, run_to }
 import ./rules/hex { Room }
 import ./scene/layout { center }
 import ./viewing {
   Pointer, click_at, drag, figures, listed, look, marked, open_night, open_world, point_at, redraw,
-  saved_bests, ticks_of, wait_for_tick,
+  saved_bests, tall, ticks_of, wait_for_tick,
 }
 import ./world { World }
 
@@ -87,6 +87,23 @@ test "a pin wins night 1, dawn calls off a press and stops the keys, and the nex
   expect card(tab)[..2] == ["Night 1 is won", "799 of 700 grains delivered"]
   tab.click("Play again")
   expect marked(tab) == []
+}
+
+test "a finger that's on the maze at dawn does nothing to the card as it lifts, but a fresh tap does" {
+  set_time_limit(40m)
+  tab = open_night(1, viewport: tall, is_drawn: false)
+  wait_for_tick(tab, dawn - 12)
+  tab.finger_down(css("canvas"), 233.0, 457.0)
+  expect card(tab) == []
+  wait(each(333ms, 2200ms))
+  expect tab.bounding_box("Play again")
+    .overlaps(BoundingBox { x: 233.0, y: 457.0, width: 1.0, height: 1.0 })
+  tab.finger_up()
+  wait(100ms)
+  expect tab.texts(css("#dawn h2")) == ["Night 1 is lost"] and tab.is_focused(css("#dawn h2"))
+  expect card(tab)[1] == "576 of 700 grains delivered"
+  tab.tap("Play again")
+  expect card(tab) == [] and figures(tab) == ["1", "3:00", "0 of 700", "10 of 20"]
 }
 
 test "700 wins night 1, and neither a worse try nor a reload takes that away" {
