@@ -3,7 +3,9 @@ import shading { vec2 }
 import test_tabs { BrowserTab, css, role, wait }
 import ./rules/hex { Room }
 import ./scene/layout { center }
-import ./viewing { Pointer, desk, figures, heap_rooms, marked, open_night, open_world, tall, wide }
+import ./viewing {
+  Pointer, desk, figures, heap_rooms, marked, middle_of, open_night, open_world, tall, wide,
+}
 import ./world { World }
 
 with test_tabs
@@ -166,4 +168,38 @@ test "keys work at once after a click closes a dialog, and a second click leaves
   expect tab.texts(css("#price p")) == ["Pay 4 sparks"] and figures(tab)[3] == "10 of 20"
   tab.press("enter")
   expect marked(tab) == [1] and figures(tab)[3] == "6 of 20"
+}
+
+test "a press that began on the maze works nothing in a dialog that opens under it" {
+  set_time_limit(10m)
+  tab = open_night(1, is_drawn: false)
+  for key in ["l", "?"] {
+    tab.press(key)
+    wait(500ms)
+    (shown, controls) = (tab.screen(), tab.bounding_boxes(css("dialog :is(button, summary)")))
+    for pointer in Pointer.all {
+      for box in controls {
+        tab.press("escape")
+        pointer.land(tab, vec2(F32(box.x + box.width / 2.0), F32(box.y + box.height / 2.0)))
+        tab.press(key)
+        pointer.lift(tab)
+        expect tab.screen() == shown and tab.is_focused(css("dialog [autofocus]"))
+      }
+    }
+
+    tab.press("escape")
+  }
+}
+
+test "a press that began on the maze doesn't work a button that slides under it" {
+  set_time_limit(10m)
+  tab = open_world(is_drawn: false)
+  (pointer, pause) = (each(Pointer.mouse, Pointer.finger), middle_of(tab, "Pause"))
+  tab.resize(900, 800)
+  pointer.land(tab, pause)
+  tab.resize(900, 600)
+  pointer.lift(tab)
+  expect tab.attribute("Pause", "aria-pressed") == "false"
+  pointer.click(tab, "Pause")
+  expect tab.attribute("Pause", "aria-pressed") == "true"
 }
