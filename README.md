@@ -27,6 +27,7 @@ That's free play. **Nights**, or `L`, opens a game of seven nights, each with a 
 Times are real, and go by when a finger or a button went down or up, however busy the page is.
 
 - **A double click that closes a dialog never acts on the maze.** After a click or a tap closes the help, the list or the card, a press that begins on the maze within half a second does nothing, however long it lasts. That holds for heaps, lanes and doors, in free play too. Keys work at once.
+- **A press that began on the maze never works a button.** A press that began before the card appeared does nothing to it, and the same goes for the list and the help. A fresh tap works at once.
 
 ### Seven nights
 

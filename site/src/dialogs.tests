@@ -2,7 +2,7 @@
 import shading { vec2 }
 import test_tabs { BrowserTab, css, role, wait }
 import ./rules/hex { Room }
-import ./scene/layout { center }
+import ./scene/layout { Viewport, center }
 import ./viewing {
   Pointer, desk, figures, heap_rooms, marked, middle_of, open_night, open_world, tall, wide,
 }
@@ -172,7 +172,9 @@ test "keys work at once after a click closes a dialog, and a second click leaves
 
 test "a press that began on the maze works nothing in a dialog that opens under it" {
   set_time_limit(10m)
-  tab = open_night(1, is_drawn: false)
+
+  // In a lower window, the help's list of keys is scrolled out of sight.
+  tab = open_night(1, viewport: Viewport { size: vec2(900, 1100) }, is_drawn: false)
   for key in ["l", "?"] {
     tab.press(key)
     wait(500ms)

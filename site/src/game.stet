@@ -36,6 +36,9 @@ pub live is_night = @world.night is not none
 // How the night went, once it's dawn.
 pub var outcome: Outcome? = none
 
+// The card shows whenever it's dawn and neither of the others is open.
+live has_dialog = @open_dialog is not none or @outcome is not none
+
 // The room of a move that has just been refused, and why.
 pub var refused: (Room, Refusal)? = none
 
@@ -140,6 +143,7 @@ pub fn move_pointer(event: PointerEvent) {
 pub fn lose_pointer() { @pointer = none }
 
 pub fn release(event: PointerEvent) {
+  clicks.note_lift_from_maze()
   if @dragger != event.id { return }
   @dragger = none
   @world.release_door()
@@ -182,8 +186,16 @@ pub fn show_dialog(wanted: Dialog) {
   if @is_night or @world.door_press is not none { let_go() }
 }
 
+task note_each_dialog {
+  run while @has_dialog
+  restart on @open_dialog
+
+  await next_draw()
+  clicks.note_dialog_shown()
+}
+
 pub fn close_dialog() {
-  if @open_dialog is not none or @outcome is not none { clicks.note_dialog_closed() }
+  if @has_dialog { clicks.note_dialog_closed() }
   @open_dialog = none
 }
 
