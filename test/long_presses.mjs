@@ -4,7 +4,7 @@
 import assert from "node:assert/strict"
 import { sleep, withChromium } from "./lib/chromium.mjs"
 
-const fourthDoor = [335, 642]
+const fourthDoor = [335, 642], lane = [200, 300], fartherLane = [200, 250]
 
 await withChromium(async open => {
   const tab = await open(390, 800)
@@ -49,4 +49,48 @@ await withChromium(async open => {
   }
 
   assert.deepEqual([await stallAsFingerLands(), await stallAsFingerLifts()], ["4|1235678", "|41235678"])
+
+  // Each way that a press on door 4 can end.
+  const endings = {
+    lift: time => tab.finger("up", fourthDoor, time),
+    cancel: time => tab.finger("cancel", fourthDoor, time),
+    escape: async time => {
+      await tab.press("Escape", time)
+      await tab.finger("up", fourthDoor, time + 200)
+    },
+    // A stalled page is given both of these moves as one event, which has the later time.
+    slide: async time => {
+      const stalled = stall(100)
+      await sleep(20)
+      await Promise.all([stalled, tab.finger("move", lane, time), tab.finger("move", fartherLane, time + 200)])
+      await tab.finger("up", fartherLane, time + 200)
+    },
+  }
+
+  // How the doors stand after some pins, and then after a short press or a long one.
+  const starts = [
+    { pinCount: 0, before: "|12345678", short: "|41235678", long: "4|1235678" },
+    { pinCount: 5, before: "12345|678", short: "1235|4678", long: "1235|6784" },
+  ]
+
+  const wrong = []
+  for (const start of starts) {
+    for (const [ending, end] of Object.entries(endings)) {
+      for (const length of [490, 510]) {
+        for (const heardLate of ["start", "end"]) {
+          await startPaused()
+          for (let count = 0; count < start.pinCount; count++) await tab.press("h")
+          const landed = Date.now() - (heardLate === "start" ? 750 : 0)
+          await tab.finger("down", fourthDoor, landed)
+          await sleepUntil(landed + 750)
+          await end(landed + length)
+          const right = length >= 500 ? start.long : ending === "lift" ? start.short : start.before
+          const seen = await doors()
+          if (seen !== right) wrong.push(`${ending} at ${length} ms, ${heardLate} heard late: ${seen}, not ${right}`)
+        }
+      }
+    }
+  }
+
+  assert.deepEqual(wrong, [])
 })

@@ -55,10 +55,11 @@ async function openTab(command, address, width, height) {
   }
   const until = async condition => { while (!await run(`Boolean(${condition})`)) await sleep(20) }
 
-  const press = async key => {
-    const windowsVirtualKeyCode = { Enter: 13, Escape: 27 }[key], text = key === "Enter" ? "\r" : undefined
-    await send("Input.dispatchKeyEvent", { type: "keyDown", key, windowsVirtualKeyCode, text })
-    await send("Input.dispatchKeyEvent", { type: "keyUp", key, windowsVirtualKeyCode })
+  const press = async (key, time = Date.now()) => {
+    const windowsVirtualKeyCode = { Enter: 13, Escape: 27 }[key], timestamp = time / 1000
+    const text = key === "Enter" ? "\r" : undefined
+    await send("Input.dispatchKeyEvent", { type: "keyDown", key, windowsVirtualKeyCode, text, timestamp })
+    await send("Input.dispatchKeyEvent", { type: "keyUp", key, windowsVirtualKeyCode, timestamp })
   }
 
   // `step` is "down", "move" or "up", or for a finger "cancel". The event says that it happened at
