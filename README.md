@@ -28,6 +28,7 @@ Times are real, and go by when a finger or a button went down or up, however bus
 
 - **A double click that closes a dialog never acts on the maze.** After a click or a tap closes the help, the list or the card, a press that begins on the maze within half a second does nothing, however long it lasts. That holds for heaps, lanes and doors, in free play too. Keys work at once.
 - **A press that began on the maze never works a button.** A press that began before the card appeared does nothing to it, and the same goes for the list and the help. A fresh tap works at once.
+- **A press on a door is long or short by its real length alone.** The pin shows before the finger lifts. If a busy page then hears that the press had ended sooner, it takes that back, and the door is as the real length says.
 
 ### Seven nights
 

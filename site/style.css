@@ -2,7 +2,7 @@
 @palette { color: #f2c14e; gray: cool }
 
 html, body { margin: 0; height: 100%; overflow: hidden; background: #07110f; }
-main { color: #eef0e6; }
+main { color: #eef0e6; outline: none; }
 canvas { position: fixed; inset: 0; width: 100%; height: 100%; touch-action: none; }
 /* A long press pins a door, so a phone mustn't take it for a selection. */
 canvas { -webkit-user-select: none; user-select: none; -webkit-touch-callout: none; }

@@ -34,7 +34,9 @@ task play {
 }
 
 view Page() {
-  <main class="dark" on.keydown={press_key(event)}>
+  // If nothing had the focus, this would only get a copy of each key's event, without its real
+  // time.
+  <main class="dark" tabindex="-1" autofocus on.keydown={press_key(event)}>
     <canvas
       role="img"
       aria-label="Ants forage in a mossy maze at night. Golden trails lead to sugar, and violet signs warn of dead ends."

@@ -1,5 +1,5 @@
-// Keeps a press that was meant for a dialog off the maze, and one that was meant for the maze off the
-// buttons. Times are the events' own, since a busy page may hear of them much later.
+// Keeps a press that was meant for a dialog off the maze, and one that was meant for the maze off
+// the buttons. Times are the events' own, since a busy page may hear of them much later.
 import browser
 
 // `stamp` is an event's or a frame's, and the result is the time since the page was loaded.

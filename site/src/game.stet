@@ -18,8 +18,6 @@ const longest_frame_seconds = 0.1
 
 const hurried_speed = 3
 
-const long_press = 500ms
-
 // How long the page says why it refused a move or a pin.
 const refusal_time = 4s
 
@@ -74,6 +72,7 @@ pub fn play(canvas: HTMLCanvasElement) {
     now = await Window.next_frame()
     seconds = min((now - last_frame) / 1000.0, longest_frame_seconds)
     last_frame = now
+    @world.show_long_press(time_of(now))
     ticks_due += seconds * F64(ticks_per_second)
     while ticks_due >= 1.0 {
       tick()
@@ -102,6 +101,9 @@ fn fit_to(canvas: HTMLCanvasElement) {
   }
 }
 
+// Each event's handler begins with this, since on a busy page the frames may have run ahead of it.
+pub fn catch_up(stamp: F64) { @world.catch_up(time_of(stamp)) }
+
 // ## The pointer
 
 fn point_of(event: PointerEvent) -> Vec2 { vec2(F32(event.x), F32(event.y)) }
@@ -109,6 +111,7 @@ fn point_of(event: PointerEvent) -> Vec2 { vec2(F32(event.x), F32(event.y)) }
 fn place_of(event: PointerEvent) -> Vec2 { @viewport.to_world(point_of(event)) }
 
 pub fn press(event: PointerEvent) {
+  catch_up(event.time_stamp)
   @is_menu_refused = false
   if event.button != 0 { return }
   if clicks.is_too_soon(time_of(event.time_stamp)) {
@@ -119,15 +122,6 @@ pub fn press(event: PointerEvent) {
   @dragger = event.id
   @world.press(place_of(event))
   @is_menu_refused = @world.door_press is not none
-  if @world.door_press is not none { time_press() }
-}
-
-// This goes by real time, whatever the colony's speed. If the press has ended, it does nothing.
-action time_press() {
-  restart if running
-
-  await sleep(long_press)
-  @world.hold_door()
 }
 
 pub fn refuse_menu(event: PointerEvent) {
@@ -136,13 +130,26 @@ pub fn refuse_menu(event: PointerEvent) {
 
 pub fn move_pointer(event: PointerEvent) {
   @pointer = point_of(event)
-  if @dragger == event.id { @world.drag(place_of(event)) }
+  if @dragger != event.id { return }
+  if @world.door_press is not none { retrace(event) }
+  catch_up(event.time_stamp)
+  @world.drag(place_of(event))
+}
+
+// A busy page gets several moves as one event, and it matters when a press first slid off its door.
+fn retrace(event: PointerEvent) {
+  merged = browser.event_of(event.handle)?.as<browser.PointerEvent>() else return
+  for move in merged.get_coalesced_events() {
+    catch_up(event.time_stamp - (merged.time_stamp - move.time_stamp))
+    @world.drag(@viewport.to_world(vec2(F32(move.client_x), F32(move.client_y))))
+  }
 }
 
 // A finger leaves as it's lifted.
 pub fn lose_pointer() { @pointer = none }
 
 pub fn release(event: PointerEvent) {
+  catch_up(event.time_stamp)
   clicks.note_lift_from_maze()
   if @dragger != event.id { return }
   @dragger = none
@@ -151,6 +158,7 @@ pub fn release(event: PointerEvent) {
 }
 
 pub fn cancel(event: PointerEvent) {
+  catch_up(event.time_stamp)
   if @dragger == event.id { let_go() }
 }
 

@@ -1,6 +1,6 @@
 // What the player's pointer touches, and the door that it presses or the heap that it holds.
 import shading { Vec2, vec2 }
-import ./rules/colony { Colony, DoorId }
+import ./rules/colony { Colony, DoorId, Standing }
 import ./rules/hex { Room }
 import ./rules/maze { Door }
 import ./rules/sugar { HeapId }
@@ -31,8 +31,17 @@ fn nearest(point: Vec2, places: [Vec2]) -> (Int, F32)? {
   (try places.find(place), (place - point).length())
 }
 
-// A press that has landed on a door, and hasn't yet picked it or pinned it.
-pub data DoorPress { door: DoorId, landed_at: Vec2 }
+// A press that has landed on a door, and isn't yet known to be long or short. Once it has been
+// shown as long, `stood` is how the door stood before that.
+pub data DoorPress { door: DoorId, landed_at: Vec2, began: Duration, stood: Standing? = none }
+
+const long_press = 500ms
+
+pub fn DoorPress.is_long_at(self, now: Duration) -> Bool {
+  claim result == (now - @began >= 500ms)
+
+  now - @began >= long_press
+}
 
 // A resting finger slips by a few pixels, which mustn't end a press at the very edge of a door.
 const slip_reach = 0.2

@@ -27,8 +27,9 @@ pub fn pick(edit world: World, door: DoorId) {
 }
 
 pub fn long_press(edit world: World, door: DoorId) {
+  world.catch_up(0s)
   world.press(world.barriers[door].hinge)
-  world.hold_door()
+  world.catch_up(500ms)
   world.release_door()
 }
 

@@ -39,6 +39,8 @@ pub type World {
   pub readonly prizes: List<Prize> = [],
   pub readonly hand: Hand? = none,
   pub readonly door_press: DoorPress? = none,
+  // When the player last did something, in real time.
+  acted_at: Duration = 0s,
   // How many times in a row the last free door has just been refused a pin.
   pub readonly refused_pins: Size = 0,
 }
@@ -190,12 +192,12 @@ pub fn World.time(self) -> F32 {
 // ## The player
 
 // A press on bare ground fetches the nearest heap, so that sugar can be moved with one tap. One
-// on a door waits for `release_door` or `hold_door`.
+// on a door waits to be found long by `catch_up`, or short by `release_door`.
 pub fn World.press(edit self, point: Vec2) {
   @let_go()
   target = target_at(point, @colony) else return
   match target {
-    :door(door) => @door_press = DoorPress { door, landed_at: point }
+    :door(door) => @door_press = DoorPress { door, landed_at: point, began: @acted_at }
     :heap(heap) | :ground(heap) => {
       @lift(heap)
       @drag(point)
@@ -300,16 +302,55 @@ pub fn World.release_door(edit self) {
   if @door_press.take() is some(pressed) { @choose_door(pressed.door) }
 }
 
-// Ends a long press, which pins its door or frees it, and doesn't pick it.
-pub fn World.hold_door(edit self) {
-  claim @door_press is none and costs_nothing(old self, self)
-  claim if not old @is_dawn() and old @door_press is some(pressed) {
+// Each frame calls this, so that a long press pins or frees its door before the finger lifts. The
+// finger may have lifted already, unheard, so the press lasts until `catch_up` has judged it.
+pub fn World.show_long_press(edit self, now: Duration) {
+  claim costs_nothing(old self, self)
+  claim if not old @is_dawn()
+      and old @door_press is some(pressed)
+      and pressed.stood is none
+      and pressed.is_long_at(now) {
     is_pin_toggled(old @colony, @colony, pressed.door)
   } else {
     identical(@colony, old @colony)
   }
 
-  if @door_press.take() is some(pressed) { @toggle_pin(pressed.door) }
+  pressed = copy @door_press else return
+  if pressed.stood is not none or not pressed.is_long_at(now) { return }
+  @door_press = DoorPress { ..pressed, stood: @colony.standing_of(pressed.door) }
+  @toggle_pin(pressed.door)
+}
+
+// This comes before each thing that the player does, with the time at which they really did it. A
+// press on a door that's long by then has had its effect and is over, and one that isn't has had
+// none.
+pub fn World.catch_up(edit self, now: Duration) {
+  claim costs_nothing(old self, self) and @acted_at == now
+  claim if old @door_press is some(pressed) and not pressed.is_long_at(now) {
+    @door_press == DoorPress { ..pressed, stood: none }
+  } else {
+    @door_press is none
+  }
+
+  claim if not old @is_dawn() and old @door_press is some(pressed) {
+    if pressed.stood is none and pressed.is_long_at(now) {
+      is_pin_toggled(old @colony, @colony, pressed.door)
+    } else if pressed.stood is none or pressed.is_long_at(now) {
+      identical(@colony, old @colony)
+    }
+  } else {
+    identical(@colony, old @colony)
+  }
+
+  @acted_at = now
+  @show_long_press(now)
+  pressed = @door_press.take() else return
+  if pressed.is_long_at(now) { return }
+  @door_press = DoorPress { ..pressed, stood: none }
+  if pressed.stood is some(standing) and not @is_dawn() {
+    @colony.put_back(pressed.door, standing)
+    @forget_refused_pins()
+  }
 }
 
 // Picks the first door after the lit one, by number, that isn't pinned.

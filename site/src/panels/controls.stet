@@ -37,10 +37,11 @@ pub fn press_key(event: KeyEvent) {
   chosen = @listener.press(event, offered) else return
 
   // If H repeated while it's held, it would pin door after door.
-  if chosen != :pin_door or not event.repeat { perform(chosen) }
+  if chosen != :pin_door or not event.repeat { perform(chosen, event.time_stamp) }
 }
 
-fn perform(chosen: Action) {
+fn perform(chosen: Action, stamp: F64) {
+  game.catch_up(stamp)
   match chosen {
     :next_door => game.choose_another_door()
     :pin_door => game.pin_lit_door()
@@ -84,7 +85,7 @@ view Tool(does: Action, children: view(), ...button) {
     aria-label={does.label}
     data-tip={does.label}
     data-tip-keys={does.keys.upper_ascii()}
-    on.click={perform(does)}
+    on.click={perform(does, event.time_stamp)}
     ...
   >
     children()

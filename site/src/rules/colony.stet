@@ -244,6 +244,30 @@ pub fn Colony.toggle_pin(edit self, door: DoorId) {
   }
 }
 
+// Where a door stands: how many were pinned before it, or which of the colony's turns it's due to
+// take.
+pub type Standing = pinned(after: Size) | due(turn: Int)
+
+fn Colony.turns(self) -> Int { @ticks / ticks_between_turns }
+
+pub fn Colony.standing_of(self, door: DoorId) -> Standing {
+  if @pinned.find(door) is some(after) { return :pinned(after) }
+  :due(@turns() + (@queue.find(door) else panic("a door that isn't pinned is waiting")))
+}
+
+// Takes back a `toggle_pin`. If the door has missed its turn meanwhile, it takes the next.
+pub fn Colony.put_back(edit self, door: DoorId, standing: Standing) {
+  claim only_doors_are_reordered(old self, self)
+
+  if @is_last_free(door) { return }
+  @pinned.retain(other => other != door)
+  @queue.retain(other => other != door)
+  match standing {
+    :pinned(after) => @pinned.insert(after, door)
+    :due(turn) => @queue.insert(max(turn - @turns(), 0), door)
+  }
+}
+
 pub fn Colony.free_doors(edit self) {
   claim @pinned.is_empty() and @queue == old @queue + old @pinned
   claim only_doors_are_reordered(old self, self)
