@@ -129,6 +129,22 @@ test "700 wins night 1, and neither a worse try nor a reload takes that away" {
   expect listed(tab)[..3] == ["1 Won 700 700 Play", "2 850 – Play", "3 1,000 – Locked"]
 }
 
+test "a win that another window saves over is back within a second, beside that window's own bests" {
+  set_time_limit(40m)
+  (theirs, second_night) =
+    each((saved_bests([576]), "2 850 – Play"), (saved_bests([576, 400]), "2 850 400 Play"))
+  tab = open_night(1, is_drawn: false)
+  tab.press("h")
+  hurry_to_dawn(tab)
+  expect card(tab)[..2] == ["Night 1 is won", "799 of 700 grains delivered"]
+  tab.store(:local, "nights", theirs)
+  wait(1s)
+  tab.reload()
+  wait(100ms)
+  tab.press("l")
+  expect listed(tab)[..2] == ["1 Won 700 799 Play", second_night]
+}
+
 test "if the browser won't save, play goes on, and another tab's save takes nothing away" {
   set_time_limit(40m)
   tab = open_night(1)
