@@ -39,6 +39,7 @@ Times are real, and go by when a finger or a button went down or up, however bus
 - **A move is called off, free,** by Escape, lifting another heap, a canceled touch, the heap running out, opening the list or the help, or dawn.
 - **Dawn.** The light warms over the last 20 seconds. After the last tick the colony stops, and the player can't change it. The night is won if the grains delivered reach the quota. A card gives the result, the quota and any new best, and offers the same night again, the next if that's open, and the list. Winning night 7 says that all seven are won.
 - **Remembering.** Each night's best result at dawn, won or lost, is kept in the browser. A night that's left before dawn records nothing, and nor does free play. If what's saved can't be read, there are no results. If the browser won't save, play goes on.
+- **A saved best is put right.** While a window that knows a better result is open, and the browser will save, that result is saved again within a second, with no further dawn.
 - **On the page.** A night always shows its number, the time left, the grains against the quota, and the sparks. They hide neither the maze, the forecast nor the notice of a crowd.
 
 ### Pins
@@ -100,7 +101,7 @@ And these are proved of a world that's playing a night, and of the results:
 - The ants move one after another, and three rules are proved of each ant's move but not of the whole tick: that an ant takes its way home, that a worker heeds a sign which was laid or wiped earlier in the same tick, and that each wiped sign counts as one burst. So it's only tested that each one earns exactly one spark.
 - The page's loop in game.stet, `World.run` and `World.opening` have no claims. So how many ticks they run, and that only "New maze", the list and the card replace the world, isn't proved. Nor is it proved that the page refuses to start a locked night, or that it saves and loads the results. Those are tested.
 - The claims about prices use the code's own `Room.distance_to`. That it's the fewest hops is only tested, against a search of each of the seven mazes.
-- A saved best can fall. The browser has no lock on what it saves, so if two tabs reach dawn within a few milliseconds, one may overwrite the other's result. That result is lost unless its tab reaches another dawn.
+- A saved best can fall for a moment, since the browser has no lock on what it saves, and that it's put right is only tested. It's lost for good if every window that knows it is closed or reloaded first. A window that the browser has frozen only puts it right once it wakes, and a hidden one may be slow to notice that the browser will save again.
 - That a heap which runs out is replaced in the same tick is checked on every call: the code panics if it finds no room. That it always finds one is only tested.
 - A proof says nothing of a call that panics or never ends. Some indexes and sums are only checked at run time, and it isn't proved that digging a maze or searching it ends.
 
@@ -136,7 +137,7 @@ No test can see a browser's menu. That the page refuses it after a press on a do
 - A burst at 20 sparks shows no spark, since none is won.
 - A night's first result is a new best, even if it's lost, and a tie isn't.
 - The card stays until one of its offers is taken. Escape opens the list, and closing that goes back to the card.
-- If the browser won't save, the card says so, and the results last until the page is left. Tabs share their results, and keep the better of each.
+- If the browser won't save, the card says so, and the results last until the page is left or the browser saves again. Tabs share their results, and keep the better of each. An open tab also puts back results that are erased or damaged, so to start afresh, close the game before clearing its data.
 - The reason for a refused pin stays above the door for four seconds, or until a door is freed or picked. With seven doors pinned, `D` does nothing.
 - Holding `H` down pins just one door. Like `D`, neither `H` nor `U` calls off a held move.
 - A press on a door is called off by Escape, a second press, lifting a heap, opening the list or the help, or dawn, and sliding back doesn't revive it. A slip of up to a fifth of a room never counts as sliding off.
