@@ -6,8 +6,9 @@ Ants forage in a moonlit maze, drawn in the browser by WebGPU. One that finds su
 
 That's free play. **Nights**, or `L`, opens a game of seven nights, each with a quota to meet by dawn, in which moving sugar costs sparks that the scouts earn.
 
-    stet run      # serves it at http://127.0.0.1:8080
-    stet test     # needs Chromium, for the tests that look at the picture
+    stet run              # serves it at http://127.0.0.1:8080
+    stet test             # needs Chromium, for the tests that look at the picture
+    stet test --scripts   # also presses a busy page, in real time
     stet prove
 
 ## The owner's rules
@@ -84,7 +85,7 @@ And these are proved of what happens around the ticks:
 - A heap can go in any room but the nest, its neighbors and another heap's room, and is never anywhere else.
 - Each door is either pinned or has one place in the queue. A door that's picked is freed and goes to the front, one that's pinned leaves the queue, and the others keep their order. Doors that are freed without being picked join the back, in the order of their pins. A pin is refused just when every other door is pinned, and then the colony doesn't change.
 - **Pinning or freeing a door changes no ant, sign, heap or spark.**
-- Until dawn, a press that the page takes as long pins or frees just its door, and one that it takes as short picks it. `H` pins the lit door, `U` frees them all, and `D` changes no pin. Neither a press nor `H` pins the last free door.
+- Until dawn, a press that's lifted half a second or more after it began pins or frees just its door, and a shorter one picks it, even if a frame has meanwhile shown it as long. `H` pins the lit door, `U` frees them all, and `D` changes no pin. Neither a press nor `H` pins the last free door.
 
 And these are proved of a world that's playing a night, and of the results:
 
@@ -96,7 +97,8 @@ And these are proved of a world that's playing a night, and of the results:
 
 ### Where the proofs stop
 
-- **The proofs begin once the page has read a press or a key.** Which door or heap a press lands on, whether it's long or short, and which key does what are only tested.
+- **The proofs begin once the page has read a press or a key.** Which door or heap a press lands on, that it's given its events' real times, and which key does what are only tested. So are the half second after a dialog closes, and which presses may work a button.
+- The proof of a press's length has one frame between its start and its lift, and no tick. With a turn of the doors between them it's only tested, as is that a press which is called off leaves its door in its old place.
 - The queue's order is proved inside `Colony`. That the waiting doors are still in that order after a short press, `D` or `U` is only tested. Nor is it proved that moving sugar leaves the pins and the queue alone.
 - The ants move one after another, and three rules are proved of each ant's move but not of the whole tick: that an ant takes its way home, that a worker heeds a sign which was laid or wiped earlier in the same tick, and that each wiped sign counts as one burst. So it's only tested that each one earns exactly one spark.
 - The page's loop in game.stet, `World.run` and `World.opening` have no claims. So how many ticks they run, and that only "New maze", the list and the card replace the world, isn't proved. Nor is it proved that the page refuses to start a locked night, or that it saves and loads the results. Those are tested.
@@ -121,6 +123,8 @@ And these are proved of a world that's playing a night, and of the results:
 - That a sign which is noted as wiped is then seen to burst, and that dials and rings are upright.
 - The picture. Tests open the page on a software GPU, and look for the lanes, pebbles, nest, workers, scouts, grains, trails, signs, sparks, doors, heaps, flowers and fireflies. It hasn't been tried on a real GPU.
 
+A page test can't stall the page or delay an event. So the scripts in test/ do that to the built site, in Chromium with emulated touch. Nothing has been tried on a real phone.
+
 No test can see a browser's menu. That the page refuses it after a press on a door was checked by hand in Chromium, and not on a real phone.
 
 ## Where the brief was silent
@@ -141,10 +145,12 @@ No test can see a browser's menu. That the page refuses it after a press on a do
 - The reason for a refused pin stays above the door for four seconds, or until a door is freed or picked. With seven doors pinned, `D` does nothing.
 - Holding `H` down pins just one door. Like `D`, neither `H` nor `U` calls off a held move.
 - A press on a door is called off by Escape, a second press, lifting a heap, opening the list or the help, or dawn, and sliding back doesn't revive it. A slip of up to a fifth of a room never counts as sliding off.
+- If a busy page shows a short press as long, and a turn or dawn comes before it hears of the lift, that isn't undone. A lit door that missed its turn takes the next, and after dawn no pin changes.
+- A dialog counts as having appeared once the page has put it up, which is a moment before the screen shows it.
 - A right click still opens the browser's menu.
 
 ## The code
 
-In site/src, rules/ is the simulation, which knows nothing of the screen. Start with ant.stet and colony.stet, whose claims use the definitions in conduct.stet, homeward.stet and tick.stet. night.stet has the sparks and prices, and results.stet the best results. scene/ has a module for each thing that's drawn, and scene.stet puts a frame together. world.stet joins the two, game.stet is the page's state and its loop, progress.stet keeps the results in the browser, and panels/ has what lies over the canvas.
+In site/src, rules/ is the simulation, which knows nothing of the screen. Start with ant.stet and colony.stet, whose claims use the definitions in conduct.stet, homeward.stet and tick.stet. night.stet has the sparks and prices, and results.stet the best results. scene/ has a module for each thing that's drawn, and scene.stet puts a frame together. world.stet joins the two, game.stet is the page's state and its loop, clicks.stet keeps presses from straying between the maze and the dialogs, progress.stet keeps the results in the browser, and panels/ has what lies over the canvas.
 
 The page uses Stet's look, icons, dialog, tooltips and shortcuts. The list of nights is a plain table, because extra/data_table opts out of a safety check however little of it is used, and package.stet now rules out such opt-outs. The page also leaves out extra/zoomable, because the whole maze is always in view and a drag moves sugar, and toasts, because they would cover the maze to say what a heap's own label, the marker's or the top bar says.

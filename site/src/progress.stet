@@ -21,15 +21,17 @@ task keep_reconciling {
   }
 }
 
-// The browser has no lock on what it saves, so another tab may have saved over a better result. Tabs
-// that agree save nothing, so they don't set each other off for ever.
+// The browser has no lock on what it saves, so another tab may have saved over a better result.
+// Tabs that agree save nothing, so they don't set each other off for ever.
 fn reconcile() {
   saved = load()
   @results.merge(saved)
   if @results != saved or @is_unsaved { save() }
 }
 
-fn save() { @is_unsaved = not Storage.set(:local, key, json.encode(@results)) }
+fn save() {
+  @is_unsaved = not Storage.set(:local, key, json.encode(@results))
+}
 
 fn load() -> Results {
   text = Storage.get(:local, key) else return Results()

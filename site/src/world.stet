@@ -276,6 +276,14 @@ spec fn costs_nothing(before: World, after: World) -> Bool {
   only_doors_are_reordered(before.colony, after.colony) and after.night == before.night
 }
 
+// A press pins or frees no door but its own.
+spec fn keeps_other_pins(before: World, after: World) -> Bool {
+  if before.door_press is some(pressed) {
+    after.colony.pinned.filter(other => other != pressed.door)
+      == before.colony.pinned.filter(other => other != pressed.door)
+  }
+}
+
 fn World.choose_door(edit self, door: DoorId) {
   @forget_refused_pins()
   if not @is_dawn() { @colony.choose_door(door) }
@@ -305,7 +313,7 @@ pub fn World.release_door(edit self) {
 // Each frame calls this, so that a long press pins or frees its door before the finger lifts. The
 // finger may have lifted already, unheard, so the press lasts until `catch_up` has judged it.
 pub fn World.show_long_press(edit self, now: Duration) {
-  claim costs_nothing(old self, self)
+  claim costs_nothing(old self, self) and keeps_other_pins(old self, self)
   claim if not old @is_dawn()
       and old @door_press is some(pressed)
       and pressed.stood is none
@@ -325,9 +333,9 @@ pub fn World.show_long_press(edit self, now: Duration) {
 // press on a door that's long by then has had its effect and is over, and one that isn't has had
 // none.
 pub fn World.catch_up(edit self, now: Duration) {
-  claim costs_nothing(old self, self) and @acted_at == now
+  claim costs_nothing(old self, self) and keeps_other_pins(old self, self)
   claim if old @door_press is some(pressed) and not pressed.is_long_at(now) {
-    @door_press == DoorPress { ..pressed, stood: none }
+    @door_press is some(going_on) and identical(going_on, DoorPress { ..pressed, stood: none })
   } else {
     @door_press is none
   }
@@ -382,4 +390,29 @@ pub fn World.free_doors(edit self) {
 
   @forget_refused_pins()
   if not @is_dawn() { @colony.free_doors() }
+}
+
+// A frame may come at any time before the page hears that a press has been lifted. Whenever it
+// does, a short press picks its door, and a long one pins or frees it.
+pub proof fn only_real_length_counts(before: World, frame: Duration, lifted: Duration) {
+  claim if not before.is_dawn()
+      and before.door_press is some(pressed)
+      and pressed.stood is none
+      and before.after_lift(frame, lifted) is some(after) {
+    if lifted - pressed.began >= 500ms {
+      is_pin_toggled(before.colony, after.colony, pressed.door)
+    } else {
+      after.colony.next_door() == pressed.door
+        and after.colony.pinned == before.colony.pinned.filter(other => other != pressed.door)
+    }
+  }
+}
+
+// A claim can't call methods that edit, so it calls this.
+fn World.after_lift(self, frame: Duration, lifted: Duration) -> World? {
+  var next = self
+  next.show_long_press(frame)
+  next.catch_up(lifted)
+  next.release_door()
+  next
 }

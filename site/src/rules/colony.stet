@@ -248,15 +248,19 @@ pub fn Colony.toggle_pin(edit self, door: DoorId) {
 // take.
 pub type Standing = pinned(after: Size) | due(turn: Int)
 
-fn Colony.turns(self) -> Int { @ticks / ticks_between_turns }
-
 pub fn Colony.standing_of(self, door: DoorId) -> Standing {
+  claim (result is :pinned(_)) == @pinned.has(door)
+
   if @pinned.find(door) is some(after) { return :pinned(after) }
-  :due(@turns() + (@queue.find(door) else panic("a door that isn't pinned is waiting")))
+  ahead = @queue.find(door) else panic("a door that isn't pinned is waiting")
+  :due(@ticks / ticks_between_turns + ahead)
 }
 
 // Takes back a `toggle_pin`. If the door has missed its turn meanwhile, it takes the next.
 pub fn Colony.put_back(edit self, door: DoorId, standing: Standing) {
+  claim old @is_last_free(door) or @pinned.has(door) == (standing is :pinned(_))
+  claim @pinned.filter(other => other != door) == (old @pinned).filter(other => other != door)
+  claim @queue.filter(other => other != door) == (old @queue).filter(other => other != door)
   claim only_doors_are_reordered(old self, self)
 
   if @is_last_free(door) { return }
@@ -264,7 +268,7 @@ pub fn Colony.put_back(edit self, door: DoorId, standing: Standing) {
   @queue.retain(other => other != door)
   match standing {
     :pinned(after) => @pinned.insert(after, door)
-    :due(turn) => @queue.insert(max(turn - @turns(), 0), door)
+    :due(turn) => @queue.insert(max(turn - @ticks / ticks_between_turns, 0), door)
   }
 }
 
