@@ -21,6 +21,7 @@ await withChromium(async open => {
       await tab[name]("down", play, time)
       await tab[name]("up", play, time + 50)
       await sleep(200)
+      await tab.catchUp()
     }
 
     await tab.press("Escape")

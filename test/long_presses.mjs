@@ -20,7 +20,7 @@ await withChromium(async open => {
 
   // Gives the pinned doors, a bar, and the queue from the lit door on, which it finds by pinning.
   async function doors() {
-    await tab.run(`new Promise(caughtUp => requestAnimationFrame(() => setTimeout(caughtUp)))`)
+    await tab.catchUp()
     const pinned = await pins()
     for (let count = pinned.length; count < 7; count++) await tab.press("h")
     const seven = await pins(), last = [..."12345678"].find(door => !seven.includes(door))

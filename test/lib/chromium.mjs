@@ -53,7 +53,14 @@ async function openTab(command, address, width, height) {
     if (answer.exceptionDetails) throw new Error(answer.result.description)
     return answer.result.value
   }
-  const until = async condition => { while (!await run(`Boolean(${condition})`)) await sleep(20) }
+  const until = async condition => {
+    for (const end = Date.now() + 120_000; !await run(`Boolean(${condition})`); await sleep(20)) {
+      if (Date.now() > end) throw new Error(`this never came true: ${condition}`)
+    }
+  }
+
+  // Waits until the page has heard all that it has been sent.
+  const catchUp = () => run(`new Promise(done => requestAnimationFrame(() => setTimeout(done)))`)
 
   const press = async (key, time = Date.now()) => {
     const windowsVirtualKeyCode = { Enter: 13, Escape: 27 }[key], timestamp = time / 1000
@@ -80,7 +87,7 @@ async function openTab(command, address, width, height) {
   await send("Emulation.setTouchEmulationEnabled", { enabled: true })
   await send("Page.navigate", { url: address })
   await until(`document.querySelector("canvas")?.dataset.ticks > 63 * 60`)
-  return { send, run, until, press, finger, mouse }
+  return { send, run, until, catchUp, press, finger, mouse }
 }
 
 // `work` is given a function that opens a window of some width and height.
