@@ -1,11 +1,11 @@
 import shading { Vec2, vec2 }
 import test_tabs { BrowserTab, css, wait }
-import ./hand { target_at }
-import ./panels/forecast { describe }
-import ./player { lit_door }
-import ./rules/outlook
-import ./scene/layout { Viewport, center }
-import ./viewing { open_world, point_at, skip, touch, twin_of, wait_for_tick }
+import ../hand { target_at }
+import ../panels/forecast { describe }
+import ../test_helpers/player { lit_door }
+import ../rules/outlook
+import ../scene/layout { Viewport, center }
+import ../test_helpers/viewing { open_world, point_at, skip, touch, twin_of, wait_for_tick }
 
 with test_tabs
 

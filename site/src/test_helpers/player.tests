@@ -1,12 +1,12 @@
 // A player for the tests. It moves heaps to unwarned rooms near the nest, and picks the doors that
 // shorten the ways to them.
-import ./rules/colony { Colony, DoorId }
-import ./rules/hex { Room }
-import ./rules/night { price }
-import ./rules/outlook { access_to, forecast }
-import ./rules/sugar { Heap, HeapId, heap_count }
-import ./scene/layout { center }
-import ./world { World }
+import ../rules/colony { Colony, DoorId }
+import ../rules/hex { Room }
+import ../rules/night { price }
+import ../rules/outlook { access_to, forecast }
+import ../rules/sugar { Heap, HeapId, heap_count }
+import ../scene/layout { center }
+import ../world { World }
 
 pub fn sparks_of(world: World) -> Int { world.night?.sparks else panic("it isn't a night") }
 

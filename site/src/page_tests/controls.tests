@@ -1,8 +1,8 @@
 import shading { vec2 }
 import test_tabs { BrowserTab, css, role, wait }
-import ./scene/layout { center }
-import ./viewing { look, open_world, redraw, tall, ticks_of, wide }
-import ./world { World }
+import ../scene/layout { center }
+import ../test_helpers/viewing { look, open_world, redraw, tall, ticks_of, wide }
+import ../world { World }
 
 with test_tabs
 

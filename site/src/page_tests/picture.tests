@@ -1,12 +1,12 @@
 import math { tau }
 import shading { Vec2, direction, vec2 }
 import test_tabs { BrowserTab, open_tab, wait }
-import ./player { lit_door }
-import ./rules/hex { Branch, Room, nest }
-import ./world { World }
-import ./scene/bodies { Body }
-import ./scene/layout { Viewport, center }
-import ./viewing {
+import ../test_helpers/player { lit_door }
+import ../rules/hex { Branch, Room, nest }
+import ../world { World }
+import ../scene/bodies { Body }
+import ../scene/layout { Viewport, center }
+import ../test_helpers/viewing {
   look, look_at_hour, open_world, point_at, redraw, skip, tall, twin_of, wait_for_tick, wide,
 }
 

@@ -1,12 +1,12 @@
 // Presses that come just as a dialog opens or closes.
 import shading { vec2 }
 import test_tabs { BrowserTab, css, role, wait }
-import ./rules/hex { Room }
-import ./scene/layout { Viewport, center }
-import ./viewing {
+import ../rules/hex { Room }
+import ../scene/layout { Viewport, center }
+import ../test_helpers/viewing {
   Pointer, desk, figures, heap_rooms, marked, middle_of, open_night, open_world, tall, wide,
 }
-import ./world { World }
+import ../world { World }
 
 with test_tabs
 

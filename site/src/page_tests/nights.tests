@@ -1,12 +1,12 @@
 // The list of nights, and the bars during a night.
 import shading { vec2 }
 import test_tabs { css, wait }
-import ./scene/layout { Viewport, center }
-import ./viewing {
+import ../scene/layout { Viewport, center }
+import ../test_helpers/viewing {
   click_at, figures, listed, look, open_night, open_world, redraw, saved_bests, ticks_of,
   wait_for_tick,
 }
-import ./world { World }
+import ../world { World }
 
 with test_tabs
 

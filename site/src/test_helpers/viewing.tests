@@ -2,9 +2,9 @@
 import math { tau }
 import shading { Vec2, vec2 }
 import test_tabs { BrowserTab, css, open_blank_tab, role, wait }
-import ./rules/hex { Room }
-import ./scene/layout { Viewport, center }
-import ./world { World }
+import ../rules/hex { Room }
+import ../scene/layout { Viewport, center }
+import ../world { World }
 
 pub const wide = Viewport { size: vec2(900, 600) }
 pub const desk = Viewport { size: vec2(1280, 800) }

@@ -1,15 +1,15 @@
 // Pinning doors on the page. Doors are numbered from 1 here, as they are for the player.
 import shading { Vec2, vec2 }
 import test_tabs { BrowserTab, css, wait }
-import ./panels/forecast { describe }
-import ./player { rooms_of, run_to }
-import ./rules/outlook
-import ./scene/layout { Viewport }
-import ./viewing {
+import ../panels/forecast { describe }
+import ../test_helpers/player { rooms_of, run_to }
+import ../rules/outlook
+import ../scene/layout { Viewport }
+import ../test_helpers/viewing {
   Pointer, figures, look_at_hour, marked, open_night, open_world, point_at, redraw, tall, ticks_of,
   wait_for_tick, wide,
 }
-import ./world { World }
+import ../world { World }
 
 with test_tabs
 

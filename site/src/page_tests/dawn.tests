@@ -1,13 +1,13 @@
 // Whole nights, played on the page.
 import test_tabs { BoundingBox, BrowserTab, css, wait }
-import ./player { best_door, best_move, hold, pick, run_to }
-import ./rules/hex { Room }
-import ./scene/layout { center }
-import ./viewing {
+import ../test_helpers/player { best_door, best_move, hold, pick, run_to }
+import ../rules/hex { Room }
+import ../scene/layout { center }
+import ../test_helpers/viewing {
   Pointer, click_at, drag, figures, listed, look, marked, open_night, open_world, point_at, redraw,
   saved_bests, tall, ticks_of, wait_for_tick,
 }
-import ./world { World }
+import ../world { World }
 
 with test_tabs
 

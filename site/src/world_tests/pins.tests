@@ -1,7 +1,7 @@
 // Pins, in a world with no page. Doors are numbered from 1 here, as they are for the player.
-import ./player { lit_door, long_press, pick, run_to, sparks_of }
-import ./rules/colony { Colony, DoorId }
-import ./world { World }
+import ../test_helpers/player { lit_door, long_press, pick, run_to, sparks_of }
+import ../rules/colony { Colony, DoorId }
+import ../world { World }
 
 // Plays until a second of the colony's time, and lists the doors that turned.
 fn turns_until(edit world: World, second: Int) -> List<Int> {

@@ -1,9 +1,11 @@
 // Moving sugar on the page, in a night.
 import shading { Vec2, vec2 }
 import test_tabs { BrowserTab, css, wait }
-import ./rules/hex { Room }
-import ./scene/layout { center }
-import ./viewing { drag, figures, look, open_night, point_at, redraw, wait_for_tick, wide }
+import ../rules/hex { Room }
+import ../scene/layout { center }
+import ../test_helpers/viewing {
+  drag, figures, look, open_night, point_at, redraw, wait_for_tick, wide,
+}
 
 with test_tabs
 
