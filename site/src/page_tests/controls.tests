@@ -1,7 +1,8 @@
 import shading { vec2 }
 import test_tabs { BrowserTab, css, role, wait }
 import ../scene/layout { center }
-import ../test_helpers/viewing { look, open_world, redraw, tall, ticks_of, wide }
+import ../test_helpers/looking { look }
+import ../test_helpers/tabs { open_world, redraw, tall, ticks_of, wide }
 import ../world { World }
 
 with test_tabs

@@ -1,11 +1,14 @@
 // Whole nights, played on the page.
 import test_tabs { BoundingBox, BrowserTab, css, wait }
-import ../test_helpers/player { best_door, best_move, hold, pick, run_to }
 import ../rules/hex { Room }
 import ../scene/layout { center }
-import ../test_helpers/viewing {
-  Pointer, click_at, drag, figures, listed, look, marked, open_night, open_world, point_at, redraw,
-  saved_bests, tall, ticks_of, wait_for_tick,
+import ../test_helpers/looking { look }
+import ../test_helpers/playing { hold, pick, run_to }
+import ../test_helpers/pressing { Pointer, click_at, drag, point_at }
+import ../test_helpers/reading { figures, listed, marked }
+import ../test_helpers/strategy { best_door, best_move }
+import ../test_helpers/tabs {
+  open_night, open_world, redraw, saved_bests, tall, ticks_of, wait_for_tick,
 }
 import ../world { World }
 

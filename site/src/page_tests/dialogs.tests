@@ -3,9 +3,9 @@ import shading { vec2 }
 import test_tabs { BrowserTab, css, role, wait }
 import ../rules/hex { Room }
 import ../scene/layout { Viewport, center }
-import ../test_helpers/viewing {
-  Pointer, desk, figures, heap_rooms, marked, middle_of, open_night, open_world, tall, wide,
-}
+import ../test_helpers/pressing { Pointer, middle_of }
+import ../test_helpers/reading { figures, heap_rooms, marked }
+import ../test_helpers/tabs { desk, open_night, open_world, tall, wide }
 import ../world { World }
 
 with test_tabs

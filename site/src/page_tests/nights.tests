@@ -2,10 +2,10 @@
 import shading { vec2 }
 import test_tabs { css, wait }
 import ../scene/layout { Viewport, center }
-import ../test_helpers/viewing {
-  click_at, figures, listed, look, open_night, open_world, redraw, saved_bests, ticks_of,
-  wait_for_tick,
-}
+import ../test_helpers/looking { look }
+import ../test_helpers/pressing { click_at }
+import ../test_helpers/reading { figures, listed }
+import ../test_helpers/tabs { open_night, open_world, redraw, saved_bests, ticks_of, wait_for_tick }
 import ../world { World }
 
 with test_tabs

@@ -2,10 +2,11 @@ import shading { Vec2, vec2 }
 import test_tabs { BrowserTab, css, wait }
 import ../hand { target_at }
 import ../panels/forecast { describe }
-import ../test_helpers/player { lit_door }
 import ../rules/outlook
 import ../scene/layout { Viewport, center }
-import ../test_helpers/viewing { open_world, point_at, skip, touch, twin_of, wait_for_tick }
+import ../test_helpers/playing { lit_door }
+import ../test_helpers/pressing { point_at, touch }
+import ../test_helpers/tabs { open_world, skip, twin_of, wait_for_tick, wide }
 
 with test_tabs
 
@@ -32,7 +33,7 @@ test "a heap's label lies under it, and says when it's behind a warning" {
   expect tab.texts(css("li[data-access]")).map(text => Text(text.cut(' ').0))
     == heaps.map(heap => "{heap.grains}")
   for k, box in tab.bounding_boxes(css("li[data-access]")) {
-    point = viewing.wide.to_window(center(heaps[k].room)).to_f64()
+    point = wide.to_window(center(heaps[k].room)).to_f64()
     expect box.x < point.x < box.x + box.width and 10.0 < box.y - point.y < 30.0
   }
 
@@ -86,7 +87,7 @@ test "whichever deed follows another, the forecast is of the lit door unless the
   tab.press("p")
   world = twin_of(tab)
   rooms = world.colony.sugar.heaps.map(heap => heap.room)
-  var viewport = viewing.wide, lit = lit_door(world), pointer: Vec2? = none
+  var viewport = wide, lit = lit_door(world), pointer: Vec2? = none
   for k, deed in Deed.all.flat_map(first => Deed.all.flat_map(second => [first, second])) {
     door = k % 8
     hinge = world.barriers[door].hinge

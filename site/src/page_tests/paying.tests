@@ -3,9 +3,10 @@ import shading { Vec2, vec2 }
 import test_tabs { BrowserTab, css, wait }
 import ../rules/hex { Room }
 import ../scene/layout { center }
-import ../test_helpers/viewing {
-  drag, figures, look, open_night, point_at, redraw, wait_for_tick, wide,
-}
+import ../test_helpers/looking { look }
+import ../test_helpers/pressing { drag, point_at }
+import ../test_helpers/reading { figures }
+import ../test_helpers/tabs { open_night, redraw, wait_for_tick, wide }
 
 with test_tabs
 

@@ -1,14 +1,14 @@
 import math { tau }
 import shading { Vec2, direction, vec2 }
 import test_tabs { BrowserTab, open_tab, wait }
-import ../test_helpers/player { lit_door }
 import ../rules/hex { Branch, Room, nest }
+import ../test_helpers/looking { look, look_at_hour }
+import ../test_helpers/playing { lit_door }
+import ../test_helpers/pressing { point_at }
+import ../test_helpers/tabs { open_world, redraw, skip, tall, twin_of, wait_for_tick, wide }
 import ../world { World }
 import ../scene/bodies { Body }
 import ../scene/layout { Viewport, center }
-import ../test_helpers/viewing {
-  look, look_at_hour, open_world, point_at, redraw, skip, tall, twin_of, wait_for_tick, wide,
-}
 
 with test_tabs
 

@@ -2,13 +2,13 @@
 import shading { Vec2, vec2 }
 import test_tabs { BrowserTab, css, wait }
 import ../panels/forecast { describe }
-import ../test_helpers/player { rooms_of, run_to }
 import ../rules/outlook
 import ../scene/layout { Viewport }
-import ../test_helpers/viewing {
-  Pointer, figures, look_at_hour, marked, open_night, open_world, point_at, redraw, tall, ticks_of,
-  wait_for_tick, wide,
-}
+import ../test_helpers/looking { look_at_hour }
+import ../test_helpers/playing { rooms_of, run_to }
+import ../test_helpers/pressing { Pointer, point_at }
+import ../test_helpers/reading { figures, marked }
+import ../test_helpers/tabs { open_night, open_world, redraw, tall, ticks_of, wait_for_tick, wide }
 import ../world { World }
 
 with test_tabs

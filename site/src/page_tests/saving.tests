@@ -1,6 +1,6 @@
 // What's saved, as other windows write over it. None of this needs a GPU.
 import test_tabs { open_blank_tab, open_tab, wait }
-import ../test_helpers/viewing { saved_bests }
+import ../test_helpers/tabs { saved_bests }
 
 with test_tabs
 

@@ -1,10 +1,11 @@
 // The rules of a night, played in a world with no page.
 import shading { Vec2, vec2 }
-import ../test_helpers/player { hold, lit_door, pick, rooms_of, run_to, sparks_of, take_turn }
 import ../rules/hex { Room }
 import ../rules/night { quota }
 import ../rules/results { Results }
 import ../scene/layout { center }
+import ../test_helpers/playing { hold, lit_door, pick, rooms_of, run_to, sparks_of }
+import ../test_helpers/strategy { take_turn }
 import ../world { World }
 
 test "left alone, night 1 has 15 sparks after one minute and two, and 20 after 12 bursts" {

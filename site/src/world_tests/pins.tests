@@ -1,6 +1,6 @@
 // Pins, in a world with no page. Doors are numbered from 1 here, as they are for the player.
-import ../test_helpers/player { lit_door, long_press, pick, run_to, sparks_of }
 import ../rules/colony { Colony, DoorId }
+import ../test_helpers/playing { lit_door, long_press, pick, run_to, sparks_of }
 import ../world { World }
 
 // Plays until a second of the colony's time, and lists the doors that turned.
