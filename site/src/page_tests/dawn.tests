@@ -4,7 +4,7 @@ import ../rules/hex { Room }
 import ../scene/layout { center }
 import ../test_helpers/looking { look }
 import ../test_helpers/playing { hold, pick, run_to }
-import ../test_helpers/pressing { Pointer, click_at, drag, point_at }
+import ../test_helpers/pressing { finger, mouse, place_at }
 import ../test_helpers/reading { figures, listed, marked }
 import ../test_helpers/strategy { best_door, best_move }
 import ../test_helpers/tabs {
@@ -29,9 +29,9 @@ fn hurry_to_dawn(tab: BrowserTab) {
 // With this opening and nothing more, night 1 delivers just its quota.
 fn open_for_700(tab: BrowserTab) {
   world = World(1)
-  drag(tab, world.piles[0].at, center(Room { column: 3, row: 4 }))
-  tab.pointer_up()
-  click_at(tab, world.barriers[4].hinge)
+  mouse.drag(tab, world.piles[0].at, center(Room { column: 3, row: 4 }))
+  mouse.lift(tab)
+  mouse.press(tab, world.barriers[4].hinge)
 }
 
 test "left alone, night 1 is lost with 576 as the light warms, whatever else is pressed" {
@@ -56,10 +56,10 @@ test "left alone, night 1 is lost with 576 as the light warms, whatever else is 
   expect warm.r > dark.r * 3 / 2 and warm.b <= dark.b
 
   // A heap is still being held at dawn.
-  drag(tab, center(Room { column: 7, row: -4 }), center(Room { column: 5, row: -4 }))
+  mouse.drag(tab, center(Room { column: 7, row: -4 }), center(Room { column: 5, row: -4 }))
   expect card(tab) == [] and tab.stored(:local, "nights") is none
   wait(3s)
-  tab.pointer_up()
+  mouse.lift(tab)
   tab.press("enter")
   wait(2s)
   expect ticks_of(tab) == dawn and figures(tab) == ["1", "0:00", "576 of 700", "20 of 20"]
@@ -68,7 +68,7 @@ test "left alone, night 1 is lost with 576 as the light warms, whatever else is 
   tab.click("All nights")
   expect listed(tab)[..2] == ["1 700 576 Play", "2 850 – Locked"]
   tab.press("escape")
-  Pointer.mouse.double_click(tab, "Play again")
+  mouse.double_click(tab, "Play again")
   expect card(tab) == [] and figures(tab) == ["1", "3:00", "0 of 700", "10 of 20"]
 }
 
@@ -77,11 +77,10 @@ test "a pin wins night 1, dawn calls off a press and stops the keys, and the nex
   tab = open_night(1)
   tab.press("h")
   wait_for_tick(tab, dawn - 12)
-  point_at(tab, World(1).barriers[4].hinge)
-  tab.pointer_down()
+  mouse.land(tab, World(1).barriers[4].hinge)
   expect card(tab) == []
   wait(1s)
-  tab.pointer_up()
+  mouse.lift(tab)
   for key in ["h", "u"] {
     tab.press(key)
     expect marked(tab) == [1]
@@ -96,12 +95,12 @@ test "a finger that's on the maze at dawn does nothing to the card as it lifts, 
   set_time_limit(40m)
   tab = open_night(1, viewport: tall, is_drawn: false)
   wait_for_tick(tab, dawn - 12)
-  tab.finger_down(css("canvas"), 233.0, 457.0)
+  finger.land(tab, place_at(tab, 233.0, 457.0))
   expect card(tab) == []
   wait(each(333ms, 2200ms))
   expect tab.bounding_box("Play again")
     .overlaps(BoundingBox { x: 233.0, y: 457.0, width: 1.0, height: 1.0 })
-  tab.finger_up()
+  finger.lift(tab)
   wait(100ms)
   expect tab.texts(css("#dawn h2")) == ["Night 1 is lost"] and tab.is_focused(css("#dawn h2"))
   expect card(tab)[1] == "576 of 700 grains delivered"
@@ -171,15 +170,15 @@ fn play_until(tab: BrowserTab, number: Int, tick: Int) {
   while ticks_of(tab) < tick {
     run_to(edit twin, ticks_of(tab))
     if best_move(twin) is some((heap, room)) {
-      drag(tab, center(twin.colony.sugar.heaps[heap].room), center(room))
-      tab.pointer_up()
+      mouse.drag(tab, center(twin.colony.sugar.heaps[heap].room), center(room))
+      mouse.lift(tab)
       hold(edit twin, heap, room)
       expect twin.release() is none
     }
 
     door = best_door(twin)
     if door != twin.colony.next_door() {
-      click_at(tab, twin.barriers[door].hinge)
+      mouse.press(tab, twin.barriers[door].hinge)
       pick(edit twin, door)
     }
 

@@ -3,9 +3,9 @@ import shading { vec2 }
 import test_tabs { BrowserTab, css, role, wait }
 import ../rules/hex { Room }
 import ../scene/layout { Viewport, center }
-import ../test_helpers/pressing { Pointer, middle_of }
+import ../test_helpers/pressing { Pointer, finger, mouse, place_at, place_under }
 import ../test_helpers/reading { figures, heap_rooms, marked }
-import ../test_helpers/tabs { desk, open_night, open_world, tall, wide }
+import ../test_helpers/tabs { desk, open_night, open_world, tall }
 import ../world { World }
 
 with test_tabs
@@ -16,27 +16,25 @@ test "after a click on Play, a second press only moves a heap if it begins half 
   for (gap, length, sparks) in [(150ms, 0ms, 10), (400ms, 1s, 10), (700ms, 0ms, 0)] {
     tab.click("Nights")
     tab.click("Play night 1")
-    before = heap_rooms(tab, viewport: desk)
+    before = heap_rooms(tab)
     wait(gap)
-    Pointer.mouse.land(tab, vec2(755, 344))
-    wait(length)
-    Pointer.mouse.lift(tab)
+    mouse.press(tab, place_at(tab, 755.0, 344.0), length: length)
     expect figures(tab)[3] == "{sparks} of 20"
-    expect (heap_rooms(tab, viewport: desk) == before) == (sparks == 10)
+    expect (heap_rooms(tab) == before) == (sparks == 10)
   }
 }
 
 test "a double click or a double tap on the way back to a night costs nothing" {
   set_time_limit(10m)
-  (pointer, viewport) = each((Pointer.mouse, desk), (Pointer.finger, tall))
+  (pointer, viewport) = each((mouse, desk), (finger, tall))
   tab = open_night(1, viewport: viewport, is_drawn: false)
   tab.press("p")
-  before = heap_rooms(tab, viewport: viewport)
+  before = heap_rooms(tab)
   for (key, button) in [("?", "Back to the ants"), ("l", "Back")] {
     wait(600ms)
     tab.press(key)
     pointer.double_click(tab, button)
-    expect figures(tab)[3] == "10 of 20" and heap_rooms(tab, viewport: viewport) == before
+    expect figures(tab)[3] == "10 of 20" and heap_rooms(tab) == before
     expect tab.texts(css("#price p")) == []
   }
 }
@@ -72,12 +70,12 @@ const free_room = Room { column: 2, row: 2 }
 const last_door = World(1).barriers[7].hinge
 
 fn Gesture.make(self, tab: BrowserTab, pointer: Pointer) {
-  (lane, door) = (wide.to_window(center(free_room)), wide.to_window(last_door))
+  (lane, door) = (center(free_room), last_door)
   match self {
     :drag_heap => {
-      pointer.land(tab, wide.to_window(first_heap))
+      pointer.land(tab, first_heap)
       wait(1s)
-      pointer.slide(tab, lane)
+      pointer.move_to(tab, lane)
     }
     :press_lane => pointer.land(tab, lane)
     :pick_door => pointer.land(tab, door)
@@ -116,7 +114,7 @@ fn start_by_keys(tab: BrowserTab, button: Str) {
 
 test "however a click closes a dialog, any press on the maze does nothing for just half a second" {
   set_time_limit(20m)
-  (pointer, game) = each((Pointer.mouse, "Play night 1"), (Pointer.finger, "Free play"))
+  (pointer, game) = each((mouse, "Play night 1"), (finger, "Free play"))
   tab = open_world(is_drawn: false)
   tab.set_frame_rate(4)
   for k, exit in Exit.all {
@@ -148,13 +146,13 @@ test "a press works at once after a key closes a dialog, or a click that closes 
       tab.press(if way == "enter" { "enter" } else { "escape" })
     }
 
-    Gesture.press_lane.make(tab, :mouse)
+    Gesture.press_lane.make(tab, mouse)
     expect (way, effects(tab)) == (way, ["moved"])
   }
 
   start_by_keys(tab, "Free play")
   tab.click("New maze")
-  Pointer.mouse.land(tab, wide.to_window(World(2).barriers[3].hinge))
+  mouse.land(tab, World(2).barriers[3].hinge)
   wait(1s)
   expect marked(tab) == [4]
 }
@@ -162,9 +160,9 @@ test "a press works at once after a key closes a dialog, or a click that closes 
 test "keys work at once after a click closes a dialog, and a second click leaves their move alone" {
   set_time_limit(10m)
   tab = open_world(is_drawn: false)
-  Exit.play.take_with(tab, :mouse)
+  Exit.play.take_with(tab, mouse)
   for key in "h s left left".words() { tab.press(key) }
-  Gesture.pick_door.make(tab, :mouse)
+  Gesture.pick_door.make(tab, mouse)
   expect tab.texts(css("#price p")) == ["Pay 4 sparks"] and figures(tab)[3] == "10 of 20"
   tab.press("enter")
   expect marked(tab) == [1] and figures(tab)[3] == "6 of 20"
@@ -179,10 +177,10 @@ test "a press that began on the maze works nothing in a dialog that opens under 
     tab.press(key)
     wait(500ms)
     (shown, controls) = (tab.screen(), tab.bounding_boxes(css("dialog :is(button, summary)")))
-    for pointer in Pointer.all {
+    for pointer in [mouse, finger] {
       for box in controls {
         tab.press("escape")
-        pointer.land(tab, vec2(F32(box.x + box.width / 2.0), F32(box.y + box.height / 2.0)))
+        pointer.land(tab, place_under(tab, box))
         tab.press(key)
         pointer.lift(tab)
         expect tab.screen() == shown and tab.is_focused(css("dialog [autofocus]"))
@@ -196,9 +194,9 @@ test "a press that began on the maze works nothing in a dialog that opens under 
 test "a press that began on the maze doesn't work a button that slides under it" {
   set_time_limit(10m)
   tab = open_world(is_drawn: false)
-  (pointer, pause) = (each(Pointer.mouse, Pointer.finger), middle_of(tab, "Pause"))
+  (pointer, pause) = (each(mouse, finger), tab.bounding_box("Pause"))
   tab.resize(900, 800)
-  pointer.land(tab, pause)
+  pointer.land(tab, place_under(tab, pause))
   tab.resize(900, 600)
   pointer.lift(tab)
   expect tab.attribute("Pause", "aria-pressed") == "false"

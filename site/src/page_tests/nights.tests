@@ -3,7 +3,7 @@ import shading { vec2 }
 import test_tabs { css, wait }
 import ../scene/layout { Viewport, center }
 import ../test_helpers/looking { look }
-import ../test_helpers/pressing { click_at }
+import ../test_helpers/pressing { mouse }
 import ../test_helpers/reading { figures, listed }
 import ../test_helpers/tabs { open_night, open_world, redraw, saved_bests, ticks_of, wait_for_tick }
 import ../world { World }
@@ -79,7 +79,7 @@ test "in any window, a night's figures and the buttons are clear of the maze, th
   tab = open_night(6)
 
   // These two doors shut some ants in.
-  for door in [7, 4] { click_at(tab, World(6).barriers[door].hinge) }
+  for door in [7, 4] { mouse.press(tab, World(6).barriers[door].hinge) }
   wait_for_tick(tab, 36 * 60)
   tab.press("p")
   expect tab.texts(css("#crowds b")) == ["35 ants shut in"]

@@ -5,7 +5,7 @@ import ../panels/forecast { describe }
 import ../rules/outlook
 import ../scene/layout { Viewport, center }
 import ../test_helpers/playing { lit_door }
-import ../test_helpers/pressing { point_at, touch }
+import ../test_helpers/pressing { finger, mouse, slipped_from }
 import ../test_helpers/tabs { open_world, skip, twin_of, wait_for_tick, wide }
 
 with test_tabs
@@ -42,9 +42,7 @@ test "a heap's label lies under it, and says when it's behind a warning" {
     room => outlook.access_to(room, colony.ways, colony.scents) == :warned
       and colony.sugar.heap_in(room) is none
   ) else panic("nothing is warned")
-  point_at(tab, center(heaps[0].room))
-  tab.pointer_down()
-  point_at(tab, center(hidden))
+  mouse.drag(tab, center(heaps[0].room), center(hidden))
   expect tab.texts(css("li[data-access]"))[0].ends_with(" · behind a warning")
 }
 
@@ -57,7 +55,7 @@ test "the forecast is of the next door, or of the one under the pointer" {
   expect Set.of(outcomes).size > 1
   expect tab.texts(css("#forecast")) == ["In 13 s, the lit door will {outcomes[4]}."]
   for door, barrier in world.barriers {
-    point_at(tab, barrier.hinge)
+    mouse.move_to(tab, barrier.hinge)
     opening = if door == 4 {
       "In 13 s, the lit door will"
     } else {
@@ -68,13 +66,18 @@ test "the forecast is of the next door, or of the one under the pointer" {
   }
 }
 
+fn slip_on(tab: BrowserTab, place: Vec2) {
+  finger.drag(tab, place, slipped_from(tab, place))
+  finger.lift(tab)
+}
+
 test "after a finger has picked one door and then another, the forecast is of the second" {
   set_time_limit(180s)
   tab = open_world()
   world = twin_of(tab)
   rooms = world.colony.sugar.heaps.map(heap => heap.room)
-  touch(tab, world.barriers[6].hinge, slip: 3.0)
-  touch(tab, world.barriers[5].hinge)
+  slip_on(tab, world.barriers[6].hinge)
+  finger.press(tab, world.barriers[5].hinge)
   outcome = describe(outlook.forecast(world.colony.maze, 5, rooms))
   expect tab.texts(css("#forecast")) == ["In 13 s, the lit door will {outcome}."]
 }
@@ -93,7 +96,7 @@ test "whichever deed follows another, the forecast is of the lit door unless the
     hinge = world.barriers[door].hinge
     match deed {
       :point_at_door => {
-        point_at(tab, hinge, viewport: viewport)
+        mouse.move_to(tab, hinge)
         pointer = viewport.to_window(hinge)
       }
       :point_at_button => {
@@ -101,7 +104,7 @@ test "whichever deed follows another, the forecast is of the lit door unless the
         pointer = none
       }
       :tap_door | :slip_on_door => {
-        touch(tab, hinge, slip: if deed == :tap_door { 0.0 } else { 3.0 }, viewport: viewport)
+        if deed == :tap_door { finger.press(tab, hinge) } else { slip_on(tab, hinge) }
         (lit, pointer) = (door, none)
       }
       :resize => {

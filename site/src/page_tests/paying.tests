@@ -4,7 +4,7 @@ import test_tabs { BrowserTab, css, wait }
 import ../rules/hex { Room }
 import ../scene/layout { center }
 import ../test_helpers/looking { look }
-import ../test_helpers/pressing { drag, point_at }
+import ../test_helpers/pressing { finger, mouse, second_finger }
 import ../test_helpers/reading { figures }
 import ../test_helpers/tabs { open_night, redraw, wait_for_tick, wide }
 
@@ -29,33 +29,33 @@ test "a drag shows a marker and its price, and the release pays, or says why it 
   set_time_limit(5m)
   tab = open_night(1)
   tab.press("p")
-  drag(tab, first, first + vec2(0.1, 0))
+  mouse.drag(tab, first, first + vec2(0.1, 0))
   expect price_tag(tab) == ["Stay for free"]
-  point_at(tab, first + west * 3)
+  mouse.move_to(tab, first + west * 3)
   redraw(tab)
   expect price_tag(tab) == ["Pay 6 sparks"] and sparks(tab) == "10 of 20"
   expect look(tab, first + west * 3.36).is_mint() and is_heap_at(tab, 0, first)
-  tab.pointer_up()
+  mouse.lift(tab)
   expect price_tag(tab) == [] and sparks(tab) == "4 of 20" and is_heap_at(tab, 0, first + west * 3)
 
-  drag(tab, second, second + west * 3)
+  mouse.drag(tab, second, second + west * 3)
   redraw(tab)
   expect price_tag(tab) == ["6 sparks · too dear"] and look(tab, second + west * 3.36).is_coral()
   expect not look(tab, first + west * 3.36).is_mint()
-  tab.pointer_up()
+  mouse.lift(tab)
   expect price_tag(tab) == ["That takes 6 sparks, and you have 4."]
   expect sparks(tab) == "4 of 20" and is_heap_at(tab, 1, second)
   wait(4100ms)
   expect price_tag(tab) == []
 
   // A refusal that's been replaced by a new marker doesn't come back.
-  drag(tab, second, second + west * 3)
-  tab.pointer_up()
+  mouse.drag(tab, second, second + west * 3)
+  mouse.lift(tab)
   for key in ["s", "escape"] { tab.press(key) }
   expect price_tag(tab) == []
 
-  drag(tab, second, second + west * 2)
-  tab.pointer_up()
+  mouse.drag(tab, second, second + west * 2)
+  mouse.lift(tab)
   expect sparks(tab) == "0 of 20" and is_heap_at(tab, 1, second + west * 2)
 }
 
@@ -68,13 +68,13 @@ test "a move that's too dear can be paid for once a scout has burst a sign" {
   expect tab.texts(css(".prize")) == [] and sparks(tab) == "10 of 20"
   wait_for_tick(tab, 1520)
   expect tab.texts(css(".prize")) == ["+1 spark"] and sparks(tab) == "11 of 20"
-  drag(tab, first, first + west * 3)
-  tab.pointer_up()
-  drag(tab, second, second + west * 3)
+  mouse.drag(tab, first, first + west * 3)
+  mouse.lift(tab)
+  mouse.drag(tab, second, second + west * 3)
   expect sparks(tab) == "5 of 20" and price_tag(tab) == ["6 sparks · too dear"]
   wait_for_tick(tab, 1600)
   expect sparks(tab) == "6 of 20" and price_tag(tab) == ["Pay 6 sparks"]
-  tab.pointer_up()
+  mouse.lift(tab)
   expect sparks(tab) == "0 of 20" and is_heap_at(tab, 1, second + west * 3)
 }
 
@@ -100,16 +100,15 @@ test "a drag is called off by Escape, another heap, the list, the help or a canc
   set_time_limit(5m)
   tab = open_night(1)
   for keys in ["escape", "s", "l escape", "? escape"] {
-    drag(tab, first, first + west * 2)
+    mouse.drag(tab, first, first + west * 2)
     expect price_tag(tab) == ["Pay 4 sparks"]
     for key in keys.words() { tab.press(key) }
-    point_at(tab, second + west)
-    tab.pointer_up()
+    mouse.move_to(tab, second + west)
+    mouse.lift(tab)
     expect sparks(tab) == "10 of 20" and is_heap_at(tab, 0, first) and is_heap_at(tab, 1, second)
   }
 
-  lane = wide.to_window(second + west * 2).to_f64()
-  tab.finger_down(css("canvas"), lane.x, lane.y)
+  finger.land(tab, second + west * 2)
   expect price_tag(tab) == ["Pay 4 sparks"]
   tab.cancel_touch()
   expect price_tag(tab) == [] and sparks(tab) == "10 of 20" and is_heap_at(tab, 1, second)
@@ -118,14 +117,11 @@ test "a drag is called off by Escape, another heap, the list, the help or a canc
 test "of two fingers, only the last to land pays" {
   set_time_limit(5m)
   tab = open_night(1)
-  for k, place in [first + west * 3, second + west] {
-    point = wide.to_window(place).to_f64()
-    tab.finger_down(css("canvas"), point.x, point.y, finger: k + 1)
-  }
-
-  tab.finger_up(finger: 1)
+  finger.land(tab, first + west * 3)
+  second_finger.land(tab, second + west)
+  finger.lift(tab)
   expect sparks(tab) == "10 of 20" and price_tag(tab) == ["Pay 2 sparks"]
-  tab.finger_up(finger: 2)
+  second_finger.lift(tab)
   expect sparks(tab) == "8 of 20"
     and is_heap_at(tab, 0, first)
     and is_heap_at(tab, 1, second + west)

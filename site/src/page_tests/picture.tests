@@ -4,7 +4,7 @@ import test_tabs { BrowserTab, open_tab, wait }
 import ../rules/hex { Branch, Room, nest }
 import ../test_helpers/looking { look, look_at_hour }
 import ../test_helpers/playing { lit_door }
-import ../test_helpers/pressing { point_at }
+import ../test_helpers/pressing { mouse }
 import ../test_helpers/tabs { open_world, redraw, skip, tall, twin_of, wait_for_tick, wide }
 import ../world { World }
 import ../scene/bodies { Body }
@@ -32,13 +32,12 @@ fn is_bare(world: World, room: Room) -> Bool {
 
 test "the rooms are sandy and there's moss around the maze, in a wide window or a tall one" {
   set_time_limit(180s)
-  viewport = each(wide, tall)
-  tab = open_world(viewport: viewport)
+  tab = open_world(viewport: each(wide, tall))
   world = twin_of(tab)
   rooms = world.colony.ways.rooms().filter(room => is_bare(world, room))
   expect rooms.size > 10
-  for room in rooms[..10] { expect look(tab, center(room), viewport: viewport).is_sand() }
-  expect look(tab, layout.maze_reach * 0.97, viewport: viewport).is_moss()
+  for room in rooms[..10] { expect look(tab, center(room)).is_sand() }
+  expect look(tab, layout.maze_reach * 0.97).is_moss()
 }
 
 // An ant of the wanted kind that has nothing near enough to cover it.
@@ -116,17 +115,14 @@ test "a barrier lies across each shut passage, and a pile of sugar is in each he
 
 test "a heap can be dragged to another room, in a wide window or a tall one" {
   set_time_limit(180s)
-  viewport = each(wide, tall)
-  tab = open_world(viewport: viewport)
+  tab = open_world(viewport: each(wide, tall))
   (from, to) = (twin_of(tab).piles[1].at, center(Room { column: -1, row: 4 }))
-  point_at(tab, from, viewport: viewport)
-  tab.pointer_down()
-  point_at(tab, to + vec2(0.3, 0), viewport: viewport)
-  tab.pointer_up()
+  mouse.drag(tab, from, to + vec2(0.3, 0))
+  mouse.lift(tab)
   wait(400ms)
   redraw(tab)
-  expect look(tab, to, viewport: viewport).is_white()
-  expect not look(tab, from, viewport: viewport).is_white()
+  expect look(tab, to).is_white()
+  expect not look(tab, from).is_white()
 }
 
 test "a door that's clicked gets the dial, and swings when that's full" {
@@ -135,9 +131,7 @@ test "a door that's clicked gets the dial, and swings when that's full" {
   world = twin_of(tab)
   (door, on_dial) = (world.colony.maze.doors[6], world.barriers[6].hinge + vec2(0.17, 0))
   expect not look(tab, on_dial).is_coral()
-  point_at(tab, world.barriers[6].hinge)
-  tab.pointer_down()
-  tab.pointer_up()
+  mouse.press(tab, world.barriers[6].hinge)
   skip(tab, 11s)
   expect look(tab, on_dial).is_coral() and is_barred(tab, door.shut)
   skip(tab, 4s)
@@ -146,22 +140,20 @@ test "a door that's clicked gets the dial, and swings when that's full" {
 
 test "a quarter of the way through a door's wait, its dial is lit from twelve o'clock to three" {
   set_time_limit(10m)
-  viewport = Viewport { size: each(vec2(1280, 800), vec2(390, 800)) }
-  tab = open_world(viewport: viewport)
+  tab = open_world(viewport: Viewport { size: each(vec2(1280, 800), vec2(390, 800)) })
   wait_for_tick(tab, 60 * 60 + 15 * 60 / 4)
   tab.press("p")
   redraw(tab)
   world = twin_of(tab)
   hinge = world.barriers[lit_door(world)].hinge
   hours = List.filled_by(12, hour => hour)
-  expect hours.filter(hour => look_at_hour(tab, hinge, 0.17, F32(hour) + 0.5, viewport).is_coral())
+  expect hours.filter(hour => look_at_hour(tab, hinge, 0.17, F32(hour) + 0.5).is_coral())
     == [0, 1, 2]
 }
 
 test "each sign's ring is used up from the top, and the dial fills clockwise, whichever way the maze stands" {
   set_time_limit(10m)
-  viewport = Viewport { size: each(vec2(1100, 700), vec2(700, 1100)) }
-  tab = open_world(viewport: viewport)
+  tab = open_world(viewport: Viewport { size: each(vec2(1100, 700), vec2(700, 1100)) })
   wait_for_tick(tab, 60 * 60 + 15 * 60 * 2 / 3)
   tab.press("p")
   redraw(tab)
@@ -173,7 +165,7 @@ test "each sign's ring is used up from the top, and the dial fills clockwise, wh
         and is_clear_of_ants(world, mark.sign_at)
         and world.barriers.all(barrier => (barrier.hinge - mark.sign_at).length() > 0.8) {
       lit = [F32(1), 4, 6, 8, 11].filter(
-        hour => look_at_hour(tab, mark.sign_at, 0.14, hour, viewport).g > 100
+        hour => look_at_hour(tab, mark.sign_at, 0.14, hour).g > 100
       )
       expect lit == [4, 6, 8]
       signs += 1
@@ -182,9 +174,8 @@ test "each sign's ring is used up from the top, and the dial fills clockwise, wh
 
   expect signs >= 3
   hinge = world.barriers[lit_door(world)].hinge
-  expect [F32(1), 4, 7, 9, 11].filter(
-    hour => look_at_hour(tab, hinge, 0.17, hour, viewport).is_coral()
-  ) == [1, 4, 7]
+  expect [F32(1), 4, 7, 9, 11].filter(hour => look_at_hour(tab, hinge, 0.17, hour).is_coral())
+    == [1, 4, 7]
 }
 
 test "the nest is a dark hole in a bright mound, and pebbles line the lanes" {

@@ -6,27 +6,27 @@ import ../rules/outlook
 import ../scene/layout { Viewport }
 import ../test_helpers/looking { look_at_hour }
 import ../test_helpers/playing { rooms_of, run_to }
-import ../test_helpers/pressing { Pointer, point_at }
+import ../test_helpers/pressing { finger, mouse, second_finger, slipped_from }
 import ../test_helpers/reading { figures, marked }
 import ../test_helpers/tabs { open_night, open_world, redraw, tall, ticks_of, wait_for_tick, wide }
 import ../world { World }
 
 with test_tabs
 
-// Where the doors' posts are in maze 1.
 const posts: List<Vec2> = World(1).barriers.map(barrier => barrier.hinge)
+
+// Where a door's post is in maze 1.
+fn post(number: Int) -> Vec2 { posts[number - 1] }
 
 // The doors that have a dial, in a game that's paused at least five seconds after a turn. An arm is
 // partly coral too, but can't cross both of these places.
-fn lit(tab: BrowserTab, viewport: Viewport = wide) -> List<Int> {
+fn lit(tab: BrowserTab) -> List<Int> {
   wait(500ms)
   redraw(tab)
   List
     .filled_by(8, k => k + 1)
     .filter(
-      number => [F32(0.5), 3].all(
-        hour => look_at_hour(tab, posts[number - 1], 0.17, hour, viewport).is_coral()
-      )
+      number => [F32(0.5), 3].all(hour => look_at_hour(tab, post(number), 0.17, hour).is_coral())
     )
 }
 
@@ -49,11 +49,6 @@ test "H marks the lit door and lights the next, for no sparks, and the forecast 
   expect tab.texts(css("#forecast")) == ["In 6 s, the lit door will {effects[1]}."]
 }
 
-fn put_finger(tab: BrowserTab, door: Int, finger: Int = 1) {
-  point = tall.to_window(posts[door - 1]).to_f64()
-  tab.finger_down(css("canvas"), point.x, point.y, finger: finger)
-}
-
 // Door 1 is lit, and has ten seconds to wait.
 fn open_on_a_phone() -> BrowserTab {
   tab = open_night(1, viewport: tall)
@@ -65,50 +60,40 @@ test "in fast forward, a finger pins a door after half a second, and a shorter t
   set_time_limit(5m)
   tab = open_on_a_phone()
   tab.press("f")
-  put_finger(tab, 4)
+  finger.land(tab, post(4))
   wait(200ms)
-  point = tall.to_window(posts[3]).to_f64()
-  tab.finger_move(css("canvas"), point.x + 3.0, point.y)
+  finger.move_to(tab, slipped_from(tab, post(4)))
   wait(280ms)
   expect marked(tab) == []
   wait(40ms)
   expect marked(tab) == [4]
   wait(80ms)
-  tab.finger_up()
-  expect marked(tab) == [4] and lit(tab, viewport: tall) == [1]
+  finger.lift(tab)
+  expect marked(tab) == [4] and lit(tab) == [1]
 
-  put_finger(tab, 6)
-  wait(300ms)
-  tab.finger_up()
-  expect lit(tab, viewport: tall) == [6] and marked(tab) == [4]
+  finger.press(tab, post(6), length: 300ms)
+  expect lit(tab) == [6] and marked(tab) == [4]
 
-  put_finger(tab, 7)
+  finger.land(tab, post(7))
   wait(300ms)
   tab.cancel_touch()
-  expect lit(tab, viewport: tall) == [6] and marked(tab) == [4]
+  expect lit(tab) == [6] and marked(tab) == [4]
 }
 
 test "each touch is timed from its own start, and of two fingers only the last to land counts" {
   set_time_limit(5m)
   tab = open_on_a_phone()
   tab.press("p")
-  put_finger(tab, 4)
+  finger.land(tab, post(4))
   wait(300ms)
-  put_finger(tab, 6, finger: 2)
+  second_finger.land(tab, post(6))
   wait(100ms)
-  tab.finger_up(finger: 1)
+  finger.lift(tab)
   wait(380ms)
   expect marked(tab) == []
   wait(40ms)
-  tab.finger_up(finger: 2)
-  expect marked(tab) == [6] and lit(tab, viewport: tall) == [1]
-}
-
-fn press_for(tab: BrowserTab, door: Int, time: Duration) {
-  point_at(tab, posts[door - 1])
-  tab.pointer_down()
-  wait(time)
-  tab.pointer_up()
+  second_finger.lift(tab)
+  expect marked(tab) == [6] and lit(tab) == [1]
 }
 
 test "while paused, a long press pins or frees a door just once, and a short one frees and lights it" {
@@ -116,12 +101,12 @@ test "while paused, a long press pins or frees a door just once, and a short one
   tab = open_night(1)
   wait_for_tick(tab, 5 * 60)
   tab.press("p")
-  press_for(tab, 3, 1200ms)
+  mouse.press(tab, post(3), length: 1200ms)
   expect marked(tab) == [3] and lit(tab) == [1]
   tab.press("h")
-  press_for(tab, 1, 600ms)
+  mouse.press(tab, post(1), length: 600ms)
   expect marked(tab) == [3] and lit(tab) == [2]
-  press_for(tab, 3, 400ms)
+  mouse.press(tab, post(3), length: 400ms)
   expect marked(tab) == [] and lit(tab) == [3] and figures(tab)[3] == "10 of 20"
 }
 
@@ -133,20 +118,18 @@ test "a press on a door is called off by sliding away, Escape, a heap, a dialog 
   before = lit(tab)
   for keys in ["", "escape", "s escape", "s", "l escape", "? escape"] {
     for time in [100ms, 600ms] {
-      point_at(tab, posts[2])
-      tab.pointer_down()
+      mouse.land(tab, post(3))
       for key in keys.words() { tab.press(key) }
-      if keys == "" { point_at(tab, posts[3]) }
+      if keys == "" { mouse.move_to(tab, post(4)) }
       wait(time)
-      tab.pointer_up()
+      mouse.lift(tab)
       expect marked(tab) == []
     }
   }
 
   expect before.size == 1 and before != [3] and lit(tab) == before
   if tab.is_disabled("New maze") { return }
-  point_at(tab, posts[2])
-  tab.pointer_down()
+  mouse.land(tab, post(3))
   tab.press("n")
   wait(600ms)
   expect marked(tab) == []
@@ -195,16 +178,14 @@ test "seven doors can be pinned, and the page says why the eighth can't, clear o
   expect notice.y >= 0.0 and notice.y + notice.height <= tab.bounding_box(css("main > footer")).y
 
   boxes = tab.bounding_boxes(css(".pin"))
-  expect boxes.size == 7 and lit(tab, viewport: viewport) == [8]
+  expect boxes.size == 7 and lit(tab) == [8]
   for k, box in boxes {
     middle = vec2(F32(box.x + box.width / 2.0), F32(box.y + box.height / 2.0))
-    expect (middle - viewport.to_window(posts[k])).length() < 1 and box.width >= 20.0
+    expect (middle - viewport.to_window(post(k + 1))).length() < 1 and box.width >= 20.0
   }
 
   // Each refusal is told of for four seconds.
-  Pointer.finger.land(tab, viewport.to_window(posts[7]))
-  wait(600ms)
-  tab.finger_up()
+  finger.press(tab, post(8), length: 600ms)
   wait(3800ms)
   expect refusal(tab) == [last_door_refused] and marked(tab) == [1, 2, 3, 4, 5, 6, 7]
   wait(200ms)
@@ -218,7 +199,7 @@ test "once another door is freed the last one can be pinned, and then that other
   tab.press_in("Free play", "enter")
   wait_for_tick(tab, 5 * 60)
   for key in "p h h h h h h h h".words() { tab.press(key) }
-  press_for(tab, 3, 600ms)
+  mouse.press(tab, post(3), length: 600ms)
   expect marked(tab) == [1, 2, 4, 5, 6, 7] and lit(tab) == [8] and refusal(tab) == []
   tab.press("h")
   expect marked(tab) == [1, 2, 4, 5, 6, 7, 8] and lit(tab) == [3] and refusal(tab) == []

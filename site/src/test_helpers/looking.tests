@@ -2,29 +2,22 @@
 import math { tau }
 import shading { Vec2, vec2 }
 import test_tabs { BrowserTab, css }
-import ../scene/layout { Viewport }
-import ./tabs { wide }
+import ./tabs { viewport_of }
 
 pub data Seen { r: Int, g: Int, b: Int }
 
 // The color at a place in the world.
-pub fn look(tab: BrowserTab, place: Vec2, viewport: Viewport = wide) -> Seen {
-  point = viewport.to_window(place)
+pub fn look(tab: BrowserTab, place: Vec2) -> Seen {
+  point = viewport_of(tab).to_window(place)
   color = tab.color_at(css("canvas"), F64(point.x), F64(point.y))
   Seen { r: color.r, g: color.g, b: color.b }
 }
 
 // The color on a ring round a place, at an hour of a clock that hangs upright in the window.
-pub fn look_at_hour(
-  tab: BrowserTab,
-  place: Vec2,
-  radius: F32,
-  hour: F32,
-  viewport: Viewport,
-) -> Seen {
-  angle = hour / 12 * tau
+pub fn look_at_hour(tab: BrowserTab, place: Vec2, radius: F32, hour: F32) -> Seen {
+  (viewport, angle) = (viewport_of(tab), hour / 12 * tau)
   point = viewport.to_window(place) + vec2(angle.sin(), -angle.cos()) * (radius * viewport.scale())
-  look(tab, viewport.to_world(point), viewport: viewport)
+  look(tab, viewport.to_world(point))
 }
 
 pub fn Seen.is_sand(self) -> Bool {

@@ -1,74 +1,86 @@
-// Pressing the page, with the mouse or a finger.
+// Pressing the page. A press on the maze is at a place in the world, whatever the window's size.
 import shading { Vec2, vec2 }
-import test_tabs { BrowserTab, css, wait }
-import ../scene/layout { Viewport }
-import ./tabs { wide }
+import test_tabs { BoundingBox, BrowserTab, css, wait }
+import ./tabs { viewport_of }
 
-// Presses a place and drags to another, without releasing.
-pub fn drag(tab: BrowserTab, from: Vec2, to: Vec2) {
-  point_at(tab, from)
-  tab.pointer_down()
-  point_at(tab, to)
+pub type Pointer = mouse | finger | second_finger
+
+pub const mouse = Pointer.mouse
+pub const finger = Pointer.finger
+pub const second_finger = Pointer.second_finger
+
+// ## Places
+
+// The place that's at a point in the window.
+pub fn place_at(tab: BrowserTab, x: F64, y: F64) -> Vec2 {
+  viewport_of(tab).to_world(vec2(F32(x), F32(y)))
 }
 
-pub fn click_at(tab: BrowserTab, place: Vec2) {
-  point_at(tab, place)
-  tab.pointer_down()
-  tab.pointer_up()
+// The place that lies under the middle of a box in the window.
+pub fn place_under(tab: BrowserTab, box: BoundingBox) -> Vec2 {
+  place_at(tab, box.x + box.width / 2.0, box.y + box.height / 2.0)
 }
 
-pub type Pointer = mouse | finger
+// A finger often slips by a few pixels before it's lifted.
+pub fn slipped_from(tab: BrowserTab, place: Vec2) -> Vec2 {
+  (x, y) = point_of(tab, place)
+  place_at(tab, x + 3.0, y)
+}
 
-// `point` is in the window, and has to be on the maze.
-pub fn Pointer.land(self, tab: BrowserTab, point: Vec2) {
-  if self == :finger {
-    return tab.finger_down(css("canvas"), F64(point.x), F64(point.y))
+fn point_of(tab: BrowserTab, place: Vec2) -> (F64, F64) {
+  point = viewport_of(tab).to_window(place).to_f64()
+  (point.x, point.y)
+}
+
+// ## The maze
+
+fn Pointer.finger_number(self) -> Int {
+  if self == :second_finger { 2 } else { 1 }
+}
+
+pub fn Pointer.land(self, tab: BrowserTab, place: Vec2) {
+  if self == :mouse {
+    @move_to(tab, place)
+    return tab.pointer_down()
   }
 
-  tab.point_at(css("canvas"), F64(point.x), F64(point.y))
-  tab.pointer_down()
+  (x, y) = point_of(tab, place)
+  tab.finger_down(css("canvas"), x, y, finger: @finger_number())
 }
 
-pub fn Pointer.slide(self, tab: BrowserTab, point: Vec2) {
-  (x, y) = (F64(point.x), F64(point.y))
-  if self == :finger {
-    tab.finger_move(css("canvas"), x, y)
-  } else {
-    tab.point_at(css("canvas"), x, y)
-  }
+// A finger has to have landed first.
+pub fn Pointer.move_to(self, tab: BrowserTab, place: Vec2) {
+  (x, y) = point_of(tab, place)
+  if self == :mouse { return tab.point_at(css("canvas"), x, y) }
+  tab.finger_move(css("canvas"), x, y, finger: @finger_number())
 }
 
 pub fn Pointer.lift(self, tab: BrowserTab) {
-  if self == :finger { tab.finger_up() } else { tab.pointer_up() }
+  if self == :mouse { tab.pointer_up() } else { tab.finger_up(finger: @finger_number()) }
 }
 
-pub fn Pointer.click(self, tab: BrowserTab, target: Str) {
-  if self == :finger { tab.tap(target) } else { tab.click(target) }
+// This doesn't lift the pointer.
+pub fn Pointer.drag(self, tab: BrowserTab, from: Vec2, to: Vec2) {
+  @land(tab, from)
+  @move_to(tab, to)
+}
+
+pub fn Pointer.press(self, tab: BrowserTab, place: Vec2, length: Duration = 0s) {
+  @land(tab, place)
+  if length > 0s { wait(length) }
+  @lift(tab)
+}
+
+// ## Buttons
+
+pub fn Pointer.click(self, tab: BrowserTab, button: Str) {
+  if self == :mouse { tab.click(button) } else { tab.tap(button) }
 }
 
 // The first click has to close a dialog, so that the second lands on the maze.
 pub fn Pointer.double_click(self, tab: BrowserTab, button: Str) {
-  point = middle_of(tab, button)
+  place = place_under(tab, tab.bounding_box(button))
   @click(tab, button)
   wait(150ms)
-  @land(tab, point)
-  @lift(tab)
-}
-
-pub fn middle_of(tab: BrowserTab, target: Str) -> Vec2 {
-  box = tab.bounding_box(target)
-  vec2(F32(box.x + box.width / 2.0), F32(box.y + box.height / 2.0))
-}
-
-pub fn point_at(tab: BrowserTab, place: Vec2, viewport: Viewport = wide) {
-  point = viewport.to_window(place)
-  tab.point_at(css("canvas"), F64(point.x), F64(point.y))
-}
-
-// A finger often slips by a few pixels before it's lifted.
-pub fn touch(tab: BrowserTab, place: Vec2, slip: F64 = 0.0, viewport: Viewport = wide) {
-  point = viewport.to_window(place).to_f64()
-  tab.finger_down(css("canvas"), point.x, point.y)
-  if slip > 0.0 { tab.finger_move(css("canvas"), point.x + slip, point.y) }
-  tab.finger_up()
+  @press(tab, place)
 }

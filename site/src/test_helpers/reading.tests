@@ -2,9 +2,9 @@
 import shading { vec2 }
 import test_tabs { BrowserTab, css, role }
 import ../rules/hex { Room }
-import ../scene/layout { Viewport, center }
+import ../scene/layout { center }
 import ../world { World }
-import ./tabs { wide }
+import ./tabs { viewport_of }
 
 // The figures in the top bar.
 pub fn figures(tab: BrowserTab) -> List<Text> { tab.texts(css("header dd")) }
@@ -20,8 +20,8 @@ pub fn marked(tab: BrowserTab) -> List<Int> {
 }
 
 // The room that each heap is in, going by the label under it.
-pub fn heap_rooms(tab: BrowserTab, viewport: Viewport = wide) -> List<Room?> {
-  rooms = World(1).colony.maze.rooms()
+pub fn heap_rooms(tab: BrowserTab) -> List<Room?> {
+  (rooms, viewport) = (World(1).colony.maze.rooms(), viewport_of(tab))
   tab.bounding_boxes(css("li[data-access]")).map(box => {
     above = vec2(F32(box.x + box.width / 2.0), F32(box.y) - viewport.scale() * 0.36)
     rooms.min_by(room => (viewport.to_window(center(room)) - above).length())

@@ -26,6 +26,12 @@ pub fn open_world(
   tab
 }
 
+// The canvas fills the window.
+pub fn viewport_of(tab: BrowserTab) -> Viewport {
+  box = tab.bounding_box(css("canvas"))
+  Viewport { size: vec2(F32(box.width), F32(box.height)) }
+}
+
 // What the browser has saved once the first nights have had these results.
 pub fn saved_bests(bests: [Int]) -> Text {
   each_night = List.filled_by(7, k => bests.get(k).map(best => "{best}") else "null")
