@@ -1,6 +1,7 @@
 import shading { vec2 }
 import ./rules/hex { Room, nest }
 import ./scene/paint { to_segment }
+import ./test_helpers/playing { Spot }
 
 test "a press on either arm's place chooses that door as it's released, and leaves the sugar alone" {
   var world = World(2)
@@ -175,11 +176,7 @@ test "eight bodies are drawn as scouts, and a grain is drawn just where an ant h
     == world.colony.ants.map(ant => (ant.caste == :scout, ant.has_grain))
 }
 
-// A spot is in tenths of a room from the nest, so some are far outside the maze.
-data Spot { x: i8, y: i8 }
 type Gesture = press(Spot) | drag(Spot) | nudge(Spot) | let_go | lift | choose | wait
-
-fn Spot.point(self) -> Vec2 { vec2(F32(@x), F32(@y)) / 10 }
 
 test "whatever the player does, a held heap is in the nearest free room, and the others stay put" (
   gestures: [Gesture; 20],

@@ -3,35 +3,24 @@ import test_tabs { BoundingBox, BrowserTab, css, wait }
 import ../rules/hex { Room }
 import ../scene/layout { center }
 import ../test_helpers/looking { look }
+import ../test_helpers/maze_one { first_room, post, second_room, west_of }
 import ../test_helpers/playing { hold, pick, run_to }
 import ../test_helpers/pressing { finger, mouse, place_at }
-import ../test_helpers/reading { figures, listed, marked }
+import ../test_helpers/reading { card, figures, listed, marked, sparks }
 import ../test_helpers/strategy { best_door, best_move }
 import ../test_helpers/tabs {
-  open_night, open_world, redraw, saved_bests, tall, ticks_of, wait_for_tick,
+  dawn_tick, hurry_to_dawn, open_night, open_world, redraw, saved_bests, tall, ticks_of,
+  wait_for_tick,
 }
 import ../world { World }
 
 with test_tabs
 
-const dawn = 180 * 60
-
-fn card(tab: BrowserTab) -> List<Text> { tab.texts(css("#dawn :is(h2, p, button)")) }
-
-// Fast forwards, which has to stop at the very last tick too.
-fn hurry_to_dawn(tab: BrowserTab) {
-  tab.set_frame_rate(10)
-  tab.press("f")
-  while ticks_of(tab) < dawn { wait(1s) }
-  expect ticks_of(tab) == dawn
-}
-
 // With this opening and nothing more, night 1 delivers just its quota.
 fn open_for_700(tab: BrowserTab) {
-  world = World(1)
-  mouse.drag(tab, world.piles[0].at, center(Room { column: 3, row: 4 }))
+  mouse.drag(tab, center(first_room), center(Room { column: 3, row: 4 }))
   mouse.lift(tab)
-  mouse.press(tab, world.barriers[4].hinge)
+  mouse.press(tab, post(5))
 }
 
 test "left alone, night 1 is lost with 576 as the light warms, whatever else is pressed" {
@@ -46,7 +35,7 @@ test "left alone, night 1 is lost with 576 as the light warms, whatever else is 
   }
 
   wait_for_tick(tab, 120 * 60)
-  expect figures(tab)[3] == "15 of 20"
+  expect sparks(tab) == "15 of 20"
   wait_for_tick(tab, 159 * 60)
   redraw(tab)
   dark = look(tab, moss)
@@ -56,13 +45,13 @@ test "left alone, night 1 is lost with 576 as the light warms, whatever else is 
   expect warm.r > dark.r * 3 / 2 and warm.b <= dark.b
 
   // A heap is still being held at dawn.
-  mouse.drag(tab, center(Room { column: 7, row: -4 }), center(Room { column: 5, row: -4 }))
+  mouse.drag(tab, center(second_room), center(west_of(second_room, 2)))
   expect card(tab) == [] and tab.stored(:local, "nights") is none
   wait(3s)
   mouse.lift(tab)
   tab.press("enter")
   wait(2s)
-  expect ticks_of(tab) == dawn and figures(tab) == ["1", "0:00", "576 of 700", "20 of 20"]
+  expect ticks_of(tab) == dawn_tick and figures(tab) == ["1", "0:00", "576 of 700", "20 of 20"]
   expect card(tab)
     == ["Night 1 is lost", "576 of 700 grains delivered", "A new best!", "Play again", "All nights"]
   tab.click("All nights")
@@ -76,8 +65,8 @@ test "a pin wins night 1, dawn calls off a press and stops the keys, and the nex
   set_time_limit(40m)
   tab = open_night(1)
   tab.press("h")
-  wait_for_tick(tab, dawn - 12)
-  mouse.land(tab, World(1).barriers[4].hinge)
+  wait_for_tick(tab, dawn_tick - 12)
+  mouse.land(tab, post(5))
   expect card(tab) == []
   wait(1s)
   mouse.lift(tab)
@@ -94,7 +83,7 @@ test "a pin wins night 1, dawn calls off a press and stops the keys, and the nex
 test "a finger that's on the maze at dawn does nothing to the card as it lifts, but a fresh tap does" {
   set_time_limit(40m)
   tab = open_night(1, viewport: tall, is_drawn: false)
-  wait_for_tick(tab, dawn - 12)
+  wait_for_tick(tab, dawn_tick - 12)
   finger.land(tab, place_at(tab, 233.0, 457.0))
   expect card(tab) == []
   wait(each(333ms, 2200ms))
@@ -179,7 +168,7 @@ fn play_until(tab: BrowserTab, number: Int, tick: Int) {
     door = best_door(twin)
     if door != twin.colony.next_door() {
       mouse.press(tab, twin.barriers[door].hinge)
-      pick(edit twin, door)
+      pick(edit twin, door + 1)
     }
 
     wait(1s)
@@ -207,7 +196,7 @@ test "winning night 7 says that all seven are won, and keeps what another tab sa
   set_time_limit(40m)
   tab = open_night(7)
   tab.store(:local, "nights", saved_bests([2500, 2000, 2000, 2000, 2000, 2000]), is_heard: false)
-  play_until(tab, 7, dawn)
+  play_until(tab, 7, dawn_tick)
   expect card(tab)[0] == "All seven nights are won"
   expect card(tab)[2..] == ["A new best!", "Play again", "All nights"]
   delivered = card(tab)[1].cut(' ').0.replace(",", "").to_int() else panic("there's no result")

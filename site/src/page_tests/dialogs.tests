@@ -1,10 +1,10 @@
 // Presses that come just as a dialog opens or closes.
 import shading { vec2 }
 import test_tabs { BrowserTab, css, role, wait }
-import ../rules/hex { Room }
 import ../scene/layout { Viewport, center }
+import ../test_helpers/maze_one { first_room, post, west_of }
 import ../test_helpers/pressing { Pointer, finger, mouse, place_at, place_under }
-import ../test_helpers/reading { figures, heap_rooms, marked }
+import ../test_helpers/reading { heap_rooms, marked, price_tag, sparks }
 import ../test_helpers/tabs { desk, open_night, open_world, tall }
 import ../world { World }
 
@@ -13,14 +13,14 @@ with test_tabs
 test "after a click on Play, a second press only moves a heap if it begins half a second later" {
   set_time_limit(10m)
   tab = open_world(viewport: desk, is_drawn: false)
-  for (gap, length, sparks) in [(150ms, 0ms, 10), (400ms, 1s, 10), (700ms, 0ms, 0)] {
+  for (gap, length, left) in [(150ms, 0ms, 10), (400ms, 1s, 10), (700ms, 0ms, 0)] {
     tab.click("Nights")
     tab.click("Play night 1")
     before = heap_rooms(tab)
     wait(gap)
     mouse.press(tab, place_at(tab, 755.0, 344.0), length: length)
-    expect figures(tab)[3] == "{sparks} of 20"
-    expect (heap_rooms(tab) == before) == (sparks == 10)
+    expect sparks(tab) == "{left} of 20"
+    expect (heap_rooms(tab) == before) == (left == 10)
   }
 }
 
@@ -34,8 +34,8 @@ test "a double click or a double tap on the way back to a night costs nothing" {
     wait(600ms)
     tab.press(key)
     pointer.double_click(tab, button)
-    expect figures(tab)[3] == "10 of 20" and heap_rooms(tab) == before
-    expect tab.texts(css("#price p")) == []
+    expect sparks(tab) == "10 of 20" and heap_rooms(tab) == before
+    expect price_tag(tab) == []
   }
 }
 
@@ -64,16 +64,13 @@ fn Exit.take_with(self, tab: BrowserTab, pointer: Pointer) {
 
 type Gesture = drag_heap | press_lane | pick_door | pin_door
 
-// These are in maze 1.
-const first_heap = center(Room { column: 4, row: 2 })
-const free_room = Room { column: 2, row: 2 }
-const last_door = World(1).barriers[7].hinge
+const free_room = west_of(first_room, 2)
 
 fn Gesture.make(self, tab: BrowserTab, pointer: Pointer) {
-  (lane, door) = (center(free_room), last_door)
+  (lane, door) = (center(free_room), post(8))
   match self {
     :drag_heap => {
-      pointer.land(tab, first_heap)
+      pointer.land(tab, center(first_room))
       wait(1s)
       pointer.move_to(tab, lane)
     }
@@ -163,9 +160,9 @@ test "keys work at once after a click closes a dialog, and a second click leaves
   Exit.play.take_with(tab, mouse)
   for key in "h s left left".words() { tab.press(key) }
   Gesture.pick_door.make(tab, mouse)
-  expect tab.texts(css("#price p")) == ["Pay 4 sparks"] and figures(tab)[3] == "10 of 20"
+  expect price_tag(tab) == ["Pay 4 sparks"] and sparks(tab) == "10 of 20"
   tab.press("enter")
-  expect marked(tab) == [1] and figures(tab)[3] == "6 of 20"
+  expect marked(tab) == [1] and sparks(tab) == "6 of 20"
 }
 
 test "a press that began on the maze works nothing in a dialog that opens under it" {

@@ -4,7 +4,6 @@ import ../hand { target_at }
 import ../panels/forecast { describe }
 import ../rules/outlook
 import ../scene/layout { Viewport, center }
-import ../test_helpers/playing { lit_door }
 import ../test_helpers/pressing { finger, mouse, slipped_from }
 import ../test_helpers/tabs { open_world, skip, twin_of, wait_for_tick, wide }
 
@@ -90,7 +89,7 @@ test "whichever deed follows another, the forecast is of the lit door unless the
   tab.press("p")
   world = twin_of(tab)
   rooms = world.colony.sugar.heaps.map(heap => heap.room)
-  var viewport = wide, lit = lit_door(world), pointer: Vec2? = none
+  var viewport = wide, lit = world.colony.next_door(), pointer: Vec2? = none
   for k, deed in Deed.all.flat_map(first => Deed.all.flat_map(second => [first, second])) {
     door = k % 8
     hinge = world.barriers[door].hinge

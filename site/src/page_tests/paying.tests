@@ -1,29 +1,18 @@
 // Moving sugar on the page, in a night.
-import shading { Vec2, vec2 }
-import test_tabs { BrowserTab, css, wait }
-import ../rules/hex { Room }
+import shading { vec2 }
+import test_tabs { css, wait }
 import ../scene/layout { center }
 import ../test_helpers/looking { look }
+import ../test_helpers/maze_one { first_room, second_room, west_of }
 import ../test_helpers/pressing { finger, mouse, second_finger }
-import ../test_helpers/reading { figures }
-import ../test_helpers/tabs { open_night, redraw, wait_for_tick, wide }
+import ../test_helpers/reading { heap_rooms, price_tag, sparks }
+import ../test_helpers/tabs { open_night, redraw, wait_for_tick }
 
 with test_tabs
 
-// Maze 1's heaps start here, and each has free rooms to one side.
-const first = center(Room { column: 4, row: 2 })
-const second = center(Room { column: 7, row: -4 })
+const first = center(first_room)
+const second = center(second_room)
 const west = vec2(-1, 0)
-
-fn sparks(tab: BrowserTab) -> Text { figures(tab)[3] }
-
-fn price_tag(tab: BrowserTab) -> List<Text> { tab.texts(css("#price p")) }
-
-// A heap's label lies under its room.
-fn is_heap_at(tab: BrowserTab, heap: Int, place: Vec2) -> Bool {
-  (box, point) = (tab.bounding_boxes(css("li[data-access]"))[heap], wide.to_window(place).to_f64())
-  (box.x + box.width / 2.0 - point.x).abs() < 2.0 and 10.0 < box.y - point.y < 30.0
-}
 
 test "a drag shows a marker and its price, and the release pays, or says why it can't" {
   set_time_limit(5m)
@@ -34,9 +23,11 @@ test "a drag shows a marker and its price, and the release pays, or says why it 
   mouse.move_to(tab, first + west * 3)
   redraw(tab)
   expect price_tag(tab) == ["Pay 6 sparks"] and sparks(tab) == "10 of 20"
-  expect look(tab, first + west * 3.36).is_mint() and is_heap_at(tab, 0, first)
+  expect look(tab, first + west * 3.36).is_mint() and heap_rooms(tab)[0] == first_room
   mouse.lift(tab)
-  expect price_tag(tab) == [] and sparks(tab) == "4 of 20" and is_heap_at(tab, 0, first + west * 3)
+  expect price_tag(tab) == []
+    and sparks(tab) == "4 of 20"
+    and heap_rooms(tab)[0] == west_of(first_room, 3)
 
   mouse.drag(tab, second, second + west * 3)
   redraw(tab)
@@ -44,7 +35,7 @@ test "a drag shows a marker and its price, and the release pays, or says why it 
   expect not look(tab, first + west * 3.36).is_mint()
   mouse.lift(tab)
   expect price_tag(tab) == ["That takes 6 sparks, and you have 4."]
-  expect sparks(tab) == "4 of 20" and is_heap_at(tab, 1, second)
+  expect sparks(tab) == "4 of 20" and heap_rooms(tab)[1] == second_room
   wait(4100ms)
   expect price_tag(tab) == []
 
@@ -56,7 +47,7 @@ test "a drag shows a marker and its price, and the release pays, or says why it 
 
   mouse.drag(tab, second, second + west * 2)
   mouse.lift(tab)
-  expect sparks(tab) == "0 of 20" and is_heap_at(tab, 1, second + west * 2)
+  expect sparks(tab) == "0 of 20" and heap_rooms(tab)[1] == west_of(second_room, 2)
 }
 
 test "a move that's too dear can be paid for once a scout has burst a sign" {
@@ -75,7 +66,7 @@ test "a move that's too dear can be paid for once a scout has burst a sign" {
   wait_for_tick(tab, 1600)
   expect sparks(tab) == "6 of 20" and price_tag(tab) == ["Pay 6 sparks"]
   mouse.lift(tab)
-  expect sparks(tab) == "0 of 20" and is_heap_at(tab, 1, second + west * 3)
+  expect sparks(tab) == "0 of 20" and heap_rooms(tab)[1] == west_of(second_room, 3)
 }
 
 test "Escape calls off a move by the keys, and Enter pays for it without pressing a button" {
@@ -85,12 +76,12 @@ test "Escape calls off a move by the keys, and Enter pays for it without pressin
   for key in ["s", "left", "left"] { tab.press(key) }
   expect price_tag(tab) == ["Pay 4 sparks"]
   tab.press("escape")
-  expect price_tag(tab) == [] and sparks(tab) == "10 of 20" and is_heap_at(tab, 0, first)
+  expect price_tag(tab) == [] and sparks(tab) == "10 of 20" and heap_rooms(tab)[0] == first_room
   for key in ["s", "left", "left"] { tab.press(key) }
   tab.key_down("enter")
   tab.key_repeat("enter")
   tab.key_up("enter")
-  expect sparks(tab) == "6 of 20" and is_heap_at(tab, 0, first + west * 2)
+  expect sparks(tab) == "6 of 20" and heap_rooms(tab)[0] == west_of(first_room, 2)
   expect not tab.is_visible("Seven nights")
   tab.press("enter")
   expect tab.is_visible("Seven nights")
@@ -105,13 +96,15 @@ test "a drag is called off by Escape, another heap, the list, the help or a canc
     for key in keys.words() { tab.press(key) }
     mouse.move_to(tab, second + west)
     mouse.lift(tab)
-    expect sparks(tab) == "10 of 20" and is_heap_at(tab, 0, first) and is_heap_at(tab, 1, second)
+    expect sparks(tab) == "10 of 20"
+      and heap_rooms(tab)[0] == first_room
+      and heap_rooms(tab)[1] == second_room
   }
 
   finger.land(tab, second + west * 2)
   expect price_tag(tab) == ["Pay 4 sparks"]
   tab.cancel_touch()
-  expect price_tag(tab) == [] and sparks(tab) == "10 of 20" and is_heap_at(tab, 1, second)
+  expect price_tag(tab) == [] and sparks(tab) == "10 of 20" and heap_rooms(tab)[1] == second_room
 }
 
 test "of two fingers, only the last to land pays" {
@@ -123,6 +116,6 @@ test "of two fingers, only the last to land pays" {
   expect sparks(tab) == "10 of 20" and price_tag(tab) == ["Pay 2 sparks"]
   second_finger.lift(tab)
   expect sparks(tab) == "8 of 20"
-    and is_heap_at(tab, 0, first)
-    and is_heap_at(tab, 1, second + west)
+    and heap_rooms(tab)[0] == first_room
+    and heap_rooms(tab)[1] == west_of(second_room, 1)
 }

@@ -3,7 +3,6 @@ import shading { Vec2, direction, vec2 }
 import test_tabs { BrowserTab, open_tab, wait }
 import ../rules/hex { Branch, Room, nest }
 import ../test_helpers/looking { look, look_at_hour }
-import ../test_helpers/playing { lit_door }
 import ../test_helpers/pressing { mouse }
 import ../test_helpers/tabs { open_world, redraw, skip, tall, twin_of, wait_for_tick, wide }
 import ../world { World }
@@ -145,7 +144,7 @@ test "a quarter of the way through a door's wait, its dial is lit from twelve o'
   tab.press("p")
   redraw(tab)
   world = twin_of(tab)
-  hinge = world.barriers[lit_door(world)].hinge
+  hinge = world.barriers[world.colony.next_door()].hinge
   hours = List.filled_by(12, hour => hour)
   expect hours.filter(hour => look_at_hour(tab, hinge, 0.17, F32(hour) + 0.5).is_coral())
     == [0, 1, 2]
@@ -173,7 +172,7 @@ test "each sign's ring is used up from the top, and the dial fills clockwise, wh
   }
 
   expect signs >= 3
-  hinge = world.barriers[lit_door(world)].hinge
+  hinge = world.barriers[world.colony.next_door()].hinge
   expect [F32(1), 4, 7, 9, 11].filter(hour => look_at_hour(tab, hinge, 0.17, hour).is_coral())
     == [1, 4, 7]
 }

@@ -1,34 +1,18 @@
 // Pinning doors on the page. Doors are numbered from 1 here, as they are for the player.
-import shading { Vec2, vec2 }
+import shading { vec2 }
 import test_tabs { BrowserTab, css, wait }
 import ../panels/forecast { describe }
 import ../rules/outlook
 import ../scene/layout { Viewport }
-import ../test_helpers/looking { look_at_hour }
+import ../test_helpers/looking { lit_doors }
+import ../test_helpers/maze_one { post }
 import ../test_helpers/playing { rooms_of, run_to }
 import ../test_helpers/pressing { finger, mouse, second_finger, slipped_from }
-import ../test_helpers/reading { figures, marked }
-import ../test_helpers/tabs { open_night, open_world, redraw, tall, ticks_of, wait_for_tick, wide }
+import ../test_helpers/reading { figures, marked, pin_refusal, sparks }
+import ../test_helpers/tabs { open_night, open_world, tall, ticks_of, wait_for_tick, wide }
 import ../world { World }
 
 with test_tabs
-
-const posts: List<Vec2> = World(1).barriers.map(barrier => barrier.hinge)
-
-// Where a door's post is in maze 1.
-fn post(number: Int) -> Vec2 { posts[number - 1] }
-
-// The doors that have a dial, in a game that's paused at least five seconds after a turn. An arm is
-// partly coral too, but can't cross both of these places.
-fn lit(tab: BrowserTab) -> List<Int> {
-  wait(500ms)
-  redraw(tab)
-  List
-    .filled_by(8, k => k + 1)
-    .filter(
-      number => [F32(0.5), 3].all(hour => look_at_hour(tab, post(number), 0.17, hour).is_coral())
-    )
-}
 
 test "H marks the lit door and lights the next, for no sparks, and the forecast follows" {
   set_time_limit(10m)
@@ -39,13 +23,13 @@ test "H marks the lit door and lights the next, for no sparks, and the forecast 
   run_to(edit twin, ticks_of(tab))
   effects = [2, 3].map(door => describe(outlook.forecast(twin.colony.maze, door, rooms_of(twin))))
   before = figures(tab)
-  expect effects[0] != effects[1] and lit(tab) == [3] and marked(tab) == []
+  expect effects[0] != effects[1] and lit_doors(tab) == [3] and marked(tab) == []
   expect tab.texts(css("#forecast")) == ["In 6 s, the lit door will {effects[0]}."]
 
   tab.key_down("h")
   tab.key_repeat("h")
   tab.key_up("h")
-  expect marked(tab) == [3] and lit(tab) == [4] and figures(tab) == before
+  expect marked(tab) == [3] and lit_doors(tab) == [4] and figures(tab) == before
   expect tab.texts(css("#forecast")) == ["In 6 s, the lit door will {effects[1]}."]
 }
 
@@ -69,15 +53,15 @@ test "in fast forward, a finger pins a door after half a second, and a shorter t
   expect marked(tab) == [4]
   wait(80ms)
   finger.lift(tab)
-  expect marked(tab) == [4] and lit(tab) == [1]
+  expect marked(tab) == [4] and lit_doors(tab) == [1]
 
   finger.press(tab, post(6), length: 300ms)
-  expect lit(tab) == [6] and marked(tab) == [4]
+  expect lit_doors(tab) == [6] and marked(tab) == [4]
 
   finger.land(tab, post(7))
   wait(300ms)
   tab.cancel_touch()
-  expect lit(tab) == [6] and marked(tab) == [4]
+  expect lit_doors(tab) == [6] and marked(tab) == [4]
 }
 
 test "each touch is timed from its own start, and of two fingers only the last to land counts" {
@@ -93,7 +77,7 @@ test "each touch is timed from its own start, and of two fingers only the last t
   expect marked(tab) == []
   wait(40ms)
   second_finger.lift(tab)
-  expect marked(tab) == [6] and lit(tab) == [1]
+  expect marked(tab) == [6] and lit_doors(tab) == [1]
 }
 
 test "while paused, a long press pins or frees a door just once, and a short one frees and lights it" {
@@ -102,12 +86,12 @@ test "while paused, a long press pins or frees a door just once, and a short one
   wait_for_tick(tab, 5 * 60)
   tab.press("p")
   mouse.press(tab, post(3), length: 1200ms)
-  expect marked(tab) == [3] and lit(tab) == [1]
+  expect marked(tab) == [3] and lit_doors(tab) == [1]
   tab.press("h")
   mouse.press(tab, post(1), length: 600ms)
-  expect marked(tab) == [3] and lit(tab) == [2]
+  expect marked(tab) == [3] and lit_doors(tab) == [2]
   mouse.press(tab, post(3), length: 400ms)
-  expect marked(tab) == [] and lit(tab) == [3] and figures(tab)[3] == "10 of 20"
+  expect marked(tab) == [] and lit_doors(tab) == [3] and sparks(tab) == "10 of 20"
 }
 
 test "a press on a door is called off by sliding away, Escape, a heap, a dialog or a new maze" {
@@ -115,7 +99,7 @@ test "a press on a door is called off by sliding away, Escape, a heap, a dialog 
   tab = if each("night", "free play") == "night" { open_night(1) } else { open_world() }
   wait_for_tick(tab, ticks_of(tab) + 5 * 60)
   tab.press("p")
-  before = lit(tab)
+  before = lit_doors(tab)
   for keys in ["", "escape", "s escape", "s", "l escape", "? escape"] {
     for time in [100ms, 600ms] {
       mouse.land(tab, post(3))
@@ -127,7 +111,7 @@ test "a press on a door is called off by sliding away, Escape, a heap, a dialog 
     }
   }
 
-  expect before.size == 1 and before != [3] and lit(tab) == before
+  expect before.size == 1 and before != [3] and lit_doors(tab) == before
   if tab.is_disabled("New maze") { return }
   mouse.land(tab, post(3))
   tab.press("n")
@@ -145,9 +129,9 @@ test "D passes over pinned doors, and a new maze, a night and free play each sta
   expect marked(tab) == []
   wait_for_tick(tab, 5 * 60)
   for key in "p d h d h".words() { tab.press(key) }
-  expect marked(tab) == [2, 3] and lit(tab) == [1]
+  expect marked(tab) == [2, 3] and lit_doors(tab) == [1]
   tab.press("d")
-  expect marked(tab) == [2, 3] and lit(tab) == [4]
+  expect marked(tab) == [2, 3] and lit_doors(tab) == [4]
 
   tab.press("n")
   before = tab.screen()
@@ -158,8 +142,6 @@ test "D passes over pinned doors, and a new maze, a night and free play each sta
   expect marked(tab) == []
 }
 
-fn refusal(tab: BrowserTab) -> List<Text> { tab.texts(css("#pin-refusal p")) }
-
 const last_door_refused = "The last free door can't be pinned."
 
 test "seven doors can be pinned, and the page says why the eighth can't, clear of the forecast" {
@@ -168,17 +150,17 @@ test "seven doors can be pinned, and the page says why the eighth can't, clear o
   tab = open_night(1, viewport: viewport)
   wait_for_tick(tab, 5 * 60)
   for key in "p h h h h h h h".words() { tab.press(key) }
-  expect refusal(tab) == []
+  expect pin_refusal(tab) == []
   for key in "h d".words() { tab.press(key) }
   effect = describe(outlook.forecast(World(1).colony.maze, 7, rooms_of(World(1))))
   expect tab.texts(css("#forecast")) == ["In 10 s, the lit door will {effect}."]
-  expect refusal(tab) == [last_door_refused]
+  expect pin_refusal(tab) == [last_door_refused]
   notice = tab.bounding_box(css("#pin-refusal p"))
   expect notice.x >= 0.0 and notice.x + notice.width <= F64(viewport.size.x)
   expect notice.y >= 0.0 and notice.y + notice.height <= tab.bounding_box(css("main > footer")).y
 
   boxes = tab.bounding_boxes(css(".pin"))
-  expect boxes.size == 7 and lit(tab) == [8]
+  expect boxes.size == 7 and lit_doors(tab) == [8]
   for k, box in boxes {
     middle = vec2(F32(box.x + box.width / 2.0), F32(box.y + box.height / 2.0))
     expect (middle - viewport.to_window(post(k + 1))).length() < 1 and box.width >= 20.0
@@ -187,9 +169,9 @@ test "seven doors can be pinned, and the page says why the eighth can't, clear o
   // Each refusal is told of for four seconds.
   finger.press(tab, post(8), length: 600ms)
   wait(3800ms)
-  expect refusal(tab) == [last_door_refused] and marked(tab) == [1, 2, 3, 4, 5, 6, 7]
+  expect pin_refusal(tab) == [last_door_refused] and marked(tab) == [1, 2, 3, 4, 5, 6, 7]
   wait(200ms)
-  expect refusal(tab) == []
+  expect pin_refusal(tab) == []
 }
 
 test "once another door is freed the last one can be pinned, and then that other can't" {
@@ -200,11 +182,11 @@ test "once another door is freed the last one can be pinned, and then that other
   wait_for_tick(tab, 5 * 60)
   for key in "p h h h h h h h h".words() { tab.press(key) }
   mouse.press(tab, post(3), length: 600ms)
-  expect marked(tab) == [1, 2, 4, 5, 6, 7] and lit(tab) == [8] and refusal(tab) == []
+  expect marked(tab) == [1, 2, 4, 5, 6, 7] and lit_doors(tab) == [8] and pin_refusal(tab) == []
   tab.press("h")
-  expect marked(tab) == [1, 2, 4, 5, 6, 7, 8] and lit(tab) == [3] and refusal(tab) == []
+  expect marked(tab) == [1, 2, 4, 5, 6, 7, 8] and lit_doors(tab) == [3] and pin_refusal(tab) == []
   tab.press("h")
-  expect marked(tab) == [1, 2, 4, 5, 6, 7, 8] and refusal(tab) == [last_door_refused]
+  expect marked(tab) == [1, 2, 4, 5, 6, 7, 8] and pin_refusal(tab) == [last_door_refused]
   tab.press("u")
-  expect refusal(tab) == [] and marked(tab) == [] and lit(tab) == [3]
+  expect pin_refusal(tab) == [] and marked(tab) == [] and lit_doors(tab) == [3]
 }

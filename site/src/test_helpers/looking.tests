@@ -1,8 +1,9 @@
 // Looking at the colors in the page's picture.
 import math { tau }
 import shading { Vec2, vec2 }
-import test_tabs { BrowserTab, css }
-import ./tabs { viewport_of }
+import test_tabs { BrowserTab, css, wait }
+import ./maze_one { post }
+import ./tabs { redraw, viewport_of }
 
 pub data Seen { r: Int, g: Int, b: Int }
 
@@ -18,6 +19,18 @@ pub fn look_at_hour(tab: BrowserTab, place: Vec2, radius: F32, hour: F32) -> See
   (viewport, angle) = (viewport_of(tab), hour / 12 * tau)
   point = viewport.to_window(place) + vec2(angle.sin(), -angle.cos()) * (radius * viewport.scale())
   look(tab, viewport.to_world(point))
+}
+
+// The doors of maze 1 that have a dial, in a game that's paused at least five seconds after a turn.
+// An arm is partly coral too, but can't cross both of these places.
+pub fn lit_doors(tab: BrowserTab) -> List<Int> {
+  wait(500ms)
+  redraw(tab)
+  List
+    .filled_by(8, k => k + 1)
+    .filter(
+      number => [F32(0.5), 3].all(hour => look_at_hour(tab, post(number), 0.17, hour).is_coral())
+    )
 }
 
 pub fn Seen.is_sand(self) -> Bool {

@@ -9,6 +9,16 @@ import ./tabs { viewport_of }
 // The figures in the top bar.
 pub fn figures(tab: BrowserTab) -> List<Text> { tab.texts(css("header dd")) }
 
+pub fn sparks(tab: BrowserTab) -> Text { figures(tab)[3] }
+
+// What the marker says, or why a move was refused.
+pub fn price_tag(tab: BrowserTab) -> List<Text> { tab.texts(css("#price p")) }
+
+pub fn pin_refusal(tab: BrowserTab) -> List<Text> { tab.texts(css("#pin-refusal p")) }
+
+// The lines and the buttons on the card, at dawn.
+pub fn card(tab: BrowserTab) -> List<Text> { tab.texts(css("#dawn :is(h2, p, button)")) }
+
 // The rows of the list of nights, which has to be open.
 pub fn listed(tab: BrowserTab) -> List<Text> { tab.texts(css("#nights tbody tr")) }
 
@@ -20,10 +30,11 @@ pub fn marked(tab: BrowserTab) -> List<Int> {
 }
 
 // The room that each heap is in, going by the label under it.
-pub fn heap_rooms(tab: BrowserTab) -> List<Room?> {
+pub fn heap_rooms(tab: BrowserTab) -> List<Room> {
   (rooms, viewport) = (World(1).colony.maze.rooms(), viewport_of(tab))
   tab.bounding_boxes(css("li[data-access]")).map(box => {
     above = vec2(F32(box.x + box.width / 2.0), F32(box.y) - viewport.scale() * 0.36)
-    rooms.min_by(room => (viewport.to_window(center(room)) - above).length())
+    rooms.first_where(room => (viewport.to_window(center(room)) - above).length() < 2)
+      else panic("a label isn't under any room")
   })
 }

@@ -50,5 +50,5 @@ pub fn take_turn(edit world: World) {
     expect world.release() is none
   }
 
-  pick(edit world, best_door(world))
+  pick(edit world, best_door(world) + 1)
 }

@@ -82,6 +82,16 @@ pub fn wait_for_tick(tab: BrowserTab, tick: Int) {
   while ticks_of(tab) < tick { wait(16ms) }
 }
 
+pub const dawn_tick = 180 * 60
+
+// Fast forwards, which has to stop at the very last tick too.
+pub fn hurry_to_dawn(tab: BrowserTab) {
+  tab.set_frame_rate(10)
+  tab.press("f")
+  while ticks_of(tab) < dawn_tick { wait(1s) }
+  expect ticks_of(tab) == dawn_tick
+}
+
 // An untouched maze always runs the same way, so a test can tell where everything ought to be by
 // bringing a world of its own up to the page's tick.
 pub fn twin_of(tab: BrowserTab) -> World {

@@ -1,10 +1,11 @@
 // The rules of a night, played in a world with no page.
-import shading { Vec2, vec2 }
+import shading { vec2 }
 import ../rules/hex { Room }
 import ../rules/night { quota }
 import ../rules/results { Results }
 import ../scene/layout { center }
-import ../test_helpers/playing { hold, lit_door, pick, rooms_of, run_to, sparks_of }
+import ../test_helpers/maze_one { first_room, first_runs_out, fresh_room, second_room, west_of }
+import ../test_helpers/playing { Spot, hold, pick, rooms_of, run_to, sparks_of }
 import ../test_helpers/strategy { take_turn }
 import ../world { World }
 
@@ -57,15 +58,6 @@ test "each night can be won" {
   expect world.colony.sugar.delivered >= quota(number)
 }
 
-// In maze 1 the heaps start here. The first lasts for 143 seconds, and its replacement falls in
-// `fresh_room`.
-const first_room = Room { column: 4, row: 2 }
-const second_room = Room { column: 7, row: -4 }
-const fresh_room = Room { column: 2, row: -2 }
-const first_runs_out = 8633
-
-fn west_of(room: Room, by: Int) -> Room { Room { column: room.column - by, row: room.row } }
-
 test "a heap that's dragged all round the maze stays put and feeds the ants, until it's released" {
   var world = World.for_night(1), free = World(1)
   (grains, target) = (world.colony.sugar.heaps[2].grains, Room { column: -5, row: 3 })
@@ -95,7 +87,7 @@ test "with 4 sparks a move of 3 rooms is refused, one of 2 is made, and a door i
   expect (rooms_of(world)[1], sparks_of(world)) == (second_room, 4) and world.hand is none
   hold(edit world, 1, west_of(second_room, 2))
   expect world.release() is none
-  pick(edit world, 5)
+  pick(edit world, 6)
   expect (rooms_of(world)[1], sparks_of(world)) == (west_of(second_room, 2), 0)
   expect world.colony.next_door() == 5
 }
@@ -151,20 +143,20 @@ test "dawn calls a move off, and then nothing that the player does changes the c
   var world = World.for_night(1)
   hold(edit world, 1, west_of(second_room, 1))
   world.run(180)
-  (before, door) = (rooms_of(world), lit_door(world))
+  (before, door) = (rooms_of(world), world.colony.next_door())
   expect world.hand is none and world.release() is none
   hold(edit world, 1, west_of(second_room, 1))
   world.lift_another_heap()
   expect world.hand is none and world.release() is none
   world.choose_another_door()
-  pick(edit world, (door + 2) % 8)
-  expect (rooms_of(world), lit_door(world), sparks_of(world)) == (before, door, 20)
+  pick(edit world, (door + 2) % 8 + 1)
+  expect (rooms_of(world), world.colony.next_door(), sparks_of(world)) == (before, door, 20)
 }
 
 // These openings end on each side of the quota, both with over 30 more grains on their way.
 test "night 1 is lost with 699 delivered, however many are being carried, and won with 700" {
   (room, door, delivered) =
-    each((Room { column: 2, row: 3 }, 0, 699), (Room { column: 3, row: 4 }, 4, 700))
+    each((Room { column: 2, row: 3 }, 1, 699), (Room { column: 3, row: 4 }, 5, 700))
   var world = World.for_night(1), results = Results()
   hold(edit world, 0, room)
   expect world.release() is none
@@ -188,12 +180,7 @@ test "a night that has passed its quota goes on, and records nothing before dawn
   expect results == Results()
 }
 
-// A spot is in tenths of a room from the nest.
-data Spot { x: i8, y: i8 }
-
 type Gesture = press(Spot) | drag(Spot) | nudge(Spot) | release | let_go | lift | choose | wait(u8)
-
-fn Spot.point(self) -> Vec2 { vec2(F32(@x), F32(@y)) / 10 }
 
 test "whatever the player does, a heap only moves to its marker, on a release that's paid for" (
   gestures: [Gesture; 40],

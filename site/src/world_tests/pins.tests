@@ -1,6 +1,7 @@
 // Pins, in a world with no page. Doors are numbered from 1 here, as they are for the player.
 import ../rules/colony { Colony, DoorId }
-import ../test_helpers/playing { lit_door, long_press, pick, run_to, sparks_of }
+import ../test_helpers/maze_one { post }
+import ../test_helpers/playing { DoorNumber, long_press, pick, run_to, sparks_of }
 import ../world { World }
 
 // Plays until a second of the colony's time, and lists the doors that turned.
@@ -17,9 +18,9 @@ fn turns_until(edit world: World, second: Int) -> List<Int> {
   turns
 }
 
-fn pins(world: World) -> List<Int> { world.colony.pinned.map(door => door + 1) }
+fn pins(world: World) -> List<DoorNumber> { world.colony.pinned.map(door => DoorNumber(door + 1)) }
 
-fn lit(world: World) -> Int { lit_door(world) + 1 }
+fn lit(world: World) -> Int { world.colony.next_door() + 1 }
 
 test "with no pin, night 1's doors take turns, and it delivers 576" {
   var world = World.for_night(1)
@@ -46,7 +47,7 @@ test "with door 3 pinned at 39 seconds, door 4 takes its turn, and night 1 deliv
 
 test "doors 3 and 1 are freed together in that order, and night 1 delivers 726" {
   var world = World.for_night(1)
-  long_press(edit world, 2)
+  long_press(edit world, 3)
   expect pins(world) == [3] and lit(world) == 1
   world.pin_lit_door()
   expect turns_until(edit world, 50) == [2, 4, 5]
@@ -60,7 +61,7 @@ test "a short press frees door 1 and lights it, and night 1 delivers 670" {
   var world = World.for_night(1)
   world.pin_lit_door()
   expect turns_until(edit world, 20) == [2]
-  pick(edit world, 0)
+  pick(edit world, 1)
   expect pins(world) == [] and lit(world) == 1
   expect turns_until(edit world, 180) == [1, 3, 4, 5, 6, 7, 8, 2, 1, 3, 4]
   expect world.colony.sugar.delivered == 670
@@ -70,7 +71,7 @@ test "a long press frees door 1 to the back of the queue, and night 1 delivers 7
   var world = World.for_night(1)
   world.pin_lit_door()
   expect turns_until(edit world, 20) == [2]
-  long_press(edit world, 0)
+  long_press(edit world, 1)
   expect pins(world) == [] and lit(world) == 3
   expect turns_until(edit world, 180) == [3, 4, 5, 6, 7, 8, 2, 1, 3, 4, 5]
   expect world.colony.sugar.delivered == 772
@@ -81,7 +82,7 @@ test "after H eight times, door 8 is still lit and takes every turn, and the nig
   var world = World.for_night(night)
   for _ in 0..8 { world.pin_lit_door() }
   expect pins(world) == [1, 2, 3, 4, 5, 6, 7] and lit(world) == 8
-  long_press(edit world, 7)
+  long_press(edit world, 8)
   expect pins(world) == [1, 2, 3, 4, 5, 6, 7] and lit(world) == 8
   expect turns_until(edit world, 180) == List.filled(12, 8)
   expect world.colony.sugar.delivered == delivered
@@ -91,14 +92,14 @@ test "dawn calls off a press on a door, and then no pin can be set or freed" {
   var world = World.for_night(1)
   world.pin_lit_door()
   _ = turns_until(edit world, 179)
-  world.press(world.barriers[4].hinge)
+  world.press(post(5))
   expect turns_until(edit world, 180) == [6] and world.door_press is none
   match each(0..5) {
     0 => world.catch_up(1s)
     1 => world.pin_lit_door()
     2 => world.free_doors()
-    3 => pick(edit world, 0)
-    else => long_press(edit world, 4)
+    3 => pick(edit world, 1)
+    else => long_press(edit world, 5)
   }
 
   expect pins(world) == [1] and lit(world) == 7
@@ -141,8 +142,8 @@ fn queue_of(take colony: Colony) -> List<DoorId> {
 type Millis = Int where 0 <= it <= 1000
 
 test "however far the frames run ahead of a press, the doors end up as its real length says" (
-  pinned: List<DoorId>,
-  door: DoorId,
+  pinned: List<DoorNumber>,
+  door: DoorNumber,
   length: Millis,
   frame: Millis,
   is_lifted: Bool,
@@ -154,12 +155,12 @@ test "however far the frames run ahead of a press, the doors end up as its real 
   for one in pinned { long_press(edit world, one) }
   var right = copy world.colony
   (is_long, is_shown_long) = (length >= 500, frame >= 500)
-  misses_turn = is_on_beat and is_shown_long and not is_long and right.next_door() == door
+  misses_turn = is_on_beat and is_shown_long and not is_long and lit(world) == door
 
   world.catch_up(7s)
-  world.press(world.barriers[door].hinge)
+  world.press(post(door))
   world.show_long_press(7s + frame * 1ms)
-  if is_long and is_shown_long { right.toggle_pin(door) }
+  if is_long and is_shown_long { right.toggle_pin(door - 1) }
   if is_on_beat {
     world.step()
     right.step()
@@ -167,68 +168,66 @@ test "however far the frames run ahead of a press, the doors end up as its real 
 
   world.catch_up(7s + length * 1ms)
   if is_lifted { world.release_door() } else { world.let_go() }
-  if is_long and not is_shown_long { right.toggle_pin(door) }
-  if is_lifted and not is_long { right.choose_door(door) }
+  if is_long and not is_shown_long { right.toggle_pin(door - 1) }
+  if is_lifted and not is_long { right.choose_door(door - 1) }
 
   // A turn can't be taken back, so a lit door that was shown as pinned on the beat takes the next.
   expect world.colony.pinned == right.pinned
-  expect if misses_turn {
-    lit_door(world) == door
-  } else {
-    queue_of(world.colony) == queue_of(right)
-  }
+  expect if misses_turn { lit(world) == door } else { queue_of(world.colony) == queue_of(right) }
 }
 
 test "a short press on the last free door isn't left looking refused" {
   var world = World(1)
   for _ in 0..7 { world.pin_lit_door() }
-  world.press(world.barriers[7].hinge)
+  world.press(post(8))
   world.show_long_press(600ms)
   expect world.refused_pins == 1
   world.catch_up(300ms)
   expect world.refused_pins == 0
 }
 
-type Deed = short(DoorId) | long(DoorId) | key_h | key_u | key_d | wait_for_turn
+type PinCount = Int where 0 <= it <= 7
+type Deed = short(DoorNumber) | long(DoorNumber) | key_h | key_u | key_d | wait_for_turn
 
-// A model from README.md's words. Each door has a number that says when it joined the queue or was
-// pinned, and the lit door is the unpinned one with the lowest.
-data Standing { is_pinned: Bool, since: Int }
+// A model from README.md's words. Each door has a time that says when it joined the queue or was
+// pinned, and the lit door is the unpinned one with the earliest.
+data ModelDoor { is_pinned: Bool, since: Int }
 
-fn in_order(doors: [Standing], is_pinned: Bool) -> List<DoorId> {
-  List.filled_by<DoorId>(8, door => door)
+fn in_order(doors: Map<DoorNumber, ModelDoor>, is_pinned: Bool) -> List<DoorNumber> {
+  doors.keys()
     .filter(door => doors[door].is_pinned == is_pinned)
     .sorted_by(door => doors[door].since)
 }
 
 test "whatever the player does, the doors are pinned, lit and turned as a plain model says" (
-  first_pins: DoorId,
+  first_pins: PinCount,
   deeds: [Deed; 24],
 ) {
   set_time_limit(5m)
-  var world = World(1), doors = List.filled_by(8, k => Standing { is_pinned: false, since: k })
+  var world = World(1), doors = Map<DoorNumber, ModelDoor>()
+  for door in 1..=8 { doors[door] = ModelDoor { is_pinned: false, since: door } }
   for k, deed in List.filled(first_pins, Deed.key_h) + deeds[..] {
     (now, free) = (10 * (k + 1), in_order(doors, false))
     next = free[0]
     match deed {
       :short(door) => {
         pick(edit world, door)
-        doors[door] = Standing { is_pinned: false, since: -now }
+        doors[door] = ModelDoor { is_pinned: false, since: -now }
       }
       :long(door) => {
         long_press(edit world, door)
         if free != [door] {
-          doors[door] = Standing { is_pinned: not doors[door].is_pinned, since: now }
+          doors[door] = ModelDoor { is_pinned: not doors[door].is_pinned, since: now }
         }
       }
       :key_h => {
         world.pin_lit_door()
-        if free.size > 1 { doors[next] = Standing { is_pinned: true, since: now } }
+        if free.size > 1 { doors[next] = ModelDoor { is_pinned: true, since: now } }
       }
       :key_u => {
         world.free_doors()
         for place, door in in_order(doors, true) {
-          doors[door] = Standing { is_pinned: false, since: now + place }
+          doors[door] = ModelDoor { is_pinned: false, since: now + place }
         }
       }
       :key_d => {
@@ -237,12 +236,12 @@ test "whatever the player does, the doors are pinned, lit and turned as a plain 
         doors[by_number.first_where(other => other > next) else by_number[0]].since = -now
       }
       :wait_for_turn => {
-        expect turns_until(edit world, world.colony.ticks / 60 + 15) == [next + 1]
+        expect turns_until(edit world, world.colony.ticks / 60 + 15) == [next]
         doors[next].since = now
       }
     }
 
-    expect world.colony.pinned == in_order(doors, true)
-    expect world.colony.next_door() == in_order(doors, false)[0]
+    expect pins(world) == in_order(doors, true)
+    expect lit(world) == in_order(doors, false)[0]
   }
 }
