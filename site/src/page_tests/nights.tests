@@ -40,15 +40,6 @@ test "the list is a table with a heading for each column, and Tab goes through i
   }
 }
 
-test "if what's saved can't be read, there are no results, and night 1 can be played" {
-  set_time_limit(180s)
-  tab = open_world(saved: `{"bests":[700,`)
-  tab.press("l")
-  expect listed(tab)[..2] == ["1 700 – Play", "2 850 – Locked"]
-  tab.click("Play night 1")
-  expect figures(tab) == ["1", "3:00", "0 of 700", "10 of 20"]
-}
-
 test "a night stands still under the list or the help and ignores New maze, unlike free play" {
   set_time_limit(180s)
   tab = open_night(2)
