@@ -1,8 +1,12 @@
-import shading { vec2 }
+import shading { Vec2, vec2 }
 import test_tabs { BrowserTab, css, role, wait }
+import ../rules/hex { nest }
 import ../scene/layout { center }
 import ../test_helpers/looking { look }
-import ../test_helpers/tabs { open_world, redraw, tall, ticks_of, wide }
+import ../test_helpers/maze_one { first_room, post, west_of }
+import ../test_helpers/pressing { mouse, place_at }
+import ../test_helpers/reading { heap_rooms }
+import ../test_helpers/tabs { desk, open_paused_night, open_world, redraw, tall, ticks_of, wide }
 import ../world { World }
 
 with test_tabs
@@ -56,6 +60,31 @@ test "the arrows carry a lifted heap across the screen, whichever way the maze s
   tab.press("up")
   rise = F32(before.y - tab.bounding_boxes(css("li[data-access]"))[0].y) / viewport.scale()
   expect 1.7 < rise < 2.1
+}
+
+test "in free play, a heap is still held after the help has been opened and closed" {
+  set_time_limit(180s)
+  tab = open_world(viewport: desk, is_drawn: false)
+  for key in "p s ?".words() { tab.press(key) }
+  expect tab.is_visible("Back to the ants") and heap_rooms(tab)[0] == first_room
+  for key in "escape left".words() { tab.press(key) }
+  expect heap_rooms(tab)[0] == west_of(first_room, 1)
+}
+
+fn cursor_at(tab: BrowserTab, place: Vec2) -> Text? {
+  mouse.move_to(tab, place)
+  tab.attribute(css("canvas"), "style")
+}
+
+test "the cursor shows what's under it, unless a heap is being held" {
+  set_time_limit(180s)
+  tab = open_paused_night()
+  heap = place_at(tab, 1056.0, 110.0)
+  expect cursor_at(tab, center(nest)) == "cursor: default;"
+  expect cursor_at(tab, post(4)) == "cursor: pointer;"
+  expect cursor_at(tab, heap) == "cursor: grab;"
+  mouse.land(tab, heap)
+  for place in [heap, post(4)] { expect cursor_at(tab, place) == "cursor: grabbing;" }
 }
 
 test "the help opens and closes, and the bars fit a phone" {

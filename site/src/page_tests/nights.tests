@@ -5,7 +5,9 @@ import ../scene/layout { Viewport, center }
 import ../test_helpers/looking { look }
 import ../test_helpers/pressing { mouse }
 import ../test_helpers/reading { figures, listed }
-import ../test_helpers/tabs { open_night, open_world, redraw, saved_bests, ticks_of, wait_for_tick }
+import ../test_helpers/tabs {
+  desk, open_night, open_world, redraw, saved_bests, ticks_of, wait_for_tick,
+}
 import ../world { World }
 
 with test_tabs
@@ -63,6 +65,25 @@ test "a night stands still under the list or the help and ignores New maze, unli
   expect ticks_of(tab) == 30
   redraw(tab)
   for heap in World(2).colony.sugar.heaps { expect look(tab, center(heap.room)).is_white() }
+}
+
+test "a night starts unpaused, and fast forward stays on" {
+  set_time_limit(180s)
+  tab = open_world(viewport: desk, is_drawn: false)
+  for key in "p f l".words() { tab.press(key) }
+  tab.click("Play night 1")
+  wait(2100ms)
+  expect figures(tab)[1] == "2:54"
+}
+
+test "at five frames a second, the colony slows down with the page" {
+  set_time_limit(180s)
+  tab = open_world(viewport: desk, is_drawn: false)
+  tab.set_frame_rate(5)
+  tab.press("l")
+  tab.click("Play night 1")
+  wait(10100ms)
+  expect figures(tab)[1] == "2:55"
 }
 
 test "in any window, a night's figures and the buttons are clear of the maze, the forecast and a crowd" {

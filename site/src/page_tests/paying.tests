@@ -4,9 +4,9 @@ import test_tabs { css, wait }
 import ../scene/layout { center }
 import ../test_helpers/looking { look }
 import ../test_helpers/maze_one { first_room, second_room, west_of }
-import ../test_helpers/pressing { finger, mouse, second_finger }
-import ../test_helpers/reading { heap_rooms, price_tag, sparks }
-import ../test_helpers/tabs { open_night, redraw, wait_for_tick }
+import ../test_helpers/pressing { finger, mouse, place_at, second_finger }
+import ../test_helpers/reading { heap_rooms, marked, price_tag, sparks }
+import ../test_helpers/tabs { desk, open_night, open_paused_night, redraw, wait_for_tick }
 
 with test_tabs
 
@@ -118,4 +118,38 @@ test "of two fingers, only the last to land pays" {
   expect sparks(tab) == "8 of 20"
     and heap_rooms(tab)[0] == first_room
     and heap_rooms(tab)[1] == west_of(second_room, 1)
+}
+
+test "D, H and U leave a held move alone, but a click on a door calls it off" {
+  set_time_limit(5m)
+  tab = open_paused_night()
+  for key in "s left left".words() { tab.press(key) }
+  for key in "d h u".words() {
+    expect price_tag(tab) == ["Pay 4 sparks"]
+    tab.press(key)
+  }
+
+  expect price_tag(tab) == ["Pay 4 sparks"]
+  tab.press("enter")
+  expect sparks(tab) == "6 of 20"
+  before = heap_rooms(tab)
+  for key in "s left".words() { tab.press(key) }
+  expect price_tag(tab) == ["Pay 2 sparks"]
+  mouse.press(tab, place_at(tab, 1098.0, 664.0))
+  expect price_tag(tab) == [] and sparks(tab) == "6 of 20" and heap_rooms(tab) == before
+
+  // No dial shows yet, so this finds the lit door by pinning it.
+  tab.press("h")
+  expect marked(tab) == [4]
+}
+
+test "if fresh sugar falls in the marker's room, the marker says so and the release is refused" {
+  set_time_limit(20m)
+  tab = open_night(1, viewport: desk, is_drawn: false)
+  mouse.drag(tab, place_at(tab, 1056.0, 110.0), place_at(tab, 723.0, 256.0))
+  expect price_tag(tab) == ["Pay 10 sparks"]
+  wait_for_tick(tab, 145 * 60)
+  expect price_tag(tab) == ["10 sparks · room taken"]
+  mouse.lift(tab)
+  expect price_tag(tab) == ["That room is taken by another heap."] and sparks(tab) == "16 of 20"
 }

@@ -52,6 +52,13 @@ pub fn open_night(number: Int, viewport: Viewport = wide, is_drawn: Bool = true)
   tab
 }
 
+// Night 1, paused at its start.
+pub fn open_paused_night() -> BrowserTab {
+  tab = open_night(1, viewport: desk, is_drawn: false)
+  tab.press("p")
+  tab
+}
+
 pub fn redraw(tab: BrowserTab) {
   tab.set_gpu_drawing(true)
   wait(50ms)
