@@ -43,12 +43,12 @@ view Page() {
       style.cursor={game.cursor}
       data-ticks={game.world.colony.ticks}
       on.mount={@screen = element}
-      on.pointerdown={game.press(event)}
-      on.pointermove={game.move_pointer(event)}
-      on.pointerup={game.release(event)}
-      on.pointercancel={game.cancel(event)}
+      on.pointerdown={game.pointer_down(event)}
+      on.pointermove={game.pointer_move(event)}
+      on.pointerup={game.pointer_up(event)}
+      on.pointercancel={game.pointer_cancel(event)}
       on.contextmenu={game.refuse_menu(event)}
-      on.pointerleave={game.lose_pointer()}
+      on.pointerleave={game.pointer_leave()}
     ></canvas>
     if @has_gpu == false {
       <p class="no-gpu">"This page needs a browser that has WebGPU."</p>

@@ -7,6 +7,9 @@ pub fn time_of(stamp: F64) -> Duration {
   Duration.from_float_seconds(stamp / 1000.0) else panic("a time stamp is a small number")
 }
 
+// The stamp that an event would have now. The event is only made so that its clock can be read.
+pub fn stamp_now() -> F64 { Event("now").time_stamp }
+
 // `controls` holds every button and dialog. A dialog keeps its events to itself, so this hears them
 // on their way in.
 pub fn listen_to(controls: HTMLElement) {
@@ -49,7 +52,7 @@ var shown_at = 0.0
 var may_click = false
 
 pub fn note_dialog_shown() {
-  @shown_at = Event("shown").time_stamp
+  @shown_at = stamp_now()
   @may_click = false
 }
 

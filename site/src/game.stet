@@ -4,6 +4,7 @@ import graphics
 import shading { Vec2, vec2 }
 import ./clicks { time_of }
 import ./hand { target_at }
+import ./player { Deed, Player }
 import ./progress
 import ./rules/hex { Room }
 import ./rules/night { NightNumber, Refusal }
@@ -13,7 +14,7 @@ import ./scene/layout { Viewport }
 import ./scene/scene { Scene }
 import ./world { World }
 
-// A hidden tab gets no frames, and the colony doesn't try to catch up afterward.
+// A hidden tab gets no frames, and the colony doesn't make up the lost time afterward.
 const longest_frame_seconds = 0.1
 
 const hurried_speed = 3
@@ -22,6 +23,7 @@ const hurried_speed = 3
 const refusal_time = 4s
 
 pub var world = World.opening()
+var player = Player()
 pub var viewport = Viewport { size: vec2(1280, 720) }
 pub var is_paused = false
 pub var is_hurried = false
@@ -42,9 +44,6 @@ pub var refused: (Room, Refusal)? = none
 
 // This is a place in the window, since the maze moves under it when the window is resized.
 var pointer: Vec2? = none
-
-// Of several fingers, only the last to land can drag.
-var dragger: Int? = none
 
 // A browser may offer its menu after a long press has pinned a door or been ignored, or as the
 // finger lifts, so this lasts until the next press.
@@ -72,7 +71,7 @@ pub fn play(canvas: HTMLCanvasElement) {
     now = await Window.next_frame()
     seconds = min((now - last_frame) / 1000.0, longest_frame_seconds)
     last_frame = now
-    @world.show_long_press(time_of(now))
+    @player.show_long_press(edit @world, time_of(now))
     ticks_due += seconds * F64(ticks_per_second)
     while ticks_due >= 1.0 {
       tick()
@@ -101,72 +100,11 @@ fn fit_to(canvas: HTMLCanvasElement) {
   }
 }
 
-// Each event's handler begins with this, since on a busy page the frames may have run ahead of it.
-pub fn catch_up(stamp: F64) { @world.catch_up(time_of(stamp)) }
-
-// ## The pointer
-
-fn point_of(event: PointerEvent) -> Vec2 { vec2(F32(event.x), F32(event.y)) }
-
-fn place_of(event: PointerEvent) -> Vec2 { @viewport.to_world(point_of(event)) }
-
-pub fn press(event: PointerEvent) {
-  catch_up(event.time_stamp)
-  @is_menu_refused = false
-  if event.button != 0 { return }
-  if clicks.is_too_soon(time_of(event.time_stamp)) {
-    @is_menu_refused = true
-    return
-  }
-
-  @dragger = event.id
-  @world.press(place_of(event))
-  @is_menu_refused = @world.door_press is not none
-}
-
-pub fn refuse_menu(event: PointerEvent) {
-  if @is_menu_refused { event.prevent_default() }
-}
-
-pub fn move_pointer(event: PointerEvent) {
-  @pointer = point_of(event)
-  if @dragger != event.id { return }
-  if @world.door_press is not none { retrace(event) }
-  catch_up(event.time_stamp)
-  @world.drag(place_of(event))
-}
-
-// A busy page gets several moves as one event, and it matters when a press first slid off its door.
-fn retrace(event: PointerEvent) {
-  merged = browser.event_of(event.handle)?.as<browser.PointerEvent>() else return
-  for move in merged.get_coalesced_events() {
-    catch_up(event.time_stamp - (merged.time_stamp - move.time_stamp))
-    @world.drag(@viewport.to_world(vec2(F32(move.client_x), F32(move.client_y))))
-  }
-}
-
-// A finger leaves as it's lifted.
-pub fn lose_pointer() { @pointer = none }
-
-pub fn release(event: PointerEvent) {
-  catch_up(event.time_stamp)
-  clicks.note_lift_from_maze()
-  if @dragger != event.id { return }
-  @dragger = none
-  @world.release_door()
-  put_down()
-}
-
-pub fn cancel(event: PointerEvent) {
-  catch_up(event.time_stamp)
-  if @dragger == event.id { let_go() }
-}
-
-pub fn put_down() {
-  room = @world.hand?.room else return
-  @dragger = none
+// `stamp` is that of the event by which the player did it.
+pub fn act(deed: Deed, stamp: F64) {
+  answer = @player.act(edit @world, deed, time_of(stamp)) else return
   @refused = none
-  if @world.release() is some(why) { show_refusal(room, why) }
+  if answer.refused is some((room, why)) { show_refusal(room, why) }
 }
 
 action show_refusal(room: Room, why: Refusal) {
@@ -177,11 +115,48 @@ action show_refusal(room: Room, why: Refusal) {
   @refused = none
 }
 
-pub fn let_go() {
-  @dragger = none
-  @refused = none
-  @world.let_go()
+// ## The pointer
+
+fn point_of(event: PointerEvent) -> Vec2 { vec2(F32(event.x), F32(event.y)) }
+
+fn place_of(event: PointerEvent) -> Vec2 { @viewport.to_world(point_of(event)) }
+
+pub fn pointer_down(event: PointerEvent) {
+  is_main_button = event.button == 0
+  counts = is_main_button and not clicks.is_too_soon(time_of(event.time_stamp))
+  act(if counts { :pointer_down(event.id, place_of(event)) } else { :other }, event.time_stamp)
+  @is_menu_refused = if counts { @player.is_pressing_door() } else { is_main_button }
 }
+
+pub fn refuse_menu(event: PointerEvent) {
+  if @is_menu_refused { event.prevent_default() }
+}
+
+pub fn pointer_move(event: PointerEvent) {
+  @pointer = point_of(event)
+  if @player.dragger != event.id { return }
+  if @player.is_pressing_door() { retrace(event) }
+  act(:drag(place_of(event)), event.time_stamp)
+}
+
+// A busy page gets several moves as one event, and it matters when a press first slid off its door.
+fn retrace(event: PointerEvent) {
+  merged = browser.event_of(event.handle)?.as<browser.PointerEvent>() else return
+  for move in merged.get_coalesced_events() {
+    place = @viewport.to_world(vec2(F32(move.client_x), F32(move.client_y)))
+    act(:drag(place), event.time_stamp - (merged.time_stamp - move.time_stamp))
+  }
+}
+
+// A finger leaves as it's lifted.
+pub fn pointer_leave() { @pointer = none }
+
+pub fn pointer_up(event: PointerEvent) {
+  clicks.note_lift_from_maze()
+  act(:pointer_up(event.id), event.time_stamp)
+}
+
+pub fn pointer_cancel(event: PointerEvent) { act(:pointer_cancel(event.id), event.time_stamp) }
 
 // ## Buttons and keys
 
@@ -189,10 +164,7 @@ pub fn toggle_pause() { @is_paused = not @is_paused }
 
 pub fn toggle_hurry() { @is_hurried = not @is_hurried }
 
-pub fn show_dialog(wanted: Dialog) {
-  @open_dialog = wanted
-  if @is_night or @world.door_press is not none { let_go() }
-}
+pub fn show_dialog(wanted: Dialog) { @open_dialog = wanted }
 
 task note_each_dialog {
   run while @has_dialog
@@ -210,6 +182,7 @@ pub fn close_dialog() {
 fn start(take fresh: World) {
   close_dialog()
   @world = fresh
+  @player.leave_world()
   @is_paused = false
   @refused = none
   @outcome = none
@@ -225,10 +198,6 @@ pub fn start_night(number: NightNumber) {
   if progress.results.is_open(number) { start(World.for_night(number)) }
 }
 
-pub fn choose_another_door() { @world.choose_another_door() }
-
-pub fn pin_lit_door() { @world.pin_lit_door() }
-
 task forget_refused_pins {
   run while @world.refused_pins > 0
   restart on @world.refused_pins
@@ -236,14 +205,3 @@ task forget_refused_pins {
   await sleep(refusal_time)
   @world.forget_refused_pins()
 }
-
-pub fn free_doors() { @world.free_doors() }
-
-// In a night this ends a drag, so that the pointer's release can't pay for a heap it didn't pick.
-pub fn lift_another_heap() {
-  if @is_night { @dragger = none }
-  @world.lift_another_heap()
-}
-
-// `direction` is as it looks on the screen.
-pub fn nudge_heap(direction: Vec2) { @world.nudge(@viewport.orient(direction)) }

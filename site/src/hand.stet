@@ -1,6 +1,6 @@
-// What the player's pointer touches, and the door that it presses or the heap that it holds.
+// What the player's pointer touches, and the heap that it holds.
 import shading { Vec2, vec2 }
-import ./rules/colony { Colony, DoorId, Standing }
+import ./rules/colony { Colony, DoorId }
 import ./rules/hex { Room }
 import ./rules/maze { Door }
 import ./rules/sugar { HeapId }
@@ -29,25 +29,6 @@ fn within_maze(point: Vec2) -> Vec2 { point.max(maze_reach * -1).min(maze_reach)
 fn nearest(point: Vec2, places: [Vec2]) -> (Int, F32)? {
   place = try places.min_by(one => (one - point).length())
   (try places.find(place), (place - point).length())
-}
-
-// A press that has landed on a door, and isn't yet known to be long or short. Once it has been
-// shown as long, `stood` is how the door stood before that.
-pub data DoorPress { door: DoorId, landed_at: Vec2, began: Duration, stood: Standing? = none }
-
-const long_press = 500ms
-
-pub fn DoorPress.is_long_at(self, now: Duration) -> Bool {
-  claim result == (now - @began >= 500ms)
-
-  now - @began >= long_press
-}
-
-// A resting finger slips by a few pixels, which mustn't end a press at the very edge of a door.
-const slip_reach = 0.2
-
-pub fn DoorPress.has_slid_off(self, point: Vec2, colony: Colony) -> Bool {
-  (point - @landed_at).length() > slip_reach and target_at(point, colony) != :door(@door)
 }
 
 // `room` is where the heap is wanted: the free room that was nearest when the hand last moved.

@@ -1,9 +1,9 @@
 // A colony and the night that it's playing, if any, together with the things that are only there to
 // be seen.
 import shading { Vec2 }
-import ./hand { DoorPress, Hand, target_at }
+import ./hand { Hand }
 import ./rules/colony {
-  Colony, DoorId, ant_count, is_only_rearranged, is_pin_toggled, only_doors_are_reordered,
+  Colony, DoorId, Standing, ant_count, is_only_rearranged, is_pin_toggled, only_doors_are_reordered,
   ticks_between_turns,
 }
 import ./rules/digging { door_count }
@@ -38,9 +38,6 @@ pub type World {
   pub readonly garden: Garden,
   pub readonly prizes: List<Prize> = [],
   pub readonly hand: Hand? = none,
-  pub readonly door_press: DoorPress? = none,
-  // When the player last did something, in real time.
-  acted_at: Duration = 0s,
   // How many times in a row the last free door has just been refused a pin.
   pub readonly refused_pins: Size = 0,
 }
@@ -77,7 +74,7 @@ pub fn World.for_night(number: NightNumber) -> World {
 }
 
 // The page opens on a colony that's already at work. What's seen needs only the last few seconds to
-// catch up with it.
+// fall into step with it.
 pub fn World.opening() -> World {
   var world = World(1)
   for _ in 0..59 * ticks_per_second { world.step_colony() }
@@ -120,7 +117,7 @@ pub fn World.step(edit self) {
     @prizes.push(Prize { at: Mark(branch).sign_at })
   }
 
-  if @is_dawn() { @let_go() }
+  if @is_dawn() { @call_off_move() }
   jostle(edit @bodies)
   for k, ant in @colony.ants { @bodies[k].follow(ant) }
   for branch, edit mark in @marks { mark.follow(branch, @colony.scents) }
@@ -189,51 +186,34 @@ pub fn World.time(self) -> F32 {
   F32(@colony.ticks % (3600 * ticks_per_second)) / F32(ticks_per_second)
 }
 
-// ## The player
+// ## Heaps
 
-// A press on bare ground fetches the nearest heap, so that sugar can be moved with one tap. One
-// on a door waits to be found long by `catch_up`, or short by `release_door`.
-pub fn World.press(edit self, point: Vec2) {
-  @let_go()
-  target = target_at(point, @colony) else return
-  match target {
-    :door(door) => @door_press = DoorPress { door, landed_at: point, began: @acted_at }
-    :heap(heap) | :ground(heap) => {
-      @lift(heap)
-      @drag(point)
-    }
-  }
-}
-
-fn World.lift(edit self, heap: HeapId) {
+pub fn World.lift_heap(edit self, heap: HeapId) {
   if @is_dawn() { return }
   room = @colony.sugar.heaps[heap].room
   @hand = Hand { heap, at: layout.center(room), room }
-  @door_press = none
 }
 
 pub fn World.drag(edit self, point: Vec2) {
-  if @door_press is some(pressed) and pressed.has_slid_off(point, @colony) { @door_press = none }
   if edit @hand is some(held) { held.move_to(point, @colony) }
   @carry()
 }
 
 // In free play the heap hops from room to room under the hand, so the ants always find it where
-// it's seen. In a night it waits for `release`.
+// it's seen. In a night it waits for `finish_move`.
 fn World.carry(edit self) {
   if @night is none and @hand is some(held) { @colony.move_heap(held.heap, held.room) }
 }
 
-// This calls off a press on a door, and in a night the move of a heap.
-pub fn World.let_go(edit self) {
-  claim @hand is none and @door_press is none and identical(@colony, old @colony)
+// In free play the heap has moved already, and stays where it is.
+pub fn World.call_off_move(edit self) {
+  claim @hand is none and identical(@colony, old @colony)
 
   @hand = none
-  @door_press = none
 }
 
 // In a night, this pays for the move and makes it, or says why it can't.
-pub fn World.release(edit self) -> Refusal? {
+pub fn World.finish_move(edit self) -> Refusal? {
   claim @hand is none
   claim if old @hand is some(held) and old @night is some(was) and not old @is_dawn() {
     result == was.refusal(old @colony, held.heap, held.room)
@@ -261,7 +241,7 @@ pub fn World.marker(self) -> Marker? {
 }
 
 pub fn World.lift_another_heap(edit self) {
-  @lift(if @hand is some(held) { (held.heap + 1) % heap_count } else { 0 })
+  @lift_heap(if @hand is some(held) { (held.heap + 1) % heap_count } else { 0 })
 }
 
 pub fn World.nudge(edit self, direction: Vec2) {
@@ -272,94 +252,28 @@ pub fn World.nudge(edit self, direction: Vec2) {
 // ## Doors
 
 // Nothing has been spent, and no ant, sign or heap has changed.
-spec fn costs_nothing(before: World, after: World) -> Bool {
+pub spec fn costs_nothing(before: World, after: World) -> Bool {
   only_doors_are_reordered(before.colony, after.colony) and after.night == before.night
 }
 
-// A press pins or frees no door but its own.
-spec fn keeps_other_pins(before: World, after: World) -> Bool {
-  if before.door_press is some(pressed) {
-    after.colony.pinned.filter(other => other != pressed.door)
-      == before.colony.pinned.filter(other => other != pressed.door)
-  }
-}
-
-fn World.choose_door(edit self, door: DoorId) {
+pub fn World.choose_door(edit self, door: DoorId) {
   @forget_refused_pins()
   if not @is_dawn() { @colony.choose_door(door) }
 }
 
-fn World.toggle_pin(edit self, door: DoorId) {
+pub fn World.toggle_pin(edit self, door: DoorId) {
   if @is_dawn() { return }
   @refused_pins = if @colony.is_last_free(door) { @refused_pins + 1 } else { 0 }
   @colony.toggle_pin(door)
 }
 
+// Takes back a `toggle_pin`.
+pub fn World.put_door_back(edit self, door: DoorId, standing: Standing) {
+  @forget_refused_pins()
+  if not @is_dawn() { @colony.put_back(door, standing) }
+}
+
 pub fn World.forget_refused_pins(edit self) { @refused_pins = 0 }
-
-// Ends a short press, which picks its door.
-pub fn World.release_door(edit self) {
-  claim @door_press is none and costs_nothing(old self, self)
-  claim if not old @is_dawn() and old @door_press is some(pressed) {
-    @colony.next_door() == pressed.door
-      and @colony.pinned == (old @colony.pinned).filter(other => other != pressed.door)
-  } else {
-    identical(@colony, old @colony)
-  }
-
-  if @door_press.take() is some(pressed) { @choose_door(pressed.door) }
-}
-
-// Each frame calls this, so that a long press pins or frees its door before the finger lifts. The
-// finger may have lifted already, unheard, so the press lasts until `catch_up` has judged it.
-pub fn World.show_long_press(edit self, now: Duration) {
-  claim costs_nothing(old self, self) and keeps_other_pins(old self, self)
-  claim if not old @is_dawn()
-      and old @door_press is some(pressed)
-      and pressed.stood is none
-      and pressed.is_long_at(now) {
-    is_pin_toggled(old @colony, @colony, pressed.door)
-  } else {
-    identical(@colony, old @colony)
-  }
-
-  pressed = copy @door_press else return
-  if pressed.stood is not none or not pressed.is_long_at(now) { return }
-  @door_press = DoorPress { ..pressed, stood: @colony.standing_of(pressed.door) }
-  @toggle_pin(pressed.door)
-}
-
-// This comes before each thing that the player does, with the time at which they really did it. A
-// press on a door that's long by then has had its effect and is over, and one that isn't has had
-// none.
-pub fn World.catch_up(edit self, now: Duration) {
-  claim costs_nothing(old self, self) and keeps_other_pins(old self, self)
-  claim if old @door_press is some(pressed) and not pressed.is_long_at(now) {
-    @door_press is some(going_on) and identical(going_on, DoorPress { ..pressed, stood: none })
-  } else {
-    @door_press is none
-  }
-
-  claim if not old @is_dawn() and old @door_press is some(pressed) {
-    if pressed.stood is none and pressed.is_long_at(now) {
-      is_pin_toggled(old @colony, @colony, pressed.door)
-    } else if pressed.stood is none or pressed.is_long_at(now) {
-      identical(@colony, old @colony)
-    }
-  } else {
-    identical(@colony, old @colony)
-  }
-
-  @acted_at = now
-  @show_long_press(now)
-  pressed = @door_press.take() else return
-  if pressed.is_long_at(now) { return }
-  @door_press = DoorPress { ..pressed, stood: none }
-  if pressed.stood is some(standing) and not @is_dawn() {
-    @colony.put_back(pressed.door, standing)
-    @forget_refused_pins()
-  }
-}
 
 // Picks the first door after the lit one, by number, that isn't pinned.
 pub fn World.choose_another_door(edit self) {
@@ -390,29 +304,4 @@ pub fn World.free_doors(edit self) {
 
   @forget_refused_pins()
   if not @is_dawn() { @colony.free_doors() }
-}
-
-// A frame may come at any time before the page hears that a press has been lifted. Whenever it
-// does, a short press picks its door, and a long one pins or frees it.
-pub proof fn only_real_length_counts(before: World, frame: Duration, lifted: Duration) {
-  claim if not before.is_dawn()
-      and before.door_press is some(pressed)
-      and pressed.stood is none
-      and before.after_lift(frame, lifted) is some(after) {
-    if lifted - pressed.began >= 500ms {
-      is_pin_toggled(before.colony, after.colony, pressed.door)
-    } else {
-      after.colony.next_door() == pressed.door
-        and after.colony.pinned == before.colony.pinned.filter(other => other != pressed.door)
-    }
-  }
-}
-
-// A claim can't call methods that edit, so it calls this.
-fn World.after_lift(self, frame: Duration, lifted: Duration) -> World? {
-  var next = self
-  next.show_long_press(frame)
-  next.catch_up(lifted)
-  next.release_door()
-  next
 }

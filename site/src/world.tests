@@ -1,52 +1,14 @@
 import shading { vec2 }
+import ./player { Player }
 import ./rules/hex { Room, nest }
 import ./scene/paint { to_segment }
-import ./test_helpers/playing { Spot }
-
-test "a press on either arm's place chooses that door as it's released, and leaves the sugar alone" {
-  var world = World(2)
-  before = copy world.colony.sugar
-  for k, door in copy world.colony.maze.doors {
-    world.press(layout.along(if k % 2 == 0 { door.shut } else { door.open }, 0.5))
-    expect world.colony.next_door() == max(k - 1, 0)
-    world.release_door()
-    world.drag(vec2(3, 0))
-    expect world.colony.next_door() == k and world.colony.sugar == before
-  }
-}
-
-test "a press that slides off its door does nothing, even if it comes back or reaches another" {
-  var world = World(2)
-  before = copy world.colony.sugar
-  world.press(world.barriers[3].hinge)
-  world.drag(vec2(3, 0))
-  world.drag(world.barriers[each(3, 4)].hinge)
-  world.release_door()
-  expect world.colony.next_door() == 0 and world.colony.sugar == before
-}
-
-test "a press can slide along its door, or slip a little way over the edge of it" {
-  var world = World(2)
-  door = copy world.colony.maze.doors[3]
-  var edge = copy world.barriers[3].hinge
-  while target_at(edge + vec2(0.01, 0), world.colony) == :door(3) { edge += vec2(0.01, 0) }
-  (to, lit) = each(
-    (layout.along(door.shut, 0.5), 3),
-    (layout.along(door.open, 0.5), 3),
-    (edge + vec2(0.1, 0), 3),
-    (edge + vec2(0.3, 0), 0),
-  )
-  world.press(edge)
-  world.drag(to)
-  world.release_door()
-  expect world.colony.next_door() == lit
-}
+import ./test_helpers/playing { Spot, act, down_at, press }
 
 test "a heap follows the pointer until it's let go" {
   var world = World(1)
-  world.press(world.piles[2].at + vec2(0.2, 0.1))
+  _ = press(edit world, world.piles[2].at + vec2(0.2, 0.1))
   world.drag(vec2(-3.2, 0.1))
-  world.let_go()
+  world.call_off_move()
   world.drag(vec2(3, 0))
   expect world.colony.sugar.heaps[2].room == Room { column: -3, row: 0 }
 }
@@ -54,15 +16,15 @@ test "a heap follows the pointer until it's let go" {
 test "a press on the nest brings a heap as near as it may come, and one outside the maze does nothing" {
   var world = World(1)
   before = copy world.colony.sugar
-  world.press(vec2(9, 0))
+  _ = press(edit world, vec2(9, 0))
   expect world.colony.sugar == before and world.colony.next_door() == 0 and world.hand is none
-  world.press(vec2(0, 0))
+  _ = press(edit world, vec2(0, 0))
   expect world.colony.sugar.heaps.count(heap => heap.room.distance_to(nest) == 2) == 1
 }
 
 test "a heap that runs out in the hand is let go, so that its replacement stays where it falls" {
   var world = World.opening()
-  world.press(vec2(-0.5, -0.5))
+  _ = press(edit world, vec2(-0.5, -0.5))
   heap = world.hand?.heap else panic("nothing was picked up")
   room = world.colony.sugar.heaps[heap].room
   while world.colony.sugar.heaps[heap].room == room { world.step() }
@@ -176,21 +138,21 @@ test "eight bodies are drawn as scouts, and a grain is drawn just where an ant h
     == world.colony.ants.map(ant => (ant.caste == :scout, ant.has_grain))
 }
 
-type Gesture = press(Spot) | drag(Spot) | nudge(Spot) | let_go | lift | choose | wait
+type Gesture = press(Spot) | drag(Spot) | nudge(Spot) | call_off | lift | choose | wait
 
 test "whatever the player does, a held heap is in the nearest free room, and the others stay put" (
   gestures: [Gesture; 20],
 ) {
-  var world = World(1)
+  var world = World(1), player = Player()
   for gesture in gestures {
     before = copy world.colony.sugar.heaps
     match gesture {
-      :press(spot) => world.press(spot.point())
-      :drag(spot) => world.drag(spot.point())
-      :nudge(spot) => world.nudge(spot.point())
-      :let_go => world.let_go()
-      :lift => world.lift_another_heap()
-      :choose => world.choose_another_door()
+      :press(spot) => act(edit player, edit world, down_at(spot.point()))
+      :drag(spot) => act(edit player, edit world, :drag(spot.point()))
+      :nudge(spot) => act(edit player, edit world, :nudge_heap(spot.point()))
+      :call_off => act(edit player, edit world, :call_off)
+      :lift => act(edit player, edit world, :lift_another_heap)
+      :choose => act(edit player, edit world, :choose_another_door)
       :wait => world.step()
     }
 

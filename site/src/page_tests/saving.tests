@@ -141,7 +141,7 @@ fn play_until(tab: BrowserTab, number: Int, tick: Int) {
       mouse.drag(tab, center(twin.colony.sugar.heaps[heap].room), center(room))
       mouse.lift(tab)
       hold(edit twin, heap, room)
-      expect twin.release() is none
+      expect twin.finish_move() is none
     }
 
     door = best_door(twin)

@@ -3,27 +3,29 @@ import icons { Icon }
 import shading { vec2 }
 import widgets/shortcuts { Command }
 import widgets/tooltips
+import ../clicks
 import ../game
+import ../player { Deed }
 import ./dawn { DawnCard }
 import ./help { Help }
 import ./night_list { NightList }
 
-table Action | label: Str                     | keys: Str {
-  next_door  | "Pick another door"            | "d"
-  pin_door   | "Pin the lit door"             | "h"
-  free_doors | "Free all pinned doors"        | "u"
-  next_heap  | "Lift a heap, or the next one" | "s"
-  left       | "Carry it left"                | "left"
-  right      | "Carry it right"               | "right"
-  up         | "Carry it up"                  | "up"
-  down       | "Carry it down"                | "down"
-  put_down   | "Pay and move it, in a night"  | "enter"
-  let_go     | "Let it go"                    | "escape"
-  pause      | "Pause"                        | "p"
-  hurry      | "Fast forward"                 | "f"
-  new_maze   | "New maze"                     | "n"
-  nights     | "Nights"                       | "l"
-  show_help  | "How it works"                 | "?"
+table Action  | label: Str                     | keys: Str {
+  next_door   | "Pick another door"            | "d"
+  pin_door    | "Pin the lit door"             | "h"
+  free_doors  | "Free all pinned doors"        | "u"
+  next_heap   | "Lift a heap, or the next one" | "s"
+  left        | "Carry it left"                | "left"
+  right       | "Carry it right"               | "right"
+  up          | "Carry it up"                  | "up"
+  down        | "Carry it down"                | "down"
+  finish_move | "Pay and move it, in a night"  | "enter"
+  call_off    | "Let it go"                    | "escape"
+  pause       | "Pause"                        | "p"
+  hurry       | "Fast forward"                 | "f"
+  new_maze    | "New maze"                     | "n"
+  nights      | "Nights"                       | "l"
+  show_help   | "How it works"                 | "?"
 }
 
 const commands = Action.all.map(id => Command { id, label: id.label, keys: id.keys })
@@ -33,7 +35,7 @@ var listener = shortcuts.Listener()
 pub fn press_key(event: KeyEvent) {
   // Unless it's paying for a move, Enter is left to press the button that has the focus.
   is_paying = game.is_night and (game.world.hand is not none or event.repeat)
-  offered = commands.filter(command => command.id != :put_down or is_paying)
+  offered = commands.filter(command => command.id != :finish_move or is_paying)
   chosen = @listener.press(event, offered) else return
 
   // If H repeated while it's held, it would pin door after door.
@@ -41,23 +43,32 @@ pub fn press_key(event: KeyEvent) {
 }
 
 fn perform(chosen: Action, stamp: F64) {
-  game.catch_up(stamp)
+  game.act(deed_of(chosen), stamp)
   match chosen {
-    :next_door => game.choose_another_door()
-    :pin_door => game.pin_lit_door()
-    :free_doors => game.free_doors()
-    :next_heap => game.lift_another_heap()
-    :left => game.nudge_heap(vec2(-1, 0))
-    :right => game.nudge_heap(vec2(1, 0))
-    :up => game.nudge_heap(vec2(0, -1))
-    :down => game.nudge_heap(vec2(0, 1))
-    :put_down => game.put_down()
-    :let_go => game.let_go()
     :pause => game.toggle_pause()
     :hurry => game.toggle_hurry()
     :new_maze => game.start_next_maze()
     :nights => game.show_dialog(:night_list)
     :show_help => game.show_dialog(:help)
+    else => {}
+  }
+}
+
+// The arrows go by how the maze looks on the screen.
+fn deed_of(chosen: Action) -> Deed {
+  match chosen {
+    :next_door => :choose_another_door
+    :pin_door => :pin_lit_door
+    :free_doors => :free_doors
+    :next_heap => :lift_another_heap
+    :left => :nudge_heap(game.viewport.orient(vec2(-1, 0)))
+    :right => :nudge_heap(game.viewport.orient(vec2(1, 0)))
+    :up => :nudge_heap(game.viewport.orient(vec2(0, -1)))
+    :down => :nudge_heap(game.viewport.orient(vec2(0, 1)))
+    :finish_move => :finish_move
+    :call_off => :call_off
+    :nights | :show_help => :open_dialog
+    :pause | :hurry | :new_maze => :other
   }
 }
 
@@ -75,7 +86,9 @@ pub view Controls() {
       <shortcuts.Sheet commands={commands}/>
     </Help>
     some(:night_list) => <NightList on.close={game.close_dialog()}/>
-    none => if game.outcome is some(outcome) { <DawnCard outcome={outcome}/> }
+    none => if game.outcome is some(outcome) {
+      <DawnCard outcome={outcome} on.all_nights={perform(:nights, clicks.stamp_now())}/>
+    }
   }
 }
 

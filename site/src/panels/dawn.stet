@@ -12,11 +12,11 @@ fn headline(outcome: Outcome) -> Text {
 }
 
 // A press that was meant for the maze mustn't dismiss it, and a late Enter mustn't press a button.
-pub view DawnCard(outcome: Outcome) {
+pub view DawnCard(outcome: Outcome, on.all_nights) {
   (number, wanted) = (outcome.number, quota(outcome.number))
   has_next = number < night_count and progress.results.is_open(number + 1)
 
-  <dialog.AlertDialog id="dawn" aria-label="Dawn" on.close={game.show_dialog(:night_list)}>
+  <dialog.AlertDialog id="dawn" aria-label="Dawn" on.close={on.all_nights()}>
     <h2 tabindex="-1" autofocus>{headline(outcome)}</h2>
     <p class="result" class.won={outcome.is_won}>
       <b>{outcome.delivered.with_commas()}</b>" of {wanted.with_commas()} grains delivered"
@@ -32,7 +32,7 @@ pub view DawnCard(outcome: Outcome) {
         <button class="primary" on.click={game.start_night(number + 1)}>"Next night"</button>
       }
       <button class.primary={not has_next} on.click={game.start_night(number)}>"Play again"</button>
-      <button on.click={game.show_dialog(:night_list)}>"All nights"</button>
+      <button on.click={on.all_nights()}>"All nights"</button>
     </footer>
   </dialog.AlertDialog>
 }

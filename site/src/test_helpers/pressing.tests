@@ -1,6 +1,7 @@
 // Pressing the page. A press on the maze is at a place in the world, whatever the window's size.
 import shading { Vec2, vec2 }
 import test_tabs { BoundingBox, BrowserTab, css, wait }
+import ./playing { press }
 import ./tabs { viewport_of }
 
 pub type Pointer = mouse | finger | second_finger

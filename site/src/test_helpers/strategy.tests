@@ -47,7 +47,7 @@ pub fn best_door(world: World) -> DoorId {
 pub fn take_turn(edit world: World) {
   if best_move(world) is some((heap, room)) {
     hold(edit world, heap, room)
-    expect world.release() is none
+    expect world.finish_move() is none
   }
 
   pick(edit world, best_door(world) + 1)

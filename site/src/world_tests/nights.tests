@@ -1,11 +1,14 @@
 // The rules of a night, played in a world with no page.
 import shading { vec2 }
+import ../player { Player }
 import ../rules/hex { Room }
 import ../rules/night { quota }
 import ../rules/results { Results }
 import ../scene/layout { center }
 import ../test_helpers/maze_one { first_room, first_runs_out, fresh_room, second_room, west_of }
-import ../test_helpers/playing { Spot, hold, pick, rooms_of, run_to, sparks_of }
+import ../test_helpers/playing {
+  Spot, act, down_at, hold, pick, pointer_up, press, rooms_of, run_to, sparks_of,
+}
 import ../test_helpers/strategy { take_turn }
 import ../world { World }
 
@@ -63,8 +66,8 @@ test "a heap that's dragged all round the maze stays put and feeds the ants, unt
   (grains, target) = (world.colony.sugar.heaps[2].grains, Room { column: -5, row: 3 })
   (before, ways) = (rooms_of(world), world.colony.ways)
   expect ways.route(target)?.has(target.branches()[3]) == false
-  world.press(center(before[2]))
-  free.press(center(before[2]))
+  _ = press(edit world, center(before[2]))
+  _ = press(edit free, center(before[2]))
   for room in world.colony.maze.rooms().filter(one => free.colony.has_space_for(2, one)) {
     world.drag(center(room))
     free.drag(center(room))
@@ -74,19 +77,19 @@ test "a heap that's dragged all round the maze stays put and feeds the ants, unt
 
   expect world.colony.sugar.heaps[2].grains < grains and sparks_of(world) == 10
   world.drag(center(target))
-  expect world.release() is none
+  expect world.finish_move() is none
   expect (rooms_of(world)[2], sparks_of(world)) == (target, 4)
 }
 
 test "with 4 sparks a move of 3 rooms is refused, one of 2 is made, and a door is still free" {
   var world = World.for_night(1)
   hold(edit world, 0, west_of(first_room, 3))
-  expect world.release() is none
+  expect world.finish_move() is none
   hold(edit world, 1, west_of(second_room, 3))
-  expect world.release() == :too_dear(6, 4)
+  expect world.finish_move() == :too_dear(6, 4)
   expect (rooms_of(world)[1], sparks_of(world)) == (second_room, 4) and world.hand is none
   hold(edit world, 1, west_of(second_room, 2))
-  expect world.release() is none
+  expect world.finish_move() is none
   pick(edit world, 6)
   expect (rooms_of(world)[1], sparks_of(world)) == (west_of(second_room, 2), 0)
   expect world.colony.next_door() == 5
@@ -96,10 +99,10 @@ test "a heap's own room is free, and a press on a lane only moves a heap when it
   var world = World.for_night(1)
   hold(edit world, 1, Room { column: -3, row: -3 })
   world.drag(center(second_room))
-  expect world.release() is none and sparks_of(world) == 10
-  world.press(center(west_of(second_room, 2)))
+  expect world.finish_move() is none and sparks_of(world) == 10
+  _ = press(edit world, center(west_of(second_room, 2)))
   expect rooms_of(world)[1] == second_room
-  expect world.release() is none
+  expect world.finish_move() is none
   expect (rooms_of(world)[1], sparks_of(world)) == (west_of(second_room, 2), 6)
 }
 
@@ -110,9 +113,9 @@ test "the keys carry a marker, which costs nothing if it's let go or another hea
   world.lift_another_heap()
   for _ in 0..2 { world.nudge(vec2(-1, 0)) }
   expect world.hand?.room == west_of(first_room, 2) and rooms_of(world) == before
-  if ending == "let go" { world.let_go() }
+  if ending == "let go" { world.call_off_move() }
   if ending == "lift another" { world.lift_another_heap() }
-  expect world.release() is none
+  expect world.finish_move() is none
   if ending == "release" {
     expect (rooms_of(world)[0], sparks_of(world)) == (west_of(first_room, 2), 6)
   } else {
@@ -127,7 +130,7 @@ test "a heap that runs out while it's held is replaced as usual, and the release
   expect world.hand is not none
   world.step()
   world.drag(center(west_of(fresh_room, 1)))
-  expect world.release() is none
+  expect world.finish_move() is none
   expect (rooms_of(world)[0], sparks_of(world)) == (fresh_room, 16)
 }
 
@@ -135,7 +138,7 @@ test "a move is refused if fresh sugar has fallen in the marker's room" {
   var world = World.for_night(1)
   hold(edit world, 1, fresh_room)
   run_to(edit world, first_runs_out)
-  expect world.release() == :taken
+  expect world.finish_move() == :taken
   expect (rooms_of(world)[1], sparks_of(world)) == (second_room, 16)
 }
 
@@ -144,10 +147,10 @@ test "dawn calls a move off, and then nothing that the player does changes the c
   hold(edit world, 1, west_of(second_room, 1))
   world.run(180)
   (before, door) = (rooms_of(world), world.colony.next_door())
-  expect world.hand is none and world.release() is none
+  expect world.hand is none and world.finish_move() is none
   hold(edit world, 1, west_of(second_room, 1))
   world.lift_another_heap()
-  expect world.hand is none and world.release() is none
+  expect world.hand is none and world.finish_move() is none
   world.choose_another_door()
   pick(edit world, (door + 2) % 8 + 1)
   expect (rooms_of(world), world.colony.next_door(), sparks_of(world)) == (before, door, 20)
@@ -159,7 +162,7 @@ test "night 1 is lost with 699 delivered, however many are being carried, and wo
     each((Room { column: 2, row: 3 }, 1, 699), (Room { column: 3, row: 4 }, 5, 700))
   var world = World.for_night(1), results = Results()
   hold(edit world, 0, room)
-  expect world.release() is none
+  expect world.finish_move() is none
   pick(edit world, door)
   world.run(180)
   expect world.colony.sugar.carried >= 30
@@ -180,21 +183,29 @@ test "a night that has passed its quota goes on, and records nothing before dawn
   expect results == Results()
 }
 
-type Gesture = press(Spot) | drag(Spot) | nudge(Spot) | release | let_go | lift | choose | wait(u8)
+type Gesture =
+  | press(Spot)
+  | drag(Spot)
+  | nudge(Spot)
+  | release
+  | call_off
+  | lift
+  | choose
+  | wait(u8)
 
 test "whatever the player does, a heap only moves to its marker, on a release that's paid for" (
   gestures: [Gesture; 40],
 ) {
   set_time_limit(120s)
-  var world = World.for_night(1), rooms = rooms_of(world), sparks = 10
+  var world = World.for_night(1), player = Player(), rooms = rooms_of(world), sparks = 10
   for gesture in gestures {
     match gesture {
-      :press(spot) => world.press(spot.point())
-      :drag(spot) => world.drag(spot.point())
-      :nudge(spot) => world.nudge(spot.point())
-      :let_go => world.let_go()
-      :lift => world.lift_another_heap()
-      :choose => world.choose_another_door()
+      :press(spot) => act(edit player, edit world, down_at(spot.point()))
+      :drag(spot) => act(edit player, edit world, :drag(spot.point()))
+      :nudge(spot) => act(edit player, edit world, :nudge_heap(spot.point()))
+      :call_off => act(edit player, edit world, :call_off)
+      :lift => act(edit player, edit world, :lift_another_heap)
+      :choose => act(edit player, edit world, :choose_another_door)
       :wait(ticks) => for _ in 0..ticks {
         world.step()
         sparks = min(sparks + world.marks.count((_, mark) => mark.burst == 0), 20)
@@ -205,8 +216,8 @@ test "whatever the player does, a heap only moves to its marker, on a release th
           rooms[held.heap] = held.room
         }
 
-        world.release_door()
-        _ = world.release()
+        // A heap that the keys have lifted waits for Enter.
+        for deed in [pointer_up, :finish_move] { act(edit player, edit world, deed) }
       }
     }
 

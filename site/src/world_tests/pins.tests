@@ -1,7 +1,6 @@
 // Pins, in a world with no page. Doors are numbered from 1 here, as they are for the player.
-import ../rules/colony { Colony, DoorId }
 import ../test_helpers/maze_one { post }
-import ../test_helpers/playing { DoorNumber, long_press, pick, run_to, sparks_of }
+import ../test_helpers/playing { DoorNumber, act, long_press, pick, pointer_up, press, sparks_of }
 import ../world { World }
 
 // Plays until a second of the colony's time, and lists the doors that turned.
@@ -92,10 +91,12 @@ test "dawn calls off a press on a door, and then no pin can be set or freed" {
   var world = World.for_night(1)
   world.pin_lit_door()
   _ = turns_until(edit world, 179)
-  world.press(post(5))
-  expect turns_until(edit world, 180) == [6] and world.door_press is none
+  var player = press(edit world, post(5))
+  expect turns_until(edit world, 180) == [6]
+  player.show_long_press(edit world, 100ms)
+  expect not player.is_pressing_door()
   match each(0..5) {
-    0 => world.catch_up(1s)
+    0 => act(edit player, edit world, pointer_up, now: 1s)
     1 => world.pin_lit_door()
     2 => world.free_doors()
     3 => pick(edit world, 1)
@@ -126,64 +127,6 @@ test "the key for another door passes over pins, even when that leaves one door"
   for _ in 0..2 { world.pin_lit_door() }
   world.choose_another_door()
   expect pins(world).size == 7 and turns_until(edit world, 31) == [last, last]
-}
-
-// The doors that are waiting, from the lit one on.
-fn queue_of(take colony: Colony) -> List<DoorId> {
-  var rest = colony, queue = List<DoorId>()
-  for _ in rest.pinned.size..8 {
-    queue.push(rest.next_door())
-    rest.toggle_pin(rest.next_door())
-  }
-
-  queue
-}
-
-type Millis = Int where 0 <= it <= 1000
-
-test "however far the frames run ahead of a press, the doors end up as its real length says" (
-  pinned: List<DoorNumber>,
-  door: DoorNumber,
-  length: Millis,
-  frame: Millis,
-  is_lifted: Bool,
-  is_on_beat: Bool,
-) {
-  set_time_limit(5m)
-  var world = World.for_night(1)
-  if is_on_beat { run_to(edit world, 15 * 60 - 1) }
-  for one in pinned { long_press(edit world, one) }
-  var right = copy world.colony
-  (is_long, is_shown_long) = (length >= 500, frame >= 500)
-  misses_turn = is_on_beat and is_shown_long and not is_long and lit(world) == door
-
-  world.catch_up(7s)
-  world.press(post(door))
-  world.show_long_press(7s + frame * 1ms)
-  if is_long and is_shown_long { right.toggle_pin(door - 1) }
-  if is_on_beat {
-    world.step()
-    right.step()
-  }
-
-  world.catch_up(7s + length * 1ms)
-  if is_lifted { world.release_door() } else { world.let_go() }
-  if is_long and not is_shown_long { right.toggle_pin(door - 1) }
-  if is_lifted and not is_long { right.choose_door(door - 1) }
-
-  // A turn can't be taken back, so a lit door that was shown as pinned on the beat takes the next.
-  expect world.colony.pinned == right.pinned
-  expect if misses_turn { lit(world) == door } else { queue_of(world.colony) == queue_of(right) }
-}
-
-test "a short press on the last free door isn't left looking refused" {
-  var world = World(1)
-  for _ in 0..7 { world.pin_lit_door() }
-  world.press(post(8))
-  world.show_long_press(600ms)
-  expect world.refused_pins == 1
-  world.catch_up(300ms)
-  expect world.refused_pins == 0
 }
 
 type PinCount = Int where 0 <= it <= 7
