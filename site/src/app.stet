@@ -8,8 +8,9 @@ import ./panels/forecast { DoorForecast }
 import ./panels/help { Legend }
 import ./panels/labels { HeapLabels }
 import ./panels/pins { PinRefusal, Pins }
-import ./panels/prices { PriceTag, Prizes }
+import ./panels/prices { PriceTag }
 import ./panels/score { Score }
+import ./panels/tags { Prizes }
 
 var screen: HTMLCanvasElement? = none
 var has_gpu: Bool? = none

@@ -6,8 +6,8 @@ import ./clicks { time_of }
 import ./hand { target_at }
 import ./player { Deed, Player }
 import ./progress
-import ./rules/hex { Room }
-import ./rules/night { NightNumber, Refusal }
+import ./refusals
+import ./rules/night { NightNumber }
 import ./rules/results { Outcome }
 import ./rules/scent { ticks_per_second }
 import ./scene/layout { Viewport }
@@ -18,9 +18,6 @@ import ./world { World }
 const longest_frame_seconds = 0.1
 
 const hurried_speed = 3
-
-// How long the page says why it refused a move or a pin.
-const refusal_time = 4s
 
 pub var world = World.opening()
 var player = Player()
@@ -38,9 +35,6 @@ pub var outcome: Outcome? = none
 
 // The card shows whenever it's dawn and neither of the others is open.
 live has_dialog = @open_dialog is not none or @outcome is not none
-
-// The room of a move that has just been refused, and why.
-pub var refused: (Room, Refusal)? = none
 
 // This is a place in the window, since the maze moves under it when the window is resized.
 var pointer: Vec2? = none
@@ -71,7 +65,7 @@ pub fn play(canvas: HTMLCanvasElement) {
     now = await Window.next_frame()
     seconds = min((now - last_frame) / 1000.0, longest_frame_seconds)
     last_frame = now
-    @player.show_long_press(edit @world, time_of(now))
+    if @player.show_long_press(edit @world, time_of(now)) is some(answer) { refusals.hear(answer) }
     ticks_due += seconds * F64(ticks_per_second)
     while ticks_due >= 1.0 {
       tick()
@@ -102,17 +96,7 @@ fn fit_to(canvas: HTMLCanvasElement) {
 
 // `stamp` is that of the event by which the player did it.
 pub fn act(deed: Deed, stamp: F64) {
-  answer = @player.act(edit @world, deed, time_of(stamp)) else return
-  @refused = none
-  if answer.refused is some((room, why)) { show_refusal(room, why) }
-}
-
-action show_refusal(room: Room, why: Refusal) {
-  restart if running
-
-  @refused = (room, why)
-  await sleep(refusal_time)
-  @refused = none
+  for answer in @player.act(edit @world, deed, time_of(stamp)) { refusals.hear(answer) }
 }
 
 // ## The pointer
@@ -184,8 +168,8 @@ fn start(take fresh: World) {
   @world = fresh
   @player.leave_world()
   @is_paused = false
-  @refused = none
   @outcome = none
+  refusals.clear()
 }
 
 pub fn start_next_maze() {
@@ -196,12 +180,4 @@ pub fn start_free_play() { start(World(@world.maze_number)) }
 
 pub fn start_night(number: NightNumber) {
   if progress.results.is_open(number) { start(World.for_night(number)) }
-}
-
-task forget_refused_pins {
-  run while @world.refused_pins > 0
-  restart on @world.refused_pins
-
-  await sleep(refusal_time)
-  @world.forget_refused_pins()
 }

@@ -3,8 +3,8 @@
 import shading { Vec2 }
 import ./hand { target_at }
 import ./rules/colony { Colony, DoorId, Standing, is_only_rearranged, is_pin_toggled }
-import ./rules/hex { Room }
 import ./rules/night { Refusal, price_of_moves }
+import ./scene/layout { center }
 import ./world { World, costs_nothing }
 
 // A pointer is the mouse or one finger. Only the dragger's moves are deeds. `other` is a key, a
@@ -24,8 +24,15 @@ pub type Deed =
   | open_dialog
   | other
 
-// How a move ended. If it was refused, this has its room and the reason.
-pub data Answer { refused: (Room, Refusal)? = none }
+pub type Subject = move | pin
+pub type Reason = of_move(Refusal) | last_free_door
+
+// `at` is the place in the maze that it's about.
+pub data Refused { at: Vec2, why: Reason }
+
+// What the page has to say about moves or about pins, in place of what it last said. With no
+// refusal, that's nothing.
+pub data Answer { subject: Subject, refused: Refused? = none }
 
 // Of several fingers, only the last to land can drag.
 pub type Player { pub readonly dragger: Int? = none, door_press: DoorPress? = none }
@@ -39,7 +46,7 @@ spec fn Player.has_one_grip(self, world: World) -> Bool {
 
 // Every deed comes through here. `now` is when it was really done, which on a busy page may be
 // before the latest frame.
-pub fn Player.act(edit self, edit world: World, deed: Deed, now: Duration) -> Answer? {
+pub fn Player.act(edit self, edit world: World, deed: Deed, now: Duration) -> List<Answer> {
   // World claims these of each of its own methods, and they hold of a whole deed too.
   claim is_only_rearranged((old world).colony, world.colony)
   claim if (old world).night is some(before) {
@@ -60,7 +67,11 @@ pub fn Player.act(edit self, edit world: World, deed: Deed, now: Duration) -> An
     ends_by_its_length(pressed, now, (old world).colony, world.colony)
   }
 
-  @settle_press(edit world, now)
+  settled = @settle_press(edit world, now)
+  [settled, @carry_out(edit world, deed, now)].filter_map(answer => answer)
+}
+
+fn Player.carry_out(edit self, edit world: World, deed: Deed, now: Duration) -> Answer? {
   match deed {
     :pointer_down(pointer, at) => @land(edit world, pointer, at, now)
     :drag(to) => @drag(edit world, to)
@@ -71,8 +82,11 @@ pub fn Player.act(edit self, edit world: World, deed: Deed, now: Duration) -> An
     :finish_move => return @finish_move(edit world)
     :call_off => return @call_off(edit world)
     :choose_another_door => world.choose_another_door()
-    :pin_lit_door => world.pin_lit_door()
-    :free_doors => world.free_doors()
+    :pin_lit_door => return pin_lit_door(edit world)
+    :free_doors => {
+      world.free_doors()
+      return Answer { subject: :pin }
+    }
     // In free play, a heap is still held under a dialog.
     :open_dialog => if world.night is not none or @is_pressing_door() {
       return @call_off(edit world)
@@ -81,6 +95,22 @@ pub fn Player.act(edit self, edit world: World, deed: Deed, now: Duration) -> An
   }
 
   none
+}
+
+fn pin_lit_door(edit world: World) -> Answer? {
+  if world.is_dawn() { return none }
+  answer = answer_to_toggling(world.colony.next_door(), world)
+  world.pin_lit_door()
+  answer
+}
+
+// This has to be asked before the door's pin is toggled.
+fn answer_to_toggling(door: DoorId, world: World) -> Answer {
+  if not world.colony.is_last_free(door) { return Answer { subject: :pin } }
+  Answer {
+    subject: :pin,
+    refused: Refused { at: world.barriers[door].hinge, why: :last_free_door },
+  }
 }
 
 // ## Pointers and heaps
@@ -108,7 +138,7 @@ fn Player.end_drag(edit self, edit world: World) -> Answer? {
   @dragger = none
   if not @is_pressing_door() { return @finish_move(edit world) }
   @pick_pressed_door(edit world)
-  none
+  Answer { subject: :pin }
 }
 
 // In a night this ends a drag, so that the pointer's release can't pay for a heap it didn't pick.
@@ -121,7 +151,8 @@ fn Player.lift_another_heap(edit self, edit world: World) {
 fn Player.finish_move(edit self, edit world: World) -> Answer? {
   room = try world.hand?.room
   @dragger = none
-  Answer { refused: world.finish_move().map(why => (room, why)) }
+  refused = world.finish_move().map(why => Refused { at: center(room), why: :of_move(why) })
+  Answer { subject: :move, refused }
 }
 
 // Calls off a press on a door, or the move of a heap.
@@ -130,7 +161,7 @@ fn Player.call_off(edit self, edit world: World) -> Answer {
 
   (@dragger, @door_press) = (none, none)
   world.call_off_move()
-  Answer {}
+  Answer { subject: :move }
 }
 
 // ## A press on a door
@@ -189,7 +220,7 @@ spec fn ends_by_its_length(
 
 // Each frame calls this, so that a long press pins or frees its door before the pointer lifts. Dawn
 // calls the press off.
-pub fn Player.show_long_press(edit self, edit world: World, now: Duration) {
+pub fn Player.show_long_press(edit self, edit world: World, now: Duration) -> Answer? {
   claim costs_nothing(old world, world) and keeps_other_pins(old self, old world, world)
   claim if not (old world).is_dawn()
       and old @door_press is some(pressed)
@@ -201,15 +232,17 @@ pub fn Player.show_long_press(edit self, edit world: World, now: Duration) {
   }
 
   if world.is_dawn() { @door_press = none }
-  pressed = copy @door_press else return
-  if pressed.stood is not none or not pressed.is_long_at(now) { return }
+  pressed = try copy @door_press
+  if pressed.stood is not none or not pressed.is_long_at(now) { return none }
   @door_press = DoorPress { ..pressed, stood: world.colony.standing_of(pressed.door) }
+  answer = answer_to_toggling(pressed.door, world)
   world.toggle_pin(pressed.door)
+  answer
 }
 
 // A press that's long by `now` has had its effect and is over. One that isn't goes on, and has had
 // none, so what a frame showed of it is taken back.
-fn Player.settle_press(edit self, edit world: World, now: Duration) {
+fn Player.settle_press(edit self, edit world: World, now: Duration) -> Answer? {
   claim costs_nothing(old world, world) and keeps_other_pins(old self, old world, world)
   claim if not (old world).is_dawn()
       and old @door_press is some(pressed)
@@ -229,11 +262,12 @@ fn Player.settle_press(edit self, edit world: World, now: Duration) {
     identical(world.colony, (old world).colony)
   }
 
-  @show_long_press(edit world, now)
-  pressed = @door_press.take() else return
-  if pressed.is_long_at(now) { return }
+  answer = @show_long_press(edit world, now)
+  pressed = try @door_press.take()
+  if pressed.is_long_at(now) { return answer }
   @door_press = DoorPress { ..pressed, stood: none }
-  if pressed.stood is some(standing) { world.put_door_back(pressed.door, standing) }
+  world.put_door_back(pressed.door, try pressed.stood)
+  Answer { subject: :pin }
 }
 
 // Ends a short press.
@@ -272,7 +306,7 @@ pub proof fn only_real_length_counts(
 // A claim can't call methods that edit, so it calls this.
 fn Player.after_lift(self, before: World, frame: Duration, lift: Deed, lifted: Duration) -> World {
   var player = copy self, world = before
-  player.show_long_press(edit world, frame)
+  _ = player.show_long_press(edit world, frame)
   _ = player.act(edit world, lift, lifted)
   world
 }

@@ -76,7 +76,7 @@ test "however far the frames run ahead of a press, the doors end up as its real 
     is_on_beat and is_shown_long and not is_long and world.colony.next_door() == door - 1
 
   var player = press(edit world, post(door), now: 7s)
-  player.show_long_press(edit world, 7s + frame * 1ms)
+  _ = player.show_long_press(edit world, 7s + frame * 1ms)
   if is_long and is_shown_long { right.toggle_pin(door - 1) }
   if is_on_beat {
     world.step()
@@ -101,8 +101,15 @@ test "a short press on the last free door isn't left looking refused" {
   var world = World(1)
   for _ in 0..7 { world.pin_lit_door() }
   var player = press(edit world, post(8))
-  player.show_long_press(edit world, 600ms)
-  expect world.refused_pins == 1
-  act(edit player, edit world, :other, now: 300ms)
-  expect world.refused_pins == 0
+  refused = Refused { at: post(8), why: :last_free_door }
+  expect player.show_long_press(edit world, 600ms) == Answer { subject: :pin, refused }
+  expect player.act(edit world, :other, 300ms) == [Answer { subject: :pin }]
+}
+
+test "a long press that's first heard of with the next deed is answered before that deed" {
+  var world = World(1)
+  for _ in 0..7 { world.pin_lit_door() }
+  var player = press(edit world, post(8))
+  answers = player.act(edit world, :free_doors, 600ms)
+  expect answers.map(answer => answer.refused?.why) == [some(Reason.last_free_door), none]
 }

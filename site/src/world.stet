@@ -38,8 +38,6 @@ pub type World {
   pub readonly garden: Garden,
   pub readonly prizes: List<Prize> = [],
   pub readonly hand: Hand? = none,
-  // How many times in a row the last free door has just been refused a pin.
-  pub readonly refused_pins: Size = 0,
 }
   // Nothing that the player does, and nothing that's only for show, can get around a tick's rules.
   claim every method except [step_colony, step, run] { is_only_rearranged(old @colony, @colony) }
@@ -257,23 +255,17 @@ pub spec fn costs_nothing(before: World, after: World) -> Bool {
 }
 
 pub fn World.choose_door(edit self, door: DoorId) {
-  @forget_refused_pins()
   if not @is_dawn() { @colony.choose_door(door) }
 }
 
 pub fn World.toggle_pin(edit self, door: DoorId) {
-  if @is_dawn() { return }
-  @refused_pins = if @colony.is_last_free(door) { @refused_pins + 1 } else { 0 }
-  @colony.toggle_pin(door)
+  if not @is_dawn() { @colony.toggle_pin(door) }
 }
 
 // Takes back a `toggle_pin`.
 pub fn World.put_door_back(edit self, door: DoorId, standing: Standing) {
-  @forget_refused_pins()
   if not @is_dawn() { @colony.put_back(door, standing) }
 }
-
-pub fn World.forget_refused_pins(edit self) { @refused_pins = 0 }
 
 // Picks the first door after the lit one, by number, that isn't pinned.
 pub fn World.choose_another_door(edit self) {
@@ -302,6 +294,5 @@ pub fn World.free_doors(edit self) {
   claim costs_nothing(old self, self)
   claim old @is_dawn() or @colony.pinned.is_empty()
 
-  @forget_refused_pins()
   if not @is_dawn() { @colony.free_doors() }
 }

@@ -1,7 +1,7 @@
 // A pin on the post of each door that's pinned, and the reason why one can't be.
 import icons { Icon }
 import ../game
-import ./prices { Tag }
+import ./tags { RefusalTag }
 
 pub view Pins() {
   for door in game.world.colony.pinned key door {
@@ -19,13 +19,6 @@ pub view Pins() {
   }
 }
 
-// The last free door is always the lit one.
 pub view PinRefusal() {
-  <div id="pin-refusal" role="status">
-    if game.world.refused_pins > 0 {
-      <Tag at={game.world.barriers[game.world.colony.next_door()].hinge} is_refused={true}>
-        "The last free door can't be pinned."
-      </Tag>
-    }
-  </div>
+  <div id="pin-refusal" role="status"><RefusalTag subject={:pin}/></div>
 }

@@ -93,7 +93,7 @@ test "dawn calls off a press on a door, and then no pin can be set or freed" {
   _ = turns_until(edit world, 179)
   var player = press(edit world, post(5))
   expect turns_until(edit world, 180) == [6]
-  player.show_long_press(edit world, 100ms)
+  _ = player.show_long_press(edit world, 100ms)
   expect not player.is_pressing_door()
   match each(0..5) {
     0 => act(edit player, edit world, pointer_up, now: 1s)
