@@ -1,7 +1,7 @@
 // The page: a canvas that fills the window, and the controls that lie over it.
 import browser
 import gpu
-import ./clicks
+import ./dialogs { GuardedFooter }
 import ./game
 import ./panels/controls { Controls, press_key }
 import ./panels/forecast { DoorForecast }
@@ -43,7 +43,10 @@ view Page() {
       aria-label="Ants forage in a mossy maze at night. Golden trails lead to sugar, and violet signs warn of dead ends."
       style.cursor={game.cursor}
       data-ticks={game.world.colony.ticks}
-      on.mount={@screen = element}
+      on.mount={
+        @screen = element
+        dialogs.listen_to_maze(element)
+      }
       on.pointerdown={game.pointer_down(event)}
       on.pointermove={game.pointer_move(event)}
       on.pointerup={game.pointer_up(event)}
@@ -60,14 +63,11 @@ view Page() {
       <Prizes/>
       <PinRefusal/>
       <PriceTag/>
-      <footer
-        on.mount={clicks.listen_to(element)}
-        on.pointerup={clicks.note_lift(event.time_stamp)}
-      >
+      <GuardedFooter>
         <DoorForecast/>
         <Legend/>
         <Controls/>
-      </footer>
+      </GuardedFooter>
     }
   </main>
 }

@@ -2,7 +2,7 @@
 import browser
 import graphics
 import shading { Vec2, vec2 }
-import ./clicks { time_of }
+import ./dialogs
 import ./hand { target_at }
 import ./player { Deed, Player }
 import ./progress
@@ -12,6 +12,7 @@ import ./rules/results { Outcome }
 import ./rules/scent { ticks_per_second }
 import ./scene/layout { Viewport }
 import ./scene/scene { Scene }
+import ./stamps { time_of }
 import ./world { World }
 
 // A hidden tab gets no frames, and the colony doesn't make up the lost time afterward.
@@ -25,16 +26,10 @@ pub var viewport = Viewport { size: vec2(1280, 720) }
 pub var is_paused = false
 pub var is_hurried = false
 
-pub type Dialog = help | night_list
-
-pub var open_dialog: Dialog? = none
 pub live is_night = @world.night is not none
 
 // How the night went, once it's dawn.
-pub var outcome: Outcome? = none
-
-// The card shows whenever it's dawn and neither of the others is open.
-live has_dialog = @open_dialog is not none or @outcome is not none
+var outcome: Outcome? = none
 
 // This is a place in the window, since the maze moves under it when the window is resized.
 var pointer: Vec2? = none
@@ -78,13 +73,20 @@ pub fn play(canvas: HTMLCanvasElement) {
 }
 
 fn tick() {
-  if @is_paused or (@is_night and @open_dialog is not none) {
+  if @is_paused or (@is_night and dialogs.showing is some(:help | :night_list)) {
     @world.animate()
   } else {
     for _ in 0..(if @is_hurried { hurried_speed } else { 1 }) { @world.step() }
   }
 
-  if @world.is_dawn() and @outcome is none { @outcome = progress.record(@world) }
+  if @world.is_dawn() and @outcome is none {
+    @outcome = progress.record(@world)
+    show_card()
+  }
+}
+
+fn show_card() {
+  if @outcome is some(outcome) { dialogs.show(:card(outcome)) }
 }
 
 fn fit_to(canvas: HTMLCanvasElement) {
@@ -94,9 +96,9 @@ fn fit_to(canvas: HTMLCanvasElement) {
   }
 }
 
-// `stamp` is that of the event by which the player did it.
-pub fn act(deed: Deed, stamp: F64) {
-  for answer in @player.act(edit @world, deed, time_of(stamp)) { refusals.hear(answer) }
+// `time` is when the player really did it.
+pub fn act(deed: Deed, time: Duration) {
+  for answer in @player.act(edit @world, deed, time) { refusals.hear(answer) }
 }
 
 // ## The pointer
@@ -106,9 +108,9 @@ fn point_of(event: PointerEvent) -> Vec2 { vec2(F32(event.x), F32(event.y)) }
 fn place_of(event: PointerEvent) -> Vec2 { @viewport.to_world(point_of(event)) }
 
 pub fn pointer_down(event: PointerEvent) {
-  is_main_button = event.button == 0
-  counts = is_main_button and not clicks.is_too_soon(time_of(event.time_stamp))
-  act(if counts { :pointer_down(event.id, place_of(event)) } else { :other }, event.time_stamp)
+  (is_main_button, time) = (event.button == 0, time_of(event.time_stamp))
+  counts = is_main_button and not dialogs.is_too_soon(time)
+  act(if counts { :pointer_down(event.id, place_of(event)) } else { :other }, time)
   @is_menu_refused = if counts { @player.is_pressing_door() } else { is_main_button }
 }
 
@@ -120,7 +122,7 @@ pub fn pointer_move(event: PointerEvent) {
   @pointer = point_of(event)
   if @player.dragger != event.id { return }
   if @player.is_pressing_door() { retrace(event) }
-  act(:drag(place_of(event)), event.time_stamp)
+  act(:drag(place_of(event)), time_of(event.time_stamp))
 }
 
 // A busy page gets several moves as one event, and it matters when a press first slid off its door.
@@ -128,19 +130,18 @@ fn retrace(event: PointerEvent) {
   merged = browser.event_of(event.handle)?.as<browser.PointerEvent>() else return
   for move in merged.get_coalesced_events() {
     place = @viewport.to_world(vec2(F32(move.client_x), F32(move.client_y)))
-    act(:drag(place), event.time_stamp - (merged.time_stamp - move.time_stamp))
+    act(:drag(place), time_of(event.time_stamp - (merged.time_stamp - move.time_stamp)))
   }
 }
 
 // A finger leaves as it's lifted.
 pub fn pointer_leave() { @pointer = none }
 
-pub fn pointer_up(event: PointerEvent) {
-  clicks.note_lift_from_maze()
-  act(:pointer_up(event.id), event.time_stamp)
-}
+pub fn pointer_up(event: PointerEvent) { act(:pointer_up(event.id), time_of(event.time_stamp)) }
 
-pub fn pointer_cancel(event: PointerEvent) { act(:pointer_cancel(event.id), event.time_stamp) }
+pub fn pointer_cancel(event: PointerEvent) {
+  act(:pointer_cancel(event.id), time_of(event.time_stamp))
+}
 
 // ## Buttons and keys
 
@@ -148,23 +149,14 @@ pub fn toggle_pause() { @is_paused = not @is_paused }
 
 pub fn toggle_hurry() { @is_hurried = not @is_hurried }
 
-pub fn show_dialog(wanted: Dialog) { @open_dialog = wanted }
-
-task note_each_dialog {
-  run while @has_dialog
-  restart on @open_dialog
-
-  await next_draw()
-  clicks.note_dialog_shown()
-}
-
+// At dawn, closing the list goes back to the card.
 pub fn close_dialog() {
-  if @has_dialog { clicks.note_dialog_closed() }
-  @open_dialog = none
+  dialogs.close()
+  show_card()
 }
 
 fn start(take fresh: World) {
-  close_dialog()
+  dialogs.close()
   @world = fresh
   @player.leave_world()
   @is_paused = false

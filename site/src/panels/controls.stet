@@ -3,9 +3,10 @@ import icons { Icon }
 import shading { vec2 }
 import widgets/shortcuts { Command }
 import widgets/tooltips
-import ../clicks
+import ../dialogs
 import ../game
 import ../player { Deed }
+import ../stamps { time_of }
 import ./dawn { DawnCard }
 import ./help { Help }
 import ./night_list { NightList }
@@ -39,17 +40,17 @@ pub fn press_key(event: KeyEvent) {
   chosen = @listener.press(event, offered) else return
 
   // If H repeated while it's held, it would pin door after door.
-  if chosen != :pin_door or not event.repeat { perform(chosen, event.time_stamp) }
+  if chosen != :pin_door or not event.repeat { perform(chosen, time_of(event.time_stamp)) }
 }
 
-fn perform(chosen: Action, stamp: F64) {
-  game.act(deed_of(chosen), stamp)
+fn perform(chosen: Action, time: Duration) {
+  game.act(deed_of(chosen), time)
   match chosen {
     :pause => game.toggle_pause()
     :hurry => game.toggle_hurry()
     :new_maze => game.start_next_maze()
-    :nights => game.show_dialog(:night_list)
-    :show_help => game.show_dialog(:help)
+    :nights => dialogs.show(:night_list)
+    :show_help => dialogs.show(:help)
     else => {}
   }
 }
@@ -81,14 +82,16 @@ pub view Controls() {
     <Tool does={:show_help}><Icon name={icons.info}/></Tool>
   </div>
   <tooltips.Tooltips/>
-  match game.open_dialog {
+  match dialogs.showing {
     some(:help) => <Help on.close={game.close_dialog()}>
       <shortcuts.Sheet commands={commands}/>
     </Help>
     some(:night_list) => <NightList on.close={game.close_dialog()}/>
-    none => if game.outcome is some(outcome) {
-      <DawnCard outcome={outcome} on.all_nights={perform(:nights, clicks.stamp_now())}/>
-    }
+    some(:card(outcome)) => <DawnCard
+      outcome={outcome}
+      on.all_nights={perform(:nights, stamps.now())}
+    />
+    none => {}
   }
 }
 
@@ -98,7 +101,7 @@ view Tool(does: Action, children: view(), ...button) {
     aria-label={does.label}
     data-tip={does.label}
     data-tip-keys={does.keys.upper_ascii()}
-    on.click={perform(does, event.time_stamp)}
+    on.click={perform(does, time_of(event.time_stamp))}
     ...
   >
     children()
