@@ -3,7 +3,7 @@ import random { Rng }
 import ./choice { Caste }
 import ./conduct {
   carries_properly, comes_for, invites_along, is_delivering, moves_properly, returned_empty,
-  vouches_for, warns_of,
+  bursts_sign_at, warns_of,
 }
 import ./hex { Branch, Room, nest }
 import ./homeward { has_way_home, heeded_by, starts_way_home }
@@ -87,29 +87,23 @@ pub fn Ant.step(
     if scents.warning(branch) < (old scents).warning(branch) { @caste == :scout and old @has_grain }
   }
 
-  // It does lay and wipe the warnings that it should, and leaves the others as they were.
+  // It does lay and burst the warnings that it should, and leaves the others as they were.
   claim every branch: Branch {
     scents.warning(branch)
       == if warns_of(old self, self, branch, maze) {
         full_warning
-      } else if vouches_for(old self, self, branch) {
+      } else if bursts_sign_at(old self, self, branch) {
         0
       } else {
         (old scents).warning(branch)
       }
   }
 
-  // Each sign that it wipes is noted, so that it can be seen to burst, and no other is.
+  // Each sign that it bursts is listed just once, and no other is. The picture and a night's sparks
+  // both go by that list.
   claim every branch: Branch {
-    is_wiped = vouches_for(old self, self, branch) and (old scents).is_warned(branch)
-    scents.ticks_since_wipe(branch)
-      == (if is_wiped { some(0) } else { (old scents).ticks_since_wipe(branch) })
-  }
-
-  // Each of those signs is listed as a burst just once, since a night pays a spark for it.
-  claim every branch: Branch {
-    is_wiped = vouches_for(old self, self, branch) and (old scents).is_warned(branch)
-    scents.bursts.count_of(branch) == (old scents).bursts.count_of(branch) + Int(is_wiped)
+    is_burst = bursts_sign_at(old self, self, branch) and (old scents).is_warned(branch)
+    scents.bursts.count_of(branch) == (old scents).bursts.count_of(branch) + Int(is_burst)
   }
 
   // It lays gold just where it has carried a grain home, and only its warning covers any.
@@ -200,7 +194,7 @@ fn Ant.arrive(edit self, walked: Branch, maze: Maze, edit scents: Scents, edit s
     // turned it back.
     if @is_homing and @tried.last() == walked {
       scents.invite(way_back)
-      if @caste == :scout { scents.overrule(way_back) }
+      if @caste == :scout { scents.burst_passage(way_back) }
     }
   } else if sugar.pick_up(room) {
     (@has_grain, @is_disappointed, pause) = (true, false, ticks_to_load)

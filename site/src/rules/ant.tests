@@ -205,7 +205,7 @@ test "a worker with a grain goes the long way from the fork, wherever a sign fac
   expect trial.has_gold_on_just(long_way) and trial.warned() == [sign]
 }
 
-test "a scout with a grain goes the short way, and wipes the sign that faces it" (seed: u32) {
+test "a scout with a grain goes the short way, and bursts the sign that faces it" (seed: u32) {
   var trial = Trial.laden(:scout, seed, looped_maze(), porch)
   trial.scents.warn(short_way[each(0, 1)])
   expect trial.carry() == short_way and trial.sugar.delivered == 1
@@ -326,7 +326,7 @@ test "whatever happens along a passage, an ant marks it just if it set out for h
     var expected = copy trial.scents
     if had_way_home and trial.maze.is_open(taken) {
       expected.invite(taken.reversed())
-      if caste == :scout { expected.overrule(taken.reversed()) }
+      if caste == :scout { expected.burst_passage(taken.reversed()) }
     }
 
     expect trial.reaches(now => now.ant.place is :standing(_, _))

@@ -103,8 +103,9 @@ pub spec fn warns_of(before: Ant, after: Ant, branch: Branch, maze: Maze) -> Boo
     and (branch.room == nest or maze.is_fork(branch.room))
 }
 
-// A scout's way home has just taken it through the branch's passage, in either direction.
-pub spec fn vouches_for(before: Ant, after: Ant, branch: Branch) -> Bool {
+// A scout's way home has just taken it through the branch's passage, in either direction, which
+// bursts any sign that's there.
+pub spec fn bursts_sign_at(before: Ant, after: Ant, branch: Branch) -> Bool {
   before.caste == :scout
     and came_homeward(before, after)
     and before.place is :walking(along, _)

@@ -7,13 +7,11 @@ pub const ticks_per_second = 60
 pub const full_warning = 100 * ticks_per_second
 pub const full_invitation = 36 * ticks_per_second
 
-// Two maps give the tick at which each mark will have faded away. `wiped_at` has the last tick in
-// which a branch's warning was cut short, and `bursts` has a branch for each sign that has been
-// wiped in this tick.
+// Two maps give the tick at which each mark will have faded away. `bursts` has a branch for each
+// sign that a scout has burst in this tick.
 pub type Scents {
   invited_until: Map<Branch, Int> = Map(),
   warned_until: Map<Branch, Int> = Map(),
-  wiped_at: Map<Branch, Size> = Map(),
   pub readonly bursts: List<Branch> = [],
   now: Size = 0,
 }
@@ -32,8 +30,6 @@ pub fn Scents.warning(self, branch: Branch) -> Int {
 
 // However faint a warning is, it counts until it's gone.
 pub fn Scents.is_warned(self, branch: Branch) -> Bool { @warning(branch) > 0 }
-
-pub fn Scents.ticks_since_wipe(self, branch: Branch) -> Int? { @now - try @wiped_at.get(branch) }
 
 pub fn Scents.fade(edit self) {
   claim every branch: Branch { @warning(branch) == max((old self).warning(branch) - 1, 0) }
@@ -63,22 +59,18 @@ pub fn Scents.invite(edit self, branch: Branch) {
   @invited_until[branch] = @now + strength + (full_invitation - strength) / 3
 }
 
-// Wipes out the warnings at both ends of a passage.
-pub fn Scents.overrule(edit self, branch: Branch) {
+// Bursts any sign that stands at either end of a passage.
+pub fn Scents.burst_passage(edit self, branch: Branch) {
   claim every other: Branch {
-    is_wiped = other == branch or other == branch.reversed()
-    @warning(other) == (if is_wiped { 0 } else { (old self).warning(other) })
+    is_in_passage = other == branch or other == branch.reversed()
+    @warning(other) == (if is_in_passage { 0 } else { (old self).warning(other) })
   }
 
-  @wipe(branch)
-  @wipe(branch.reversed())
+  @burst(branch)
+  @burst(branch.reversed())
 }
 
-fn Scents.wipe(edit self, branch: Branch) {
-  if @is_warned(branch) {
-    @wiped_at[branch] = @now
-    @bursts.push(branch)
-  }
-
+fn Scents.burst(edit self, branch: Branch) {
+  if @is_warned(branch) { @bursts.push(branch) }
   @warned_until[branch] = @now
 }

@@ -26,21 +26,21 @@ test "invitations build up toward full strength" {
   expect full_invitation - 3 < scents.invitation(to_porch) <= full_invitation
 }
 
-test "overruling wipes the warnings from one passage alone" {
+test "bursting a passage takes the warnings from that one alone" {
   var scents = Scents()
   warned = [to_porch, to_porch.reversed(), to_dead_end]
   for branch in warned { scents.warn(branch) }
-  scents.overrule(to_porch)
+  scents.burst_passage(to_porch)
   expect warned.filter(branch => scents.is_warned(branch)) == [to_dead_end]
 }
 
-test "each standing sign that's wiped is a burst, for that tick alone" {
+test "each standing sign that's burst is listed, for that tick alone" {
   var scents = Scents()
   for branch in [to_porch, to_porch.reversed()] { scents.warn(branch) }
-  for branch in [to_porch, to_porch, to_dead_end] { scents.overrule(branch) }
+  for branch in [to_porch, to_porch, to_dead_end] { scents.burst_passage(branch) }
   expect scents.bursts == [to_porch, to_porch.reversed()]
   scents.warn(to_porch)
-  scents.overrule(to_porch)
+  scents.burst_passage(to_porch)
   expect scents.bursts.size == 3
   scents.fade()
   expect scents.bursts == []
@@ -50,6 +50,6 @@ test "a sign that runs out is no burst, even if a scout comes by in that tick" {
   var scents = Scents()
   scents.warn(to_porch)
   fade_for(edit scents, 100)
-  scents.overrule(to_porch)
+  scents.burst_passage(to_porch)
   expect scents.bursts == []
 }

@@ -4,7 +4,7 @@ import ./ant { Ant }
 import ./colony { Colony, ant_count }
 import ./conduct {
   carries_properly, comes_for, invites_along, is_delivering, moves_properly, returned_empty,
-  vouches_for, warns_of,
+  bursts_sign_at, warns_of,
 }
 import ./hex { Branch }
 import ./scent { ticks_per_second }
@@ -24,15 +24,15 @@ pub spec fn new_warnings_are_earned(before: Colony, after: Colony) -> Bool {
   }
 }
 
-// A new warning has 100 seconds left, and one that a scout has wiped has none. If both happen in
+// A new warning has 100 seconds left, and one that a scout has burst has none. If both happen in
 // one tick, either may come last. Any other warning only fades.
 pub spec fn warnings_follow_ants(before: Colony, after: Colony, ticks_faded: Size) -> Bool {
   every branch: Branch {
     is_laid = any k, one in before.ants { warns_of(one, after.ants[k], branch, before.maze) }
-    is_wiped = any k, one in before.ants { vouches_for(one, after.ants[k], branch) }
+    is_burst = any k, one in before.ants { bursts_sign_at(one, after.ants[k], branch) }
     left = after.scents.warning(branch)
-    if is_laid or is_wiped {
-      (is_laid and left == 100 * ticks_per_second) or (is_wiped and left == 0)
+    if is_laid or is_burst {
+      (is_laid and left == 100 * ticks_per_second) or (is_burst and left == 0)
     } else {
       left == max(before.scents.warning(branch) - ticks_faded, 0)
     }
@@ -42,11 +42,11 @@ pub spec fn warnings_follow_ants(before: Colony, after: Colony, ticks_faded: Siz
 // A sign only bursts as a scout comes through its passage with a grain, and never by running out.
 pub spec fn bursts_are_earned(before: Colony, after: Colony) -> Bool {
   every branch in after.scents.bursts {
-    any k, one in before.ants { vouches_for(one, after.ants[k], branch) }
+    any k, one in before.ants { bursts_sign_at(one, after.ants[k], branch) }
   }
 }
 
-// A worker that had an unwarned way out passes no warning, unless a scout has just wiped it. Scouts
+// A worker that had an unwarned way out passes no warning, unless a scout has just burst it. Scouts
 // move first, so a way that's unwarned after the tick was unwarned when the worker chose.
 pub spec fn workers_heed_warnings(before: Colony, after: Colony, ticks_faded: Size) -> Bool {
   every k, one in before.ants {
@@ -58,7 +58,7 @@ pub spec fn workers_heed_warnings(before: Colony, after: Colony, ticks_faded: Si
           and before.maze.is_open(other)
           and after.scents.warning(other) == 0 {
         before.scents.warning(taken) <= ticks_faded
-          or any j, scout in before.ants { vouches_for(scout, after.ants[j], taken) }
+          or any j, scout in before.ants { bursts_sign_at(scout, after.ants[j], taken) }
       }
     }
   }

@@ -37,15 +37,11 @@ pub fn Mark.new(branch: Branch) -> Mark {
   }
 }
 
+// Call this once after each tick, since a burst is only listed for that long.
 pub fn Mark.follow(edit self, branch: Branch, scents: Scents) {
   warning = F32(scents.warning(branch)) / F32(full_warning)
   invitation = F32(scents.invitation(branch)) / F32(full_invitation)
-  @burst = if scents.ticks_since_wipe(branch) is some(ticks) {
-    min(F32(ticks) * 0.012, 1)
-  } else {
-    1
-  }
-
+  @burst = if scents.bursts.has(branch) { 0 } else { min(@burst + 0.012, 1) }
   @warning = warning
   @invitation = mix(@invitation, invitation, 0.1)
   @sign = mix(@sign, if warning > 0 { 1 } else { 0 }, 0.08)
