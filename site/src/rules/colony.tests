@@ -202,17 +202,11 @@ fn seconds_to_rediscover(seed: Int) -> Int {
   panic("it was never found")
 }
 
-test "sugar behind a warning is usually found long before the warning could fade" {
-  expect List.filled_by(12, seed => seconds_to_rediscover(seed)).count(seconds => seconds <= 40)
-    >= 9
-}
-
-// The first twelve mazes are lucky ones, so a harmless change to the ants can upset the test above.
-// Over many mazes it's about two in three, and this test tells bad luck from a real loss.
-test "in most of a hundred mazes, sugar behind a warning is found within 40 seconds" {
+test "in about two mazes of three, sugar behind a warning is found within 40 seconds" {
   set_time_limit(120s)
-  expect List.filled_by(100, seed => seconds_to_rediscover(seed)).count(seconds => seconds <= 40)
-    > 50
+  waits = List.filled_by(100, seed => seconds_to_rediscover(seed))
+  expect waits.count(seconds => seconds <= 40) >= 65
+  expect waits.count(seconds => seconds > 100) <= 10
 }
 
 type Move = choose(DoorId) | pin(DoorId) | free | carry(HeapId, room: u8) | wait_for_turn
