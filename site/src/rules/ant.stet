@@ -75,19 +75,7 @@ pub fn Ant.step(
       and sugar.heaps[k].grains == max(heap.grains - Int(comes_for(old self, heap)), 0)
   }
 
-  // It marks a branch as bad only at a fork or the nest, after trying it and returning empty.
-  claim every branch: Branch {
-    if scents.warning(branch) > (old scents).warning(branch) {
-      returned_empty(old self, self, branch) and (branch.room == nest or maze.is_fork(branch.room))
-    }
-  }
-
-  // Only a scout can cut a warning short, and it needs a grain to show for it.
-  claim every branch: Branch {
-    if scents.warning(branch) < (old scents).warning(branch) { @caste == :scout and old @has_grain }
-  }
-
-  // It does lay and burst the warnings that it should, and leaves the others as they were.
+  // It lays and bursts just the warnings that it should, and leaves the others as they were.
   claim every branch: Branch {
     scents.warning(branch)
       == if warns_of(old self, self, branch, maze) {
@@ -97,6 +85,15 @@ pub fn Ant.step(
       } else {
         (old scents).warning(branch)
       }
+  }
+
+  // "An ant marks a branch as bad only after trying it and returning empty." The claim above covers
+  // this, but the brief's three rules are each claimed in their own words, so that a slip in an
+  // exact claim can't take one with it.
+  claim every branch: Branch {
+    if scents.warning(branch) > (old scents).warning(branch) {
+      returned_empty(old self, self, branch) and (branch.room == nest or maze.is_fork(branch.room))
+    }
   }
 
   // Each sign that it bursts is listed just once, and no other is. The picture and a night's sparks
@@ -116,7 +113,8 @@ pub fn Ant.step(
     }
   }
 
-  // It leaves a room by an open branch. A worker takes a warned one only if all of them are warned.
+  // "Ordinary workers avoid a warned branch whenever an unwarned one is open." Any ant leaves a
+  // room by an open branch.
   claim if old @place is :standing(room, _) and @place is :walking(taken, _) {
     all_warned = every other in maze.open_branches(room) { scents.is_warned(other) }
     taken.room == room

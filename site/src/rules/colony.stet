@@ -123,11 +123,14 @@ pub fn Colony.step(edit self) {
     @maze.doors[k] == (if is_due { Door { shut: door.open, open: door.shut } } else { door })
   }
 
-  claim tick.all_ants_move(old self, self)
+  // These are the brief's first two rules. `warnings_follow_ants` covers the first, but each rule
+  // is claimed in its own words, so that a slip in an exact claim can't take one with it.
   claim tick.new_warnings_are_earned(old self, self)
+  claim tick.workers_heed_warnings(old self, self, 1)
+
+  claim tick.all_ants_move(old self, self)
   claim tick.warnings_follow_ants(old self, self, 1)
   claim tick.bursts_are_earned(old self, self)
-  claim tick.workers_heed_warnings(old self, self, 1)
   claim tick.gold_follows_grains(old self, self, 1)
   claim tick.deliveries_are_earned(old self, self)
 
@@ -286,6 +289,7 @@ pub spec fn only_doors_are_reordered(before: Colony, after: Colony) -> Bool {
 }
 
 fn Colony.turn_door(edit self) {
+  // "Turning a door never destroys an ant or a grain of sugar" is the brief's third rule.
   claim identical(@ants, old @ants) and identical(@sugar, old @sugar)
 
   door = @queue.remove(0)
